@@ -1,0 +1,15 @@
+# Notes
+
+## Open questions about the spec
+- **Is a label earned if a stronger one might replace it?** Say that "all recycled" (95%) replaces "mostly recycled" (50%), and the share is 90% to 100%. The spec wants an earned label to hold for all proportions, and at 96% the weaker one is replaced. So both are called uncertain. The caller can still ask for the strongest labels whose thresholds are certainly met, which gives "mostly recycled".
+- **What is a replaced label?** The spec has only three answers, so it's ruled out, and its result names the labels that replace it.
+- **What does "contributed most" mean for a range?** Here it's the most that the ingredient can add to the total, or take from it.
+
+## Rules that must always hold
+1. A label is called earned only if it holds for all proportions within the stated ranges.
+2. A label is called ruled out only if it holds for none of them. "Contains nuts" is never ruled out while there may be nuts, however few and however deep.
+3. A label is called uncertain only if it holds for some proportions and not for others.
+4. An ingredient that's reached by several routes counts at its exact combined share. Nothing is rounded.
+5. Regrouping exact ingredients into intermediate mixtures never changes a label.
+6. A label is never earned together with a stronger one that replaces it.
+7. Input that has no meaning, such as a misspelled name or parts that can't make up a whole, is refused and never gets a label.
