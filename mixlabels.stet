@@ -3,9 +3,20 @@
 
 pub module
 
+import ./src/catalog
+import ./src/interval
 import ./src/ratio
 
+// Numbers.
 pub type Ratio = ratio.Ratio
+pub type Interval = interval.Interval
+
+// What things are made of.
+pub type Ingredient = catalog.Ingredient
+pub type Mixture = catalog.Mixture
+pub type Part = catalog.Part
+pub type Catalog = catalog.Catalog
+pub type CatalogError = catalog.CatalogError
 
 // Returns n hundredths.
 pub fn percent(n: Int) -> Ratio { ratio.percent(n) }

@@ -1,0 +1,136 @@
+// The ingredients and mixtures that a user describes, checked once so that they can be relied on.
+
+import graph
+
+import ./interval { Interval }
+import ./ratio { Ratio, whole }
+
+// A basic ingredient. An attribute can be any number, such as 1 for "is a nut", 80% for its
+// recycled content or 390 for its milligrams of sodium. One that's left out is 0.
+pub data Ingredient { name: Text, attributes: List<(Text, Ratio)> = [] }
+
+// Its parts are ingredients or other mixtures, and their proportions always total 100%.
+pub data Mixture { name: Text, parts: List<Part> }
+
+pub data Part { name: Text, proportion: Interval }
+
+pub fn Part.exactly(name: Str, proportion: Ratio) -> Part {
+  Part.between(name, proportion, proportion)
+}
+
+pub fn Part.between(name: Str, low: Ratio, high: Ratio) -> Part {
+  Part { name, proportion: Interval { low, high } }
+}
+
+// Whatever the other parts leave.
+pub fn Part.rest(name: Str) -> Part { Part.between(name, whole(0), whole(1)) }
+
+pub type CatalogError =
+  | repeated_name(Text)
+  | undeclared_attribute(Text, Text)  // The ingredient, and then the attribute.
+  | repeated_attribute(Text, Text)
+  | unknown_part(Text, Text)  // The mixture, and then the part.
+  | bad_proportion(Text, Text)
+  | cannot_total_whole(Text, Interval)  // The mixture, and what its parts can total.
+  | cycle(List<Text>)  // Each mixture contains the next, and the last contains the first.
+
+pub CatalogError is Shown {
+  fn text(self) -> Text {
+    match self {
+      :repeated_name(name) => "{name} is defined twice"
+      :undeclared_attribute(name, attribute) => "{name} has {attribute}, which isn't declared"
+      :repeated_attribute(name, attribute) => "{name} has {attribute} twice"
+      :unknown_part(name, part) => "{name} contains {part}, which isn't defined"
+      :bad_proportion(name, part) => "{part} in {name} needs 0 <= low <= high <= 1"
+      :cannot_total_whole(name, total) => "the parts of {name} total {total}, and not 1"
+      :cycle(names) => "these mixtures contain themselves: {names.join(", ")}"
+    }
+  }
+}
+
+pub type Catalog {
+  pub readonly attributes: Set<Text>,
+  // Each basic ingredient's attributes.
+  pub readonly ingredients: Map<Text, Map<Text, Ratio>>,
+  // Each mixture's parts, with their ranges narrowed to the proportions that can occur. A mixture
+  // comes after those that it contains.
+  pub readonly mixtures: Map<Text, List<Part>>,
+}
+
+// `attributes` declares every attribute that an ingredient or a rule may name. Otherwise a
+// misspelled "nuts" would count as 0, and earn "nut free". The lists can be in any order.
+pub fn Catalog.new(attributes: [Str], ingredients: [Ingredient], mixtures: [Mixture]) -> Catalog
+    fails CatalogError {
+  var names = Set<Text>()
+  for name in ingredients.map(each => each.name) + mixtures.map(each => each.name) {
+    if names.has(name) { fail :repeated_name(name) }
+    names.add(name)
+  }
+
+  var declared = Set<Text>()
+  for attribute in attributes { declared.add(attribute) }
+
+  Catalog {
+    attributes: declared,
+    ingredients: Map.of(ingredients, each => (each.name, checked_attributes(each, declared))),
+    mixtures: innermost_first(Map.of(mixtures, each => (each.name, checked_parts(each, names)))),
+  }
+}
+
+fn checked_attributes(ingredient: Ingredient, declared: Set<Text>) -> Map<Text, Ratio>
+    fails CatalogError {
+  var values = Map<Text, Ratio>()
+  for (attribute, value) in ingredient.attributes {
+    if not declared.has(attribute) { fail :undeclared_attribute(ingredient.name, attribute) }
+    if values.has(attribute) { fail :repeated_attribute(ingredient.name, attribute) }
+    values[attribute] = value
+  }
+
+  values
+}
+
+// Merges the parts that have the same name, narrows their ranges, and drops those that are
+// always 0.
+fn checked_parts(mixture: Mixture, names: Set<Text>) -> List<Part> fails CatalogError {
+  nothing = Interval.exactly(whole(0))
+  var merged = Map<Text, Interval>(), total = nothing
+  for part in mixture.parts {
+    if not names.has(part.name) { fail :unknown_part(mixture.name, part.name) }
+    if not is_proportion(part.proportion) { fail :bad_proportion(mixture.name, part.name) }
+    merged[part.name] = part.proportion.add(merged.get(part.name) else nothing)
+    total = total.add(part.proportion)
+  }
+
+  if total.low.compare(whole(1)) > 0 or total.high.compare(whole(1)) < 0 {
+    fail :cannot_total_whole(mixture.name, total)
+  }
+
+  parts = merged.map((name, stated) => Part { name, proportion: narrowed(stated, total) })
+  parts.filter(part => part.proportion.high.sign() > 0)
+}
+
+fn is_proportion(range: Interval) -> Bool {
+  range.low.sign() >= 0 and range.low.compare(range.high) <= 0 and range.high.compare(whole(1)) <= 0
+}
+
+// A part has to leave room for the least of the others, and make up what their most leaves short.
+fn narrowed(stated: Interval, total: Interval) -> Interval {
+  Interval {
+    low: stated.low.max(whole(1).sub(total.high.sub(stated.high))),
+    high: stated.high.min(whole(1).sub(total.low.sub(stated.low))),
+  }
+}
+
+fn innermost_first(mixtures: Map<Text, List<Part>>) -> Map<Text, List<Part>> fails CatalogError {
+  var edges = List<(Text, Text)>()
+  for name, parts in mixtures {
+    for part in parts {
+      if mixtures.has(part.name) { edges.push((name, part.name)) }
+    }
+  }
+
+  match graph.dependency_order(mixtures.keys(), edges) {
+    :sorted(names) => Map.of(names, name => (name, mixtures.get(name) else panic("it's a key")))
+    :cycle(names) => fail :cycle(names)
+  }
+}

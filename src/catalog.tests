@@ -1,0 +1,66 @@
+import ./helpers { mix }
+
+fn pantry(mixtures: [Mixture]) -> Catalog {
+  Catalog([], ["oats", "salt", "water"].map(name => Ingredient { name }), mixtures)
+}
+
+fn refusal(mixtures: [Mixture]) -> Text {
+  _ = pantry(mixtures) catch e { return "{e}" }
+  "accepted"
+}
+
+fn stored(parts: [(Str, Int, Int)]) -> Text {
+  catalog = pantry([mix("gruel", parts)])
+  catalog.mixtures.values()[0].map(part => "{part.name} {part.proportion}").join(", ")
+}
+
+test "ranges are narrowed to what can total 100%" {
+  expect stored([("oats", 10, 25), ("water", 0, 100)]) == "oats 1/10 to 1/4, water 3/4 to 9/10"
+  expect stored([("oats", 10, 25), ("water", 0, 75)]) == "oats 1/4, water 3/4"
+  expect stored([("oats", 100, 100), ("salt", 0, 5)]) == "oats 1"
+}
+
+test "a part that's listed twice counts twice" {
+  expect stored([("oats", 10, 20), ("water", 0, 100), ("oats", 15, 30)])
+    == "oats 1/4 to 1/2, water 1/2 to 3/4"
+}
+
+test "a mixture may be listed before those that it contains" {
+  catalog = pantry([mix("bowl", [("gruel", 100, 100)]), mix("gruel", [("oats", 100, 100)])])
+  expect catalog.mixtures.keys() == ["gruel", "bowl"]
+}
+
+test "parts that can't make up a whole are refused" {
+  expect refusal([mix("gruel", [])]) == "the parts of gruel total 0, and not 1"
+  expect refusal([mix("gruel", [("oats", 20, 49), ("water", 30, 50)])])
+    == "the parts of gruel total 1/2 to 99/100, and not 1"
+  expect refusal([mix("gruel", [("oats", 51, 51), ("water", 50, 50)])])
+    == "the parts of gruel total 101/100, and not 1"
+}
+
+test "a range has to be in order, and within the whole" {
+  (low, high) = each((-1, 50), (60, 50), (50, 101))
+  expect refusal([mix("gruel", [("oats", low, high), ("water", 0, 100)])])
+    == "oats in gruel needs 0 <= low <= high <= 1"
+}
+
+test "each name has to have one meaning" {
+  gruel = mix("gruel", [("oats", 100, 100)])
+  expect refusal([gruel, gruel]) == "gruel is defined twice"
+  expect refusal([mix("salt", [("oats", 100, 100)])]) == "salt is defined twice"
+  expect refusal([mix("gruel", [("oat", 100, 100)])]) == "gruel contains oat, which isn't defined"
+}
+
+test "a mixture can't contain itself" {
+  expect pantry([mix("dough", [("dough", 10, 10), ("oats", 90, 90)])]) fails :cycle(["dough"])
+  expect refusal([mix("a", [("b", 100, 100)]), mix("b", [("a", 0, 5), ("oats", 0, 100)])])
+    == "these mixtures contain themselves: a, b"
+}
+
+test "an attribute has to be declared, and given once" {
+  almond = Ingredient { name: "almond", attributes: [("nut", whole(1))] }
+  expect Catalog(["nuts"], [almond], []) fails :undeclared_attribute("almond", "nut")
+
+  twice = Ingredient { name: "almond", attributes: [("nuts", whole(1)), ("nuts", whole(0))] }
+  expect Catalog(["nuts"], [twice], []) fails :repeated_attribute("almond", "nuts")
+}

@@ -1,0 +1,21 @@
+// A number that's only known to lie between two others.
+
+import ./ratio { Ratio }
+
+// Both ends are included, and they're equal if the number is known exactly.
+pub data Interval { low: Ratio, high: Ratio }
+
+pub fn Interval.exactly(value: Ratio) -> Interval { Interval { low: value, high: value } }
+
+pub fn Interval.is_exact(self) -> Bool { @low == @high }
+
+// The sum of two numbers that vary independently.
+pub fn Interval.add(self, other: Interval) -> Interval {
+  Interval { low: @low.add(other.low), high: @high.add(other.high) }
+}
+
+pub Interval is Shown {
+  fn text(self) -> Text {
+    if @is_exact() { "{@low}" } else { "{@low} to {@high}" }
+  }
+}
