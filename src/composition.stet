@@ -1,0 +1,112 @@
+// One product and everything inside it, as a graph whose arithmetic is all in whole numbers.
+//
+// The nodes are numbered with the basic ingredients first, and then the mixtures from the inside
+// out, so the product is last. What a unit of a node is worth is kept as a numerator over that
+// node's fixed denominator, so that a pass over the graph never has to reduce a fraction.
+
+import big { Integer }
+import graph
+
+import ./catalog { Catalog, Part }
+import ./interval { Interval }
+import ./ratio { Ratio }
+import ./recipe { Limits, Recipe }
+
+// One part of a mixture. `scale` brings that node's numerator to the denominator that all of the
+// mixture's parts share.
+pub data Link { node: Size, proportion: Interval, scale: Integer }
+
+// A mixture. Its links and its recipe's parts are in the same order.
+pub data Blend { links: List<Link>, recipe: Recipe }
+
+pub type Composition {
+  pub readonly names: List<Text>,
+  pub readonly denominators: List<Integer>,
+  pub readonly ingredient_count: Size,
+  // The nodes that come after the ingredients.
+  pub readonly blends: List<Blend>,
+}
+
+pub data UnknownProduct { name: Text }
+
+pub UnknownProduct is Shown {
+  fn text(self) -> Text { "{@name} isn't in the catalog" }
+}
+
+pub fn Composition.new(catalog: Catalog, product: Str) -> Composition fails UnknownProduct {
+  names = contents(catalog, product)
+  nodes = Map.of(List.filled_by(names.size, node => node), node => (names[node], node))
+  ingredient_count = names.count(name => catalog.ingredients.has(name))
+
+  var denominators = List.filled(ingredient_count, Integer.from_int(1)), blends = List<Blend>()
+  for name in names[ingredient_count..] {
+    parts = catalog.mixtures[name]
+    var common = Integer.from_int(1)
+    for part in parts { common = ratio.lcm(common, denominators[nodes[part.name]]) }
+
+    links = parts.map(part => {
+      node = nodes[part.name]
+      Link { node, proportion: part.proportion, scale: ratio.divide(common, denominators[node]) }
+    })
+
+    recipe = recipe_of(parts)
+    denominators.push(common.mul(recipe.whole))
+    blends.push(Blend { links, recipe })
+  }
+
+  Composition { names, denominators, ingredient_count, blends }
+}
+
+// Returns the product and all that it contains, in the order of their nodes.
+fn contents(catalog: Catalog, product: Str) -> List<Text> fails UnknownProduct {
+  if not catalog.ingredients.has(product) and not catalog.mixtures.has(product) {
+    fail UnknownProduct { name: product }
+  }
+
+  starts: List<Text> = [product]
+  names = graph.reachable(starts, name => {
+    if catalog.mixtures.get(name) is some(parts) { parts.map(part => part.name) } else { [] }
+  })
+
+  // An ingredient has no position among the mixtures, and comes before them all.
+  names.keys().sorted_by(name => catalog.mixtures.position(name) else -1)
+}
+
+fn recipe_of(parts: [Part]) -> Recipe {
+  ends = parts.map(part => part.proportion.low) + parts.map(part => part.proportion.high)
+  scaled = ratio.over_one_denominator(ends)
+  limits = List.filled_by(parts.size, index => {
+    Limits { low: scaled.numerators[index], high: scaled.numerators[parts.size + index] }
+  })
+
+  Recipe { whole: scaled.denominator, parts: limits }
+}
+
+pub fn Composition.product(self) -> Size { @names.size - 1 }
+
+// Returns the least and the most that the ingredients' shares can total, with a weight for each.
+// Some proportions reach each end. Taking each ingredient's share by itself would give a wider
+// range, since one can only rise if another falls.
+pub fn Composition.total(self, weights: [Ratio]) -> Interval {
+  require weights.size == @ingredient_count
+
+  Interval { low: @least_total(weights), high: @least_total(weights.map(each => each.neg())).neg() }
+}
+
+fn Composition.least_total(self, weights: [Ratio]) -> Ratio {
+  scaled = ratio.over_one_denominator(weights)
+  least = @least_values(scaled.numerators)[@product()]
+  Ratio.new(least, scaled.denominator.mul(@denominators[@product()]))
+}
+
+// Returns the least that a unit of each node can be worth. No share is negative, so a mixture is
+// worth least when each of its parts is, even if another mixture contains that part too.
+fn Composition.least_values(self, weights: [Integer]) -> List<Integer> {
+  var values = copy weights
+  for blend in @blends { values.push(blend.recipe.least(blend.part_values(values))) }
+  values
+}
+
+fn Blend.part_values(self, values: [Integer]) -> List<Integer> {
+  @links.map(link => values[link.node].mul(link.scale))
+}
