@@ -16,8 +16,12 @@ import ./recipe { Limits, Recipe }
 // mixture's parts share.
 pub data Link { node: Size, proportion: Interval, scale: Integer }
 
-// A mixture. Its links and its recipe's parts are in the same order.
-pub data Blend { links: List<Link>, recipe: Recipe }
+// A mixture. Its links and its recipe's parts are in the same order, and `total` is the sum of
+// those parts' limits.
+pub data Blend { links: List<Link>, recipe: Recipe, total: Limits }
+
+// Where a node is used: a mixture's node, and a position among that mixture's parts.
+pub data Place { mixture: Size, part: Size }
 
 pub type Composition {
   pub readonly names: List<Text>,
@@ -25,6 +29,8 @@ pub type Composition {
   pub readonly ingredient_count: Size,
   // The nodes that come after the ingredients.
   pub readonly blends: List<Blend>,
+  // Where each node is used.
+  pub readonly places: List<List<Place>>,
 }
 
 pub data UnknownProduct { name: Text }
@@ -49,12 +55,24 @@ pub fn Composition.new(catalog: Catalog, product: Str) -> Composition fails Unkn
       Link { node, proportion: part.proportion, scale: ratio.divide(common, denominators[node]) }
     })
 
-    recipe = recipe_of(parts)
-    denominators.push(common.mul(recipe.whole))
-    blends.push(Blend { links, recipe })
+    amounts = recipe_of(parts)
+    denominators.push(common.mul(amounts.whole))
+    blends.push(Blend { links, recipe: amounts, total: recipe.sum_of(amounts.parts) })
   }
 
-  Composition { names, denominators, ingredient_count, blends }
+  places = places_in(blends, ingredient_count)
+  Composition { names, denominators, ingredient_count, blends, places }
+}
+
+fn places_in(blends: [Blend], ingredient_count: Size) -> List<List<Place>> {
+  var places = List.filled(ingredient_count + blends.size, List<Place>())
+  for index, blend in blends {
+    for part, link in blend.links {
+      places[link.node].push(Place { mixture: ingredient_count + index, part })
+    }
+  }
+
+  places
 }
 
 // Returns the product and all that it contains, in the order of their nodes.
@@ -83,6 +101,12 @@ fn recipe_of(parts: [Part]) -> Recipe {
 }
 
 pub fn Composition.product(self) -> Size { @names.size - 1 }
+
+pub fn Composition.blend_at(self, node: Size) -> read Blend { @blends[node - @ingredient_count] }
+
+pub fn Composition.link_at(self, place: Place) -> read Link {
+  @blend_at(place.mixture).links[place.part]
+}
 
 // Returns the least and the most that the ingredients' shares can total, with a weight for each.
 // Some proportions reach each end. Taking each ingredient's share by itself would give a wider

@@ -14,6 +14,13 @@ pub fn Interval.add(self, other: Interval) -> Interval {
   Interval { low: @low.add(other.low), high: @high.add(other.high) }
 }
 
+// The product of two shares that vary independently. Neither can be negative.
+pub fn Interval.mul(self, other: Interval) -> Interval {
+  require @low.sign() >= 0, other.low.sign() >= 0
+
+  Interval { low: @low.mul(other.low), high: @high.mul(other.high) }
+}
+
 pub Interval is Shown {
   fn text(self) -> Text {
     if @is_exact() { "{@low}" } else { "{@low} to {@high}" }

@@ -4,6 +4,15 @@ import big { Integer }
 
 pub data Limits { low: Integer, high: Integer }
 
+pub fn sum_of(parts: [Limits]) -> Limits {
+  var sum = Limits { low: Integer.from_int(0), high: Integer.from_int(0) }
+  for part in parts {
+    sum = Limits { low: sum.low.add(part.low), high: sum.high.add(part.high) }
+  }
+
+  sum
+}
+
 // Each part has an amount within its limits, and the amounts add up to `whole`.
 pub data Recipe { whole: Integer, parts: List<Limits> }
 
