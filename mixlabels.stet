@@ -3,10 +3,12 @@
 
 pub module
 
+import ./src/assessment
 import ./src/catalog
 import ./src/composition { Composition }
 import ./src/interval
 import ./src/ratio
+import ./src/rules
 import ./src/shares
 
 // Numbers.
@@ -20,6 +22,27 @@ pub type Part = catalog.Part
 pub type Catalog = catalog.Catalog
 pub type CatalogError = catalog.CatalogError
 pub type UnknownProduct = composition.UnknownProduct
+
+// When labels apply.
+pub type Total = rules.Total
+pub type Comparison = rules.Comparison
+pub type Condition = rules.Condition
+pub type Rule = rules.Rule
+pub type Rulebook = rules.Rulebook
+pub type RuleError = rules.RuleError
+pub type UndeclaredAttribute = assessment.UndeclaredAttribute
+
+// The answers.
+pub type Verdict = rules.Verdict
+pub type Assessment = assessment.Assessment
+pub type Outcome = assessment.Outcome
+pub type Finding = assessment.Finding
+
+// Decides each of the rulebook's labels for one of the catalog's mixtures or ingredients.
+pub fn assess(products: Catalog, product: Str, rulebook: Rulebook) -> Assessment
+    fails UnknownProduct | UndeclaredAttribute {
+  assessment.assess(products, product, rulebook)
+}
 
 // Returns n hundredths.
 pub fn percent(n: Int) -> Ratio { ratio.percent(n) }

@@ -12,3 +12,55 @@ test "equal shares are listed by name" {
   contents = flatten(abc([mix("top", [("c", 50, 50), ("a", 50, 50)])]), "top")
   expect contents.map(each => each.ingredient) == ["a", "c"]
 }
+
+fn verdict_for(mixtures: [Mixture], conditions: [Condition]) -> Verdict {
+  assess(abc(mixtures), "top", Rulebook([Rule { label: "label", conditions }])).outcomes[0].verdict
+}
+
+test "labels are earned, ruled out or uncertain" {
+  rulebook = Rulebook([
+    Rule { label: "mostly a", conditions: [Total.of("a").more_than(percent(50))] },
+    Rule { label: "contains b", conditions: [Total.of("b").more_than(whole(0))] },
+    Rule { label: "contains c", conditions: [Total.of("c").more_than(whole(0))] },
+  ])
+
+  report = assess(abc([mix("top", [("a", 0, 100), ("b", 0, 10)])]), "top", rulebook)
+  expect report.labels(:earned) == ["mostly a"]
+  expect report.labels(:uncertain) == ["contains b"]
+  expect report.labels(:ruled_out) == ["contains c"]
+  expect report.outcome("mostly a") is some(found) and "{found.findings[0].total}" == "9/10 to 1"
+  expect report.outcome("mostly b") is none
+}
+
+test "a label needs all of its conditions" {
+  top = mix("top", [("a", 60, 80), ("b", 0, 100)])
+  mostly_a = Total.of("a").more_than(percent(50))
+  expect verdict_for([top], [mostly_a, Total.of("b").at_least(percent(20))]) == :earned
+  expect verdict_for([top], [mostly_a, Total.of("b").at_least(percent(30))]) == :uncertain
+  expect verdict_for([top], [mostly_a, Total.of("b").at_least(percent(41))]) == :ruled_out
+  expect verdict_for([top], []) == :earned
+}
+
+test "routes add up to exactly the threshold, where floats would pass it" {
+  inner = mix("inner", [("a", 40, 40), ("b", 60, 60)])
+  top = mix("top", [("a", 10, 10), ("inner", 50, 50), ("c", 40, 40)])
+  expect verdict_for([top, inner], [Total.of("a").at_most(percent(30))]) == :earned
+  expect verdict_for([top, inner], [Total.of("a").less_than(percent(30))]) == :ruled_out
+}
+
+test "a trace is found however deep it is" {
+  var mixtures: List<Mixture> = [mix("0", [("a", 1, 1), ("b", 99, 99)])]
+  for depth in 1..200 {
+    mixtures.push(mix("{depth}", [("{depth - 1}", 1, 1), ("b", 99, 99)]))
+  }
+
+  mixtures.push(mix("top", [("199", 100, 100)]))
+  expect verdict_for(mixtures, [Total.of("a").more_than(whole(0))]) == :earned
+}
+
+test "a misspelled attribute doesn't earn a label" {
+  expect verdict_for(
+    [mix("top", [("a", 100, 100)])],
+    [Total.of("A").at_most(whole(0))],
+  ) fails UndeclaredAttribute { label: "label", attribute: "A" }
+}

@@ -1,0 +1,89 @@
+// The rules that say when a label applies.
+
+import ./interval { Interval }
+import ./ratio { Ratio, whole }
+
+// A weighted sum over a product's basic ingredients. Each adds its share of the product, times
+// each of these attributes of it, times that attribute's weight.
+pub data Total { weights: List<(Text, Ratio)> }
+
+pub fn Total.of(attribute: Str) -> Total { Total { weights: [(attribute, whole(1))] } }
+
+pub fn Total.weighted(weights: [(Text, Ratio)]) -> Total { Total { weights } }
+
+// Returns what a product that's nothing but this ingredient would total.
+pub fn Total.weight_of(self, attributes: Map<Text, Ratio>) -> Ratio {
+  var sum = whole(0)
+  for (attribute, weight) in @weights {
+    if attributes.get(attribute) is some(value) { sum = sum.add(value.mul(weight)) }
+  }
+
+  sum
+}
+
+pub type Comparison = at_least | more_than | at_most | less_than
+
+pub data Condition { total: Total, comparison: Comparison, threshold: Ratio }
+
+pub fn Total.at_least(self, threshold: Ratio) -> Condition {
+  Condition { total: self, comparison: :at_least, threshold }
+}
+
+pub fn Total.more_than(self, threshold: Ratio) -> Condition {
+  Condition { total: self, comparison: :more_than, threshold }
+}
+
+pub fn Total.at_most(self, threshold: Ratio) -> Condition {
+  Condition { total: self, comparison: :at_most, threshold }
+}
+
+pub fn Total.less_than(self, threshold: Ratio) -> Condition {
+  Condition { total: self, comparison: :less_than, threshold }
+}
+
+// Whether something is true for all of the possible proportions, for none, or only for some.
+pub type Verdict = earned | ruled_out | uncertain
+
+pub fn Condition.verdict(self, total: Interval) -> Verdict {
+  match (@is_met_by(total.low), @is_met_by(total.high)) {
+    (true, true) => :earned
+    (false, false) => :ruled_out
+    else => :uncertain
+  }
+}
+
+fn Condition.is_met_by(self, total: Ratio) -> Bool {
+  order = total.compare(@threshold)
+  match @comparison {
+    :at_least => order >= 0
+    :more_than => order > 0
+    :at_most => order <= 0
+    :less_than => order < 0
+  }
+}
+
+// A label applies when all of its conditions are met.
+pub data Rule { label: Text, conditions: List<Condition> }
+
+pub type RuleError = repeated_label(Text)
+
+pub RuleError is Shown {
+  fn text(self) -> Text {
+    match self {
+      :repeated_label(label) => "{label} has two rules"
+    }
+  }
+}
+
+pub type Rulebook { pub readonly rules: List<Rule> }
+
+pub fn Rulebook.new(rules: [Rule]) -> Rulebook fails RuleError {
+  var positions = Map<Text, Int>()
+  for position, rule in rules {
+    // Nothing would say whether the label needs both of its rules, or either.
+    if positions.has(rule.label) { fail :repeated_label(rule.label) }
+    positions[rule.label] = position
+  }
+
+  Rulebook { rules }
+}
