@@ -64,3 +64,19 @@ test "a misspelled attribute doesn't earn a label" {
     [Total.of("A").at_most(whole(0))],
   ) fails UndeclaredAttribute { label: "label", attribute: "A" }
 }
+
+test "conditions that can't be met together rule a label out" {
+  inner = mix("inner", [("a", 0, 100), ("b", 0, 100)])
+  top = mix("top", [("inner", 50, 80), ("c", 0, 100)])
+  (a, b) = (Total.of("a"), Total.of("b"))
+  expect verdict_for([top, inner], [a.at_least(percent(40)), b.at_least(percent(40))]) == :uncertain
+  expect verdict_for([top, inner], [a.at_least(percent(40)), b.more_than(percent(40))])
+    == :ruled_out
+}
+
+test "a band that lies between the extremes is still possible" {
+  top = mix("top", [("a", 0, 100), ("b", 0, 100)])
+  (a, third) = (Total.of("a"), fraction(1, 3))
+  expect verdict_for([top], [a.at_least(third), a.at_most(third)]) == :uncertain
+  expect verdict_for([top], [a.at_least(third), a.less_than(third)]) == :ruled_out
+}

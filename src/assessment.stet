@@ -3,6 +3,7 @@
 import ./catalog { Catalog }
 import ./composition { Composition, UnknownProduct }
 import ./interval { Interval }
+import ./joint { Demand }
 import ./rules { Condition, Rulebook, Verdict }
 
 // How a product stands against one condition, taken by itself.
@@ -37,13 +38,16 @@ pub fn assess(products: Catalog, product: Str, rulebook: Rulebook) -> Assessment
   ingredients = nested.names[..nested.ingredient_count]
 
   outcomes = rulebook.rules.map(rule => {
-    findings = rule.conditions.map(condition => {
+    var findings = List<Finding>(), open = List<Demand>()
+    for condition in rule.conditions {
       weights = ingredients.map(name => condition.total.weight_of(products.ingredients[name]))
       total = nested.total(weights)
-      Finding { condition, total, verdict: condition.verdict(total) }
-    })
+      verdict = condition.verdict(total)
+      findings.push(Finding { condition, total, verdict })
+      if verdict == :uncertain { open.push(Demand(condition, weights)) }
+    }
 
-    Outcome { label: rule.label, verdict: verdict_of(findings), findings }
+    Outcome { label: rule.label, verdict: verdict_of(nested, findings, open), findings }
   })
 
   Assessment { outcomes }
@@ -59,7 +63,9 @@ fn check_attributes(products: Catalog, rulebook: Rulebook) fails UndeclaredAttri
   }
 }
 
-fn verdict_of(findings: [Finding]) -> Verdict {
+// `open` has the conditions that are uncertain by themselves.
+fn verdict_of(product: Composition, findings: [Finding], open: [Demand]) -> Verdict {
   if findings.all(finding => finding.verdict == :earned) { return :earned }
-  if findings.any(finding => finding.verdict == :ruled_out) { :ruled_out } else { :uncertain }
+  if findings.any(finding => finding.verdict == :ruled_out) { return :ruled_out }
+  if open.size > 1 and joint.find_batch(product, open) is none { :ruled_out } else { :uncertain }
 }

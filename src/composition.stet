@@ -123,6 +123,29 @@ fn Composition.least_total(self, weights: [Ratio]) -> Ratio {
   Ratio.new(least, scaled.denominator.mul(@denominators[@product()]))
 }
 
+// Returns the amount of each ingredient in a batch of the product whose weighted total is least.
+// The amounts add up to the product's denominator.
+pub fn Composition.cheapest_batch(self, weights: [Integer]) -> List<Integer> {
+  require weights.size == @ingredient_count
+
+  values = @least_values(weights)
+
+  // Each node's amount, divided by its denominator.
+  var amounts = List.filled(@names.size, Integer.from_int(0))
+  amounts[@product()] = Integer.from_int(1)
+  for index, blend in reverse @blends {
+    batches = amounts[@ingredient_count + index]
+    if batches.is_zero() { continue }
+    for part, amount in blend.recipe.cheapest(blend.part_values(values)).amounts {
+      link = blend.links[part]
+      amounts[link.node] = amounts[link.node].add(batches.mul(amount).mul(link.scale))
+    }
+  }
+
+  amounts.truncate(@ingredient_count)
+  amounts
+}
+
 // Returns the least that a unit of each node can be worth. No share is negative, so a mixture is
 // worth least when each of its parts is, even if another mixture contains that part too.
 fn Composition.least_values(self, weights: [Integer]) -> List<Integer> {

@@ -31,3 +31,20 @@ test "a total's ends are the extremes over all proportions" (sketch: Sketch, wei
   expect total_of(sketch.mixtures(), weights)
     == helpers.span(versions.map(version => helpers.plain_total(version, weights)))
 }
+
+test "the cheapest batch can be made, and has the least total" (
+  sketch: Sketch,
+  weights: [Small; 3],
+) {
+  composition = Composition(abc(sketch.mixtures()), "top")
+  names = composition.names[..composition.ingredient_count]
+  batch = composition.cheapest_batch(names.map(name => Integer.from_int(weights[name[0] - 'a'])))
+  shares = batch.map(amount => Ratio(amount, composition.denominators[composition.product()]))
+
+  version = helpers.exact_versions(sketch.mixtures()).first_where(version => {
+    names.map(name => helpers.plain_share(version, "top", name)) == shares
+  })
+
+  expect version is some(exact)
+    and helpers.plain_total(exact, weights) == total_of(sketch.mixtures(), weights).low
+}

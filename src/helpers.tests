@@ -58,9 +58,8 @@ fn MixtureSketch.mixture(self, name: Str, choices: [Str]) -> Mixture {
   Mixture { name, parts }
 }
 
-// The model. It tries every proportion that's a multiple of 1 / (steps * the mixture's own
-// denominator), which includes all the extremes, and returns an exact copy of the mixtures for
-// each.
+// The model. It returns an exact copy of the mixtures for each choice of proportions on a grid. The
+// grid has every multiple of 1 / steps, and is fine enough to have all of the extremes.
 pub fn exact_versions(mixtures: [Mixture], steps: Int = 1) -> List<List<Mixture>> {
   var versions: List<List<Mixture>> = [[]]
   for mixture in mixtures {
@@ -72,13 +71,12 @@ pub fn exact_versions(mixtures: [Mixture], steps: Int = 1) -> List<List<Mixture>
 }
 
 fn exact_choices(mixture: Mixture, steps: Int) -> List<Mixture> {
-  var units = 1
+  var units = steps
   for end in mixture.parts.flat_map(part => [part.proportion.low, part.proportion.high]) {
     denominator = end.denominator.to_int() else panic("a test's fractions are small")
     units = units * denominator / units.gcd(denominator)
   }
 
-  units *= steps
   var choices: List<List<Int>> = [[]]
   for part in mixture.parts {
     allowed = List.filled_by(units + 1, n => n).filter(n => {

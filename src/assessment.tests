@@ -1,0 +1,88 @@
+// Compares verdicts with a model that tries proportions one at a time.
+
+import ./catalog { Mixture, Part }
+import ./helpers { Sketch, Small, abc, basics }
+import ./ratio { fraction, whole }
+import ./rules { Comparison, Rule, Total }
+
+type Quarters = Int where 0 <= it <= 4
+
+data ConditionSketch { weights: [Small; 3], comparison: Comparison, threshold: Quarters }
+data RuleSketch { first: ConditionSketch, others: List<ConditionSketch> } where others.size <= 2
+
+fn RuleSketch.conditions(self) -> List<ConditionSketch> { [@first] + @others }
+
+// Makes every weight 0 or 1.
+fn RuleSketch.unweighted(self) -> RuleSketch {
+  all = @conditions().map(each => {
+    [a, b, c] = each.weights
+    ConditionSketch { ..each, weights: [a.floor_mod(2), b.floor_mod(2), c.floor_mod(2)] }
+  })
+
+  RuleSketch { first: all[0], others: all[1..] }
+}
+
+fn verdicts(mixtures: [Mixture], sketches: [RuleSketch]) -> List<Verdict> {
+  book = List.filled_by(sketches.size, index => {
+    conditions = sketches[index].conditions().map(each => {
+      weights = List.filled_by(3, at => (basics[at], whole(each.weights[at])))
+      threshold = fraction(each.threshold, 4)
+      Condition { total: Total.weighted(weights), comparison: each.comparison, threshold }
+    })
+
+    Rule { label: "{index}", conditions }
+  })
+
+  assess(abc(mixtures), "top", Rulebook(book)).outcomes.map(outcome => outcome.verdict)
+}
+
+fn is_met(exact: [Mixture], rule: RuleSketch) -> Bool {
+  rule.conditions().all(each => {
+    excess = helpers.plain_total(exact, each.weights).sub(fraction(each.threshold, 4)).sign()
+    match each.comparison {
+      :at_least => excess != -1
+      :more_than => excess == 1
+      :at_most => excess != 1
+      :less_than => excess == -1
+    }
+  })
+}
+
+fn modeled(versions: [List<Mixture>], sketches: [RuleSketch]) -> List<Verdict> {
+  sketches.map(rule => {
+    count = versions.count(exact => is_met(exact, rule))
+    if count == versions.size { :earned } else if count == 0 { :ruled_out } else { :uncertain }
+  })
+}
+
+type Rules = List<RuleSketch> where 1 <= it.size <= 4
+
+test "no proportions contradict an earned or a ruled-out label" (sketch: Sketch, book: Rules) {
+  expected = modeled(helpers.exact_versions(sketch.mixtures()), book)
+  for index, verdict in verdicts(sketch.mixtures(), book) {
+    expect verdict == :uncertain or verdict == expected[index]
+  }
+}
+
+// With weights of 0 or 1 and limits in quarters, the lines that matter cut the possible proportions
+// into triangles whose corners, sides and insides each have a point in twelfths. So the model is
+// exact.
+test "a label is uncertain only if it can go either way" (limits: [Quarters; 3], sketches: Rules) {
+  parts: List<Part> = [
+    Part.between("a", fraction(limits[0] / 2, 4), whole(1)),
+    Part.between("b", whole(0), fraction(4 - limits[1], 4)),
+    Part.between("c", whole(0), fraction(4 - limits[2], 4)),
+  ]
+
+  top = Mixture { name: "top", parts }
+  book = sketches.map(rule => rule.unweighted())
+  expect verdicts([top], book) == modeled(helpers.exact_versions([top], 12), book)
+}
+
+test "regrouping exact ingredients never changes a label" (sketch: Sketch, book: Rules, pick: u16) {
+  versions = helpers.exact_versions(sketch.mixtures())
+  nested = versions[pick % versions.size]
+  parts = basics.map(name => Part.exactly(name, helpers.plain_share(nested, "top", name)))
+  expect verdicts(nested, book) == verdicts([Mixture { name: "top", parts }], book)
+  expect verdicts(nested, book) == modeled([nested], book)
+}
