@@ -80,3 +80,40 @@ test "a band that lies between the extremes is still possible" {
   expect verdict_for([top], [a.at_least(third), a.at_most(third)]) == :uncertain
   expect verdict_for([top], [a.at_least(third), a.less_than(third)]) == :ruled_out
 }
+
+// Each tier has a label and the least percentage of a, and replaces the tier before it.
+fn tiers_for(low: Int, high: Int, tiers: [(Str, Int)]) -> Assessment {
+  ladder = List.filled_by(tiers.size, index => {
+    (label, least) = tiers[index]
+    replaces: List<Text> = if index == 0 { [] } else { [tiers[index - 1].0] }
+    Rule { label, conditions: [Total.of("a").at_least(percent(least))], replaces }
+  })
+
+  assess(abc([mix("top", [("a", low, high), ("b", 0, 100)])]), "top", Rulebook(ladder))
+}
+
+test "a stronger label replaces the weaker ones" {
+  report = tiers_for(96, 100, [("some", 10), ("mostly", 50), ("all", 95)])
+  expect report.labels(:earned) == ["all"] and report.labels(:ruled_out) == ["some", "mostly"]
+  expect report.outcomes[0].on_its_own == :earned
+  expect report.outcomes[0].replaced_by == ["mostly", "all"]
+  expect report.strongest_certain() == ["all"]
+}
+
+test "a label that may be replaced isn't earned, but is still the strongest that's certain" {
+  report = tiers_for(90, 100, [("some", 10), ("mostly", 50), ("all", 95)])
+  expect report.labels(:uncertain) == ["mostly", "all"] and report.labels(:ruled_out) == ["some"]
+  expect report.outcomes[1].may_be_replaced_by == ["all"]
+  expect report.strongest_certain() == ["mostly"]
+}
+
+test "a label is replaced even if the one between them isn't met" {
+  expect tiers_for(60, 60, [("weak", 10), ("between", 90), ("strong", 50)]).labels(:earned)
+    == ["strong"]
+}
+
+test "a label that's replaced whenever it's met is ruled out" {
+  report = tiers_for(0, 100, [("weak", 50), ("strong", 50)])
+  expect report.labels(:ruled_out) == ["weak"] and report.labels(:uncertain) == ["strong"]
+  expect report.strongest_certain().is_empty()
+}

@@ -4,12 +4,23 @@ import ./catalog { Catalog }
 import ./composition { Composition, UnknownProduct }
 import ./interval { Interval }
 import ./joint { Demand }
-import ./rules { Condition, Rulebook, Verdict }
+import ./rules { Condition, Rule, Rulebook, Verdict }
+import ./standing { Standing }
 
 // How a product stands against one condition, taken by itself.
 pub data Finding { condition: Condition, total: Interval, verdict: Verdict }
 
-pub data Outcome { label: Text, verdict: Verdict, findings: List<Finding> }
+pub data Outcome {
+  label: Text,
+  verdict: Verdict,
+  // What the verdict would be if no stronger label could replace this one.
+  on_its_own: Verdict,
+  // The stronger labels whose conditions are met for all proportions, and those met for only some.
+  replaced_by: List<Text>,
+  may_be_replaced_by: List<Text>,
+  // There's one for each of the rule's conditions, in order.
+  findings: List<Finding>,
+}
 
 // There's an outcome for each rule, in the rulebook's order.
 pub data Assessment { outcomes: List<Outcome> }
@@ -21,6 +32,19 @@ pub fn Assessment.outcome(self, label: Str) -> read Outcome? {
 // Returns the labels that have this verdict.
 pub fn Assessment.labels(self, verdict: Verdict) -> List<Text> {
   @outcomes.filter_map(outcome => if outcome.verdict == verdict { outcome.label } else { none })
+}
+
+// Returns the strongest labels whose conditions are met for all proportions. Those are the earned
+// labels, and also any that miss being earned only because a stronger one may apply. So a product
+// that's certainly either "irritant" or "corrosive" gets "irritant" here, though neither is earned.
+pub fn Assessment.strongest_certain(self) -> List<Text> {
+  @outcomes.filter_map(outcome => {
+    if outcome.on_its_own == :earned and outcome.replaced_by.is_empty() {
+      outcome.label
+    } else {
+      none
+    }
+  })
 }
 
 pub data UndeclaredAttribute { label: Text, attribute: Text }
@@ -35,22 +59,47 @@ pub fn assess(products: Catalog, product: Str, rulebook: Rulebook) -> Assessment
     fails UnknownProduct | UndeclaredAttribute {
   check_attributes(products, rulebook)
   nested = Composition(products, product)
-  ingredients = nested.names[..nested.ingredient_count]
+  examined = rulebook.rules.map(rule => examine(products, nested, rule))
+  standings = examined.map(each => each.standing)
 
-  outcomes = rulebook.rules.map(rule => {
-    var findings = List<Finding>(), open = List<Demand>()
-    for condition in rule.conditions {
-      weights = ingredients.map(name => condition.total.weight_of(products.ingredients[name]))
-      total = nested.total(weights)
-      verdict = condition.verdict(total)
-      findings.push(Finding { condition, total, verdict })
-      if verdict == :uncertain { open.push(Demand(condition, weights)) }
+  outcomes = List.filled_by(rulebook.rules.size, index => {
+    stronger = rulebook.stronger[index]
+    Outcome {
+      label: rulebook.rules[index].label,
+      verdict: standing.verdict(nested, standings, index, stronger),
+      on_its_own: standings[index].verdict,
+      replaced_by: labels_standing_at(:earned, stronger, rulebook, standings),
+      may_be_replaced_by: labels_standing_at(:uncertain, stronger, rulebook, standings),
+      findings: examined[index].findings,
     }
-
-    Outcome { label: rule.label, verdict: verdict_of(nested, findings, open), findings }
   })
 
   Assessment { outcomes }
+}
+
+data Examined { findings: List<Finding>, standing: Standing }
+
+fn examine(products: Catalog, product: Composition, rule: Rule) -> Examined {
+  ingredients = product.names[..product.ingredient_count]
+  var findings = List<Finding>(), open = List<Demand>()
+  for condition in rule.conditions {
+    weights = ingredients.map(name => condition.total.weight_of(products.ingredients[name]))
+    total = product.total(weights)
+    verdict = condition.verdict(total)
+    findings.push(Finding { condition, total, verdict })
+    if verdict == :uncertain { open.push(Demand(condition, weights)) }
+  }
+
+  Examined { standing: Standing(product, findings.map(each => each.verdict), open), findings }
+}
+
+fn labels_standing_at(
+  verdict: Verdict,
+  among: [Int],
+  rulebook: Rulebook,
+  standings: [Standing],
+) -> List<Text> {
+  among.filter(at => standings[at].verdict == verdict).map(at => rulebook.rules[at].label)
 }
 
 fn check_attributes(products: Catalog, rulebook: Rulebook) fails UndeclaredAttribute {
@@ -61,11 +110,4 @@ fn check_attributes(products: Catalog, rulebook: Rulebook) fails UndeclaredAttri
       }
     }
   }
-}
-
-// `open` has the conditions that are uncertain by themselves.
-fn verdict_of(product: Composition, findings: [Finding], open: [Demand]) -> Verdict {
-  if findings.all(finding => finding.verdict == :earned) { return :earned }
-  if findings.any(finding => finding.verdict == :ruled_out) { return :ruled_out }
-  if open.size > 1 and joint.find_batch(product, open) is none { :ruled_out } else { :uncertain }
 }

@@ -8,7 +8,10 @@ import ./rules { Comparison, Rule, Total }
 type Quarters = Int where 0 <= it <= 4
 
 data ConditionSketch { weights: [Small; 3], comparison: Comparison, threshold: Quarters }
-data RuleSketch { first: ConditionSketch, others: List<ConditionSketch> } where others.size <= 2
+
+// `replaces` has a flag for each earlier rule.
+data RuleSketch { first: ConditionSketch, others: List<ConditionSketch>, replaces: [Bool; 3] }
+  where others.size <= 2
 
 fn RuleSketch.conditions(self) -> List<ConditionSketch> { [@first] + @others }
 
@@ -19,7 +22,7 @@ fn RuleSketch.unweighted(self) -> RuleSketch {
     ConditionSketch { ..each, weights: [a.floor_mod(2), b.floor_mod(2), c.floor_mod(2)] }
   })
 
-  RuleSketch { first: all[0], others: all[1..] }
+  RuleSketch { ..self, first: all[0], others: all[1..] }
 }
 
 fn verdicts(mixtures: [Mixture], sketches: [RuleSketch]) -> List<Verdict> {
@@ -30,7 +33,8 @@ fn verdicts(mixtures: [Mixture], sketches: [RuleSketch]) -> List<Verdict> {
       Condition { total: Total.weighted(weights), comparison: each.comparison, threshold }
     })
 
-    Rule { label: "{index}", conditions }
+    weaker = List.filled_by(index, at => at).filter(at => sketches[index].replaces[at])
+    Rule { label: "{index}", conditions, replaces: weaker.map(at => "{at}") }
   })
 
   assess(abc(mixtures), "top", Rulebook(book)).outcomes.map(outcome => outcome.verdict)
@@ -48,9 +52,23 @@ fn is_met(exact: [Mixture], rule: RuleSketch) -> Bool {
   })
 }
 
+fn is_stronger(sketches: [RuleSketch], strong: Int, weak: Int) -> Bool {
+  for between in 0..strong {
+    if not sketches[strong].replaces[between] { continue }
+    if between == weak or is_stronger(sketches, between, weak) { return true }
+  }
+
+  false
+}
+
 fn modeled(versions: [List<Mixture>], sketches: [RuleSketch]) -> List<Verdict> {
-  sketches.map(rule => {
-    count = versions.count(exact => is_met(exact, rule))
+  met = versions.map(exact => sketches.map(rule => is_met(exact, rule)))
+  positions = List.filled_by(sketches.size, at => at)
+  positions.map(label => {
+    count = met.count(flags => {
+      flags[label] and not positions.any(at => flags[at] and is_stronger(sketches, at, label))
+    })
+
     if count == versions.size { :earned } else if count == 0 { :ruled_out } else { :uncertain }
   })
 }

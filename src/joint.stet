@@ -28,6 +28,11 @@ pub fn Demand.new(condition: Condition, weights: [Ratio]) -> Demand {
   }
 }
 
+// Returns the demand that a batch meets exactly when it misses this one.
+pub fn Demand.opposite(self) -> Demand {
+  Demand { margins: @margins.map(margin => margin.neg()), is_strict: not @is_strict }
+}
+
 pub fn Demand.is_met_by(self, batch: [Integer]) -> Bool {
   sign = @margin_of(batch).sign()
   if @is_strict { sign > 0 } else { sign >= 0 }

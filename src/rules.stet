@@ -1,5 +1,7 @@
 // The rules that say when a label applies.
 
+import graph
+
 import ./interval { Interval }
 import ./ratio { Ratio, whole }
 
@@ -62,22 +64,49 @@ fn Condition.is_met_by(self, total: Ratio) -> Bool {
   }
 }
 
-// A label applies when all of its conditions are met.
-pub data Rule { label: Text, conditions: List<Condition> }
+// A label applies when all of its conditions are met, unless those of a stronger label are too.
+// It's stronger than the labels that it `replaces`, and than any that those replace.
+pub data Rule { label: Text, conditions: List<Condition>, replaces: List<Text> = [] }
 
-pub type RuleError = repeated_label(Text)
+pub type RuleError =
+  | repeated_label(Text)
+  | unknown_label(Text, Text)  // The rule's label, and then the one that it replaces.
+  | cycle(List<Text>)          // Each label replaces the next, and the last replaces the first.
 
 pub RuleError is Shown {
   fn text(self) -> Text {
     match self {
       :repeated_label(label) => "{label} has two rules"
+      :unknown_label(label, weaker) => "{label} replaces {weaker}, which has no rule"
+      :cycle(labels) => "these labels replace themselves: {labels.join(", ")}"
     }
   }
 }
 
-pub type Rulebook { pub readonly rules: List<Rule> }
+pub type Rulebook {
+  pub readonly rules: List<Rule>,
+  // For each rule, the positions of all those that are stronger, from the weakest up.
+  pub readonly stronger: List<List<Int>>,
+}
 
 pub fn Rulebook.new(rules: [Rule]) -> Rulebook fails RuleError {
+  replaces = replacements(rules)
+  weakest_first = replaces.reverse_toposort() catch cycle {
+    fail :cycle(cycle.nodes.map(position => rules[position].label))
+  }
+
+  var stronger = List.filled(rules.size, List<Int>())
+  for position in weakest_first {
+    for weaker, is_reached in replaces.reached([position]) {
+      if is_reached and weaker != position { stronger[weaker].push(position) }
+    }
+  }
+
+  Rulebook { rules, stronger }
+}
+
+// Returns a graph with an edge from each rule to those that it names as weaker.
+fn replacements(rules: [Rule]) -> graph.Graph fails RuleError {
   var positions = Map<Text, Int>()
   for position, rule in rules {
     // Nothing would say whether the label needs both of its rules, or either.
@@ -85,5 +114,7 @@ pub fn Rulebook.new(rules: [Rule]) -> Rulebook fails RuleError {
     positions[rule.label] = position
   }
 
-  Rulebook { rules }
+  graph.Graph.of_lists(rules.map(rule => rule.replaces.map(weaker => {
+    positions.get(weaker) else fail RuleError.unknown_label(rule.label, weaker)
+  })))
 }

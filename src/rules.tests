@@ -38,3 +38,21 @@ test "a label has one rule" {
   rule = Rule { label: "plain", conditions: [] }
   expect Rulebook([rule, rule]) fails :repeated_label("plain")
 }
+
+fn replacing(label: Str, replaces: List<Text>) -> Rule { Rule { label, conditions: [], replaces } }
+
+test "a label is stronger than all that's below it" {
+  rulebook = Rulebook([
+    replacing("gold", ["silver"]),
+    replacing("bronze", []),
+    replacing("silver", ["bronze"]),
+  ])
+
+  expect rulebook.stronger == [[], [2, 0], [0]]
+}
+
+test "a label can only replace another that exists and is weaker" {
+  expect Rulebook([replacing("gold", ["sliver"])]) fails :unknown_label("gold", "sliver")
+  expect Rulebook([replacing("gold", ["gold"])]) fails :cycle(["gold"])
+  expect Rulebook([replacing("a", ["b"]), replacing("b", ["a"])]) fails :cycle(["a", "b"])
+}

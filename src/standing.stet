@@ -1,0 +1,49 @@
+// Turns the verdicts on single conditions into a verdict on a label.
+//
+// For any one set of proportions, a label holds if its conditions are met and those of no stronger
+// label are. Its verdict says whether that's so for all of the possible proportions, or for none.
+
+import ./composition { Composition }
+import ./joint { Demand }
+import ./rules { Verdict }
+
+// How a label's own conditions stand, whatever may replace it. `open` has those that are uncertain
+// by themselves.
+pub data Standing { verdict: Verdict, open: List<Demand> }
+
+pub fn Standing.new(
+  product: Composition,
+  verdicts: [Verdict],
+  take open: List<Demand>,
+) -> Standing {
+  if verdicts.all(each => each == :earned) { return Standing { verdict: :earned, open } }
+
+  is_impossible =
+    verdicts.has(:ruled_out) or (open.size > 1 and joint.find_batch(product, open) is none)
+
+  Standing { verdict: if is_impossible { :ruled_out } else { :uncertain }, open }
+}
+
+// Returns the verdict on one label, given the positions of those that are stronger.
+pub fn verdict(
+  product: Composition,
+  standings: [Standing],
+  label: Int,
+  stronger: [Int],
+) -> Verdict {
+  own = standings[label]
+  is_replaced = stronger.any(at => standings[at].verdict == :earned)
+  if own.verdict == :ruled_out or is_replaced { return :ruled_out }
+  if stronger.all(at => standings[at].verdict == :ruled_out) { return own.verdict }
+
+  rivals = stronger.filter(at => standings[at].verdict == :uncertain).map(at => standings[at].open)
+  if can_avoid(product, own.open, rivals) { :uncertain } else { :ruled_out }
+}
+
+// Returns whether some batch meets the demands while it misses a condition of each rival. A rival
+// only adds a demand once a batch has met it, which keeps the search small.
+fn can_avoid(product: Composition, demands: [Demand], rivals: [List<Demand>]) -> Bool {
+  batch = joint.find_batch(product, demands) else return false
+  rival = rivals.first_where(each => each.all(demand => demand.is_met_by(batch))) else return true
+  rival.any(demand => can_avoid(product, demands + [demand.opposite()], rivals))
+}
