@@ -6,8 +6,10 @@ pub module
 import ./src/assessment
 import ./src/catalog
 import ./src/composition { Composition }
+import ./src/contributors
 import ./src/interval
 import ./src/ratio
+import ./src/routes
 import ./src/rules
 import ./src/shares
 
@@ -37,11 +39,18 @@ pub type Verdict = rules.Verdict
 pub type Assessment = assessment.Assessment
 pub type Outcome = assessment.Outcome
 pub type Finding = assessment.Finding
+pub type Contributor = contributors.Contributor
+pub type Route = routes.Route
+pub type Detail = contributors.Detail
 
 // Decides each of the rulebook's labels for one of the catalog's mixtures or ingredients.
-pub fn assess(products: Catalog, product: Str, rulebook: Rulebook) -> Assessment
-    fails UnknownProduct | UndeclaredAttribute {
-  assessment.assess(products, product, rulebook)
+pub fn assess(
+  products: Catalog,
+  product: Str,
+  rulebook: Rulebook,
+  detail: Detail = Detail {},
+) -> Assessment fails UnknownProduct | UndeclaredAttribute {
+  assessment.assess(products, product, rulebook, detail)
 }
 
 // Returns n hundredths.

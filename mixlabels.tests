@@ -117,3 +117,18 @@ test "a label that's replaced whenever it's met is ruled out" {
   expect report.labels(:ruled_out) == ["weak"] and report.labels(:uncertain) == ["strong"]
   expect report.strongest_certain().is_empty()
 }
+
+test "a finding lists its largest contributors and their routes, and counts the rest" {
+  inner = mix("inner", [("a", 80, 80), ("c", 20, 20)])
+  top = mix("top", [("a", 10, 10), ("inner", 50, 50), ("b", 40, 40)])
+  total = Total.weighted([("a", whole(2)), ("b", whole(1))])
+  rulebook = Rulebook([Rule { label: "label", conditions: [total.at_least(whole(1))] }])
+  report = assess(abc([top, inner]), "top", rulebook, Detail { contributors: 1, routes: 1 })
+
+  finding = report.outcomes[0].findings[0]
+  expect "{finding.total}" == "7/5" and finding.contributor_count == 2
+  [largest] = finding.contributors else panic("one contributor was asked for")
+  expect "{largest.ingredient} {largest.share} {largest.amount} {largest.route_count}"
+    == "a 1/2 1 2"
+  expect largest.routes.map(route => route.path.join(" ")) == ["top inner a"]
+}

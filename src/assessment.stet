@@ -2,13 +2,21 @@
 
 import ./catalog { Catalog }
 import ./composition { Composition, UnknownProduct }
+import ./contributors { Contributor, Detail, Explainer }
 import ./interval { Interval }
 import ./joint { Demand }
 import ./rules { Condition, Rule, Rulebook, Verdict }
 import ./standing { Standing }
 
 // How a product stands against one condition, taken by itself.
-pub data Finding { condition: Condition, total: Interval, verdict: Verdict }
+pub data Finding {
+  condition: Condition,
+  total: Interval,
+  verdict: Verdict,
+  // The ingredients that can move the total most, and how many move it at all.
+  contributors: List<Contributor>,
+  contributor_count: Size,
+}
 
 pub data Outcome {
   label: Text,
@@ -55,11 +63,16 @@ pub UndeclaredAttribute is Shown {
   }
 }
 
-pub fn assess(products: Catalog, product: Str, rulebook: Rulebook) -> Assessment
-    fails UnknownProduct | UndeclaredAttribute {
+pub fn assess(
+  products: Catalog,
+  product: Str,
+  rulebook: Rulebook,
+  detail: Detail = Detail {},
+) -> Assessment fails UnknownProduct | UndeclaredAttribute {
   check_attributes(products, rulebook)
   nested = Composition(products, product)
-  examined = rulebook.rules.map(rule => examine(products, nested, rule))
+  explainer = Explainer(nested, detail)
+  examined = rulebook.rules.map(rule => examine(products, nested, explainer, rule))
   standings = examined.map(each => each.standing)
 
   outcomes = List.filled_by(rulebook.rules.size, index => {
@@ -79,15 +92,21 @@ pub fn assess(products: Catalog, product: Str, rulebook: Rulebook) -> Assessment
 
 data Examined { findings: List<Finding>, standing: Standing }
 
-fn examine(products: Catalog, product: Composition, rule: Rule) -> Examined {
+fn examine(products: Catalog, product: Composition, explainer: Explainer, rule: Rule) -> Examined {
   ingredients = product.names[..product.ingredient_count]
   var findings = List<Finding>(), open = List<Demand>()
   for condition in rule.conditions {
     weights = ingredients.map(name => condition.total.weight_of(products.ingredients[name]))
     total = product.total(weights)
     verdict = condition.verdict(total)
-    findings.push(Finding { condition, total, verdict })
     if verdict == :uncertain { open.push(Demand(condition, weights)) }
+    findings.push(Finding {
+      condition,
+      total,
+      verdict,
+      contributors: explainer.contributors(product, weights),
+      contributor_count: weights.count(weight => weight.sign() != 0),
+    })
   }
 
   Examined { standing: Standing(product, findings.map(each => each.verdict), open), findings }

@@ -21,6 +21,11 @@ pub fn Interval.mul(self, other: Interval) -> Interval {
   Interval { low: @low.mul(other.low), high: @high.mul(other.high) }
 }
 
+pub fn Interval.times(self, factor: Ratio) -> Interval {
+  (a, b) = (@low.mul(factor), @high.mul(factor))
+  if factor.sign() >= 0 { Interval { low: a, high: b } } else { Interval { low: b, high: a } }
+}
+
 pub Interval is Shown {
   fn text(self) -> Text {
     if @is_exact() { "{@low}" } else { "{@low} to {@high}" }
