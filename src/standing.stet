@@ -45,5 +45,7 @@ pub fn verdict(
 fn can_avoid(product: Composition, demands: [Demand], rivals: [List<Demand>]) -> Bool {
   batch = joint.find_batch(product, demands) else return false
   rival = rivals.first_where(each => each.all(demand => demand.is_met_by(batch))) else return true
+
+  // allow(may-not-terminate): no later batch meets this rival, so each level has one fewer left.
   rival.any(demand => can_avoid(product, demands + [demand.opposite()], rivals))
 }
