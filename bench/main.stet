@@ -1,0 +1,100 @@
+// Assesses a large product of a given shape and size, and prints its verdicts.
+
+import mixlabels {
+  Catalog, Condition, Ingredient, Mixture, Part, Rule, Rulebook, Total, fraction, percent, whole,
+}
+import random
+
+// - wide: one mixture with `size` ranged parts.
+// - deep: `size` mixtures, each inside the next, that each add an ingredient.
+// - shared: `size` mixtures in ten layers, each with ten parts from the layer below.
+// - tiers: a small product, and `size` uncertain labels that each replace the one before.
+// - conditions: a small product, and a label with `size` uncertain conditions.
+type Shape = wide | deep | shared | tiers | conditions
+
+const attribute_count = 40
+
+fn attribute(index: Int) -> Text { "attribute {index}" }
+
+fn ingredients(count: Size) -> List<Ingredient> {
+  var rng = random.new(1)
+  List.filled_by(count, index => Ingredient {
+    name: "0.{index}",
+    attributes: List.filled_by(attribute_count, at => (attribute(at), percent(rng.below(101)))),
+  })
+}
+
+// A mixture whose parts each range from half of an equal share to twice that.
+fn loose_mixture(name: Str, parts: [Text]) -> Mixture {
+  (low, high) = (fraction(1, 2 * parts.size), fraction(2, parts.size))
+  Mixture { name, parts: parts.map(part => Part.between(part, low, high)) }
+}
+
+fn layer(level: Int, width: Size) -> List<Text> { List.filled_by(width, at => "{level}.{at}") }
+
+fn deep(size: Size) -> List<Mixture> {
+  List.filled_by(size, index => {
+    inner = if index == 0 { "0.0" } else { "{index}.0" }
+    name = if index == size - 1 { "top" } else { "{index + 1}.0" }
+    Mixture { name, parts: [Part.between("0.{index}", percent(1), percent(3)), Part.rest(inner)] }
+  })
+}
+
+fn shared(width: Size) -> List<Mixture> {
+  var rng = random.new(2), mixtures: List<Mixture> = [loose_mixture("top", layer(10, width))]
+  for level in 1..=10 {
+    for name in layer(level, width) {
+      mixtures.push(loose_mixture(name, List.filled_by(10, _ => "{level - 1}.{rng.below(width)}")))
+    }
+  }
+
+  mixtures
+}
+
+fn catalog_for(shape: Shape, size: Size) -> Catalog {
+  (count, mixtures) = match shape {
+    :wide => (size, List.filled(1, loose_mixture("top", layer(0, size))))
+    :deep => (size, deep(size))
+    :shared => (size / 10, shared(size / 10))
+    :tiers | :conditions => (100, List.filled(1, loose_mixture("top", layer(0, 100))))
+  }
+
+  attributes = List.filled_by(attribute_count, index => attribute(index))
+  Catalog(attributes.map(name => name[..]), ingredients(count), mixtures)
+}
+
+fn over_half(index: Int) -> Condition { Total.of(attribute(index)).more_than(percent(50)) }
+
+fn rules_for(shape: Shape, size: Size) -> List<Rule> {
+  first = Total.of(attribute(0))
+  match shape {
+    :tiers => List.filled_by(size, index => Rule {
+      label: "{index}",
+      conditions: [first.at_least(percent(45).add(fraction(index, 10 * size)))],
+      replaces: if index == 0 { [] } else { ["{index - 1}"] },
+    })
+    :conditions => [Rule { label: "all", conditions: List.filled_by(size, at => over_half(at)) }]
+    :wide | :deep | :shared => [
+      Rule { label: "some", conditions: [first.more_than(whole(0))] },
+      Rule { label: "pure", conditions: [first.at_least(whole(1))] },
+      Rule { label: "half", conditions: [over_half(1)] },
+      Rule { label: "both", conditions: [over_half(1), over_half(2)], replaces: ["half"] },
+    ]
+  }
+}
+
+fn main() -> u8 {
+  words = Env.args().map(word => word.utf8_lossy())
+  if words is [name, digits]
+      and Shape.from_name(name) is some(shape)
+      and digits.to_int() is some(size)
+      and size >= 20 {
+    report = mixlabels.assess(catalog_for(shape, size), "top", Rulebook(rules_for(shape, size)))
+    counts = mixlabels.Verdict.all.map(verdict => "{report.labels(verdict).size} {verdict.name}")
+    Console.print(counts.join(", "))
+    return 0
+  }
+
+  Log.line("usage: bench wide|deep|shared|tiers|conditions SIZE, with a size of 20 or more")
+  2
+}

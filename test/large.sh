@@ -1,0 +1,19 @@
+#!/bin/sh
+# Assesses large products of each shape with the built benchmark.
+set -e
+
+stet build bench/main.stet -o tmp/bench > /dev/null
+
+check() {
+  found=$(tmp/bench "$1" "$2")
+  if [ "$found" != "$3" ]; then
+    echo "$1 $2: expected '$3', but found '$found'"
+    exit 1
+  fi
+}
+
+check wide 10000 "1 earned, 1 ruled_out, 2 uncertain"
+check deep 3000 "1 earned, 1 ruled_out, 2 uncertain"
+check shared 1000 "1 earned, 1 ruled_out, 2 uncertain"
+check tiers 300 "0 earned, 0 ruled_out, 300 uncertain"
+check conditions 30 "0 earned, 0 ruled_out, 1 uncertain"
