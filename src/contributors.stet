@@ -28,7 +28,7 @@ pub type Explainer { shares: List<Interval>, routes: Routes, limit: Size }
 
 pub fn Explainer.new(product: Composition, detail: Detail) -> Explainer {
   Explainer {
-    shares: shares.of_nodes(product),
+    shares: shares.of_ingredients(product),
     routes: Routes(product, detail.routes),
     limit: detail.contributors,
   }

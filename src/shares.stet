@@ -1,4 +1,5 @@
-// Flattens a composition: the share of the product that each node has, over all of its routes.
+// Flattens a composition: the share of the product that each ingredient has, over all of its
+// routes.
 
 import big { Integer }
 
@@ -7,24 +8,48 @@ import ./interval { Interval }
 import ./ratio { Ratio, whole }
 import ./recipe { Limits, Recipe }
 
-// Returns the least and the greatest share of each node. Some proportions reach each end.
-pub fn of_nodes(composition: Composition) -> List<Interval> {
+// Returns the least and the greatest share of each ingredient. Some proportions reach each end.
+pub fn of_ingredients(composition: Composition) -> List<Interval> {
   var shares = List.filled(composition.names.size, Interval.exactly(whole(0)))
   shares[composition.product()] = Interval.exactly(whole(1))
+  methods = plan(composition)
   for node in reverse 0..composition.product() {
-    portions = composition.places[node].map(place => {
-      shares[place.mixture].mul(composition.link_at(place).proportion)
-    })
-
-    // Two portions that both vary may not be able to reach their ends together.
-    if portions.count(portion => not portion.is_exact()) > 1 {
-      shares[node] = combined_share(composition, node)
-    } else {
-      for portion in portions { shares[node] = shares[node].add(portion) }
+    match methods[node] {
+      :not_needed => {}
+      :combine => shares[node] = combined_share(composition, node)
+      :add_up => for place in composition.places[node] {
+        portion = shares[place.mixture].mul(composition.link_at(place).proportion)
+        shares[node] = shares[node].add(portion)
+      }
     }
   }
 
+  shares.truncate(composition.ingredient_count)
   shares
+}
+
+// A node's share is the sum of the portions that it has through each mixture that uses it. If two
+// of those vary, they may not be able to reach their ends together, which takes a slower method.
+type Method = add_up | combine | not_needed
+
+fn plan(composition: Composition) -> List<Method> {
+  var varying_portions = List.filled(composition.names.size, 0)
+  for node in reverse 0..composition.product() {
+    varying_portions[node] = composition.places[node].count(place => {
+      varying_portions[place.mixture] > 0 or not composition.link_at(place).proportion.is_exact()
+    })
+  }
+
+  // A mixture's own share is only needed to add up that of one of its parts.
+  var methods = List<Method>()
+  for node, count in varying_portions {
+    is_needed = node < composition.ingredient_count
+      or composition.blend_at(node).links.any(link => methods[link.node] == :add_up)
+
+    methods.push(if not is_needed { :not_needed } else if count > 1 { :combine } else { :add_up })
+  }
+
+  methods
 }
 
 // How much of the target a unit of one of a mixture's parts can hold.

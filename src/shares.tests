@@ -4,7 +4,7 @@ import ./helpers { Sketch, abc, mix, percents }
 fn share_of(mixtures: [Mixture], name: Str) -> Interval {
   composition = Composition(abc(mixtures), "top")
   node = composition.names.find_where(each => each == name) else return percents(0, 0)
-  of_nodes(composition)[node]
+  of_ingredients(composition)[node]
 }
 
 test "routes that vary against each other combine into an exact share" {
@@ -17,7 +17,7 @@ test "routes that vary against each other combine into an exact share" {
 
 test "each share's ends are the extremes over all proportions" (sketch: Sketch) {
   versions = helpers.exact_versions(sketch.mixtures())
-  for name in ["a", "b", "c", "inner", "middle"] {
+  for name in helpers.basics {
     expect share_of(sketch.mixtures(), name)
       == helpers.span(versions.map(version => helpers.plain_share(version, "top", name)))
   }
