@@ -16,6 +16,7 @@ import ./src/shares
 // Numbers.
 pub type Ratio = ratio.Ratio
 pub type Interval = interval.Interval
+pub type Fraction = ratio.Fraction  // Only claims use this.
 
 // What things are made of.
 pub type Ingredient = catalog.Ingredient

@@ -1,6 +1,6 @@
 // A number that's only known to lie between two others.
 
-import ./ratio { Ratio }
+import ./ratio { Fraction, Ratio }
 
 // Both ends are included, and they're equal if the number is known exactly.
 pub data Interval { low: Ratio, high: Ratio }
@@ -8,6 +8,10 @@ pub data Interval { low: Ratio, high: Ratio }
 pub fn Interval.exactly(value: Ratio) -> Interval { Interval { low: value, high: value } }
 
 pub fn Interval.is_exact(self) -> Bool { @low == @high }
+
+pub spec fn Interval.has(self, value: Fraction) -> Bool {
+  value.bottom > 0 and @low.is_at_most(value) and @high.is_at_least(value)
+}
 
 // The sum of two numbers that vary independently.
 pub fn Interval.add(self, other: Interval) -> Interval {

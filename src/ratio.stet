@@ -9,6 +9,21 @@ pub type Ratio { pub readonly numerator: Integer, pub readonly denominator: Inte
 
 pub Ratio is Equal
 
+// Any fraction, for claims. It only has a meaning if its bottom is positive.
+pub spec data Fraction { top: Int, bottom: Int }
+
+pub spec fn Ratio.equals(self, top: Int, bottom: Int) -> Bool {
+  @numerator.value() * bottom == top * @denominator.value()
+}
+
+pub spec fn Ratio.is_at_most(self, other: Fraction) -> Bool {
+  @numerator.value() * other.bottom <= other.top * @denominator.value()
+}
+
+pub spec fn Ratio.is_at_least(self, other: Fraction) -> Bool {
+  @numerator.value() * other.bottom >= other.top * @denominator.value()
+}
+
 // Returns n hundredths.
 pub fn percent(n: Int) -> Ratio { fraction(n, 100) }
 
@@ -22,6 +37,8 @@ pub fn fraction(numerator: Int, denominator: Int) -> Ratio {
 
 pub fn Ratio.new(numerator: Integer, denominator: Integer) -> Ratio {
   require denominator.sign() > 0
+
+  claim result.equals(numerator.value(), denominator.value())
 
   common = gcd(numerator, denominator)
   Ratio { numerator: divide(numerator, common), denominator: divide(denominator, common) }
@@ -119,6 +136,11 @@ pub Ratio is Shown {
 pub data Scaled { numerators: List<Integer>, denominator: Integer }
 
 pub fn over_one_denominator(ratios: [Ratio]) -> Scaled {
+  claim result.denominator.value() > 0 and result.numerators.size == ratios.size
+  claim every at in 0..ratios.size {
+    ratios[at].equals(result.numerators[at].value(), result.denominator.value())
+  }
+
   var denominator = Integer.from_int(1)
   for ratio in ratios { denominator = lcm(denominator, ratio.denominator) }
 
@@ -127,12 +149,18 @@ pub fn over_one_denominator(ratios: [Ratio]) -> Scaled {
 }
 
 // Returns the least common multiple of two positive numbers.
-pub fn lcm(a: Integer, b: Integer) -> Integer { a.mul(divide(b, gcd(a, b))) }
+pub fn lcm(a: Integer, b: Integer) -> Integer {
+  claim if a.value() > 0 and b.value() > 0 { result.value() > 0 }
+
+  a.mul(divide(b, gcd(a, b)))
+}
 
 fn gcd(a: Integer, b: Integer) -> Integer { a.magnitude.gcd(b.magnitude).to_integer() }
 
 // Divides a number by one of its factors.
 pub fn divide(number: Integer, factor: Integer) -> Integer {
+  claim result.value() * factor.value() == number.value()
+
   division = number.div_rem_truncated(factor) else panic("a factor isn't zero")
   if not division.remainder.is_zero() { panic("a factor leaves no remainder") }
   division.quotient

@@ -3,7 +3,7 @@
 import graph
 
 import ./interval { Interval }
-import ./ratio { Ratio, whole }
+import ./ratio { Fraction, Ratio, whole }
 
 // A weighted sum over a product's basic ingredients. Each adds its share of the product, times
 // each of these attributes of it, times that attribute's weight.
@@ -47,10 +47,26 @@ pub fn Total.less_than(self, threshold: Ratio) -> Condition {
 pub type Verdict = earned | ruled_out | uncertain
 
 pub fn Condition.verdict(self, total: Interval) -> Verdict {
+  claim every value: Fraction {
+    if total.has(value) and result != :uncertain { @holds_at(value) == (result == :earned) }
+  }
+
+  claim if total.is_exact() { result != :uncertain }
+
   match (@is_met_by(total.low), @is_met_by(total.high)) {
     (true, true) => :earned
     (false, false) => :ruled_out
     else => :uncertain
+  }
+}
+
+// Whether a total meets the condition.
+pub spec fn Condition.holds_at(self, value: Fraction) -> Bool {
+  match @comparison {
+    :at_least => @threshold.is_at_most(value)
+    :more_than => not @threshold.is_at_least(value)
+    :at_most => @threshold.is_at_least(value)
+    :less_than => not @threshold.is_at_most(value)
   }
 }
 

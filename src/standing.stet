@@ -16,6 +16,9 @@ pub fn Standing.new(
   verdicts: [Verdict],
   take open: List<Demand>,
 ) -> Standing {
+  claim (result.verdict == :earned) == verdicts.all(each => each == :earned)
+  claim if verdicts.has(:ruled_out) { result.verdict == :ruled_out }
+
   if verdicts.all(each => each == :earned) { return Standing { verdict: :earned, open } }
 
   is_impossible =
@@ -31,6 +34,12 @@ pub fn verdict(
   label: Int,
   stronger: [Int],
 ) -> Verdict {
+  require stronger.all(at => 0 <= at < standings.size)
+
+  claim (result == :earned)
+    == (standings[label].verdict == :earned
+      and every at in stronger { standings[at].verdict == :ruled_out })
+
   own = standings[label]
   is_replaced = stronger.any(at => standings[at].verdict == :earned)
   if own.verdict == :ruled_out or is_replaced { return :ruled_out }
