@@ -4,13 +4,15 @@
 // out, so the product is last. What a unit of a node is worth is kept as a numerator over that
 // node's fixed denominator, so that a pass over the graph never has to reduce a fraction.
 
+part proofs/composition
+
 import big { Integer }
 import graph
 
 import ./catalog { Catalog, Part }
 import ./interval { Interval }
-import ./ratio { Ratio }
-import ./recipe { Limits, Recipe }
+import ./ratio { Fraction, Ratio }
+import ./recipe { Limits, Pour, Recipe, worth }
 
 // One part of a mixture. `scale` brings that node's numerator to the denominator that all of the
 // mixture's parts share.
@@ -32,6 +34,43 @@ pub type Composition {
   // Where each node is used.
   pub readonly places: List<List<Place>>,
 }
+  claim @names.size == @denominators.size
+    and are_consistent(@blends, @denominators, @ingredient_count)
+
+// One choice of proportions for every mixture, and the weighted total that each node then has,
+// which is `totals[node] / unit`.
+pub spec data Scenario { pours: List<Pour>, totals: List<Int>, unit: Int }
+
+// The product's total.
+pub spec fn Scenario.total(self) -> Fraction {
+  Fraction { top: @totals.last() else 0, bottom: @unit }
+}
+
+// Whether a scenario can happen. An ingredient's total is its weight, and a mixture's is the mean
+// of its parts' totals, in proportions that are within their ranges and make up the whole.
+pub spec fn Composition.allows(self, scenario: Scenario, weights: [Ratio]) -> Bool {
+  Scenario { pours, totals, unit } = scenario
+  unit > 0
+    and weights.size == @ingredient_count
+    and pours.size == @blends.size
+    and totals.size == @ingredient_count + @blends.size
+    and (every node in 0..weights.size { weights[node].equals(totals[node], unit) })
+    and every at in 0..@blends.size {
+      @blends[at].gives(pours[at], totals, totals[@ingredient_count + at])
+    }
+}
+
+spec fn Blend.gives(self, pour: Pour, totals: [Int], total: Int) -> Bool {
+  part_totals = @links.map(link => totals.get(link.node) else 0)
+  pour.size > 0
+    and pour.amounts.size == @links.size
+    and pour.amounts.sum() == pour.size
+    and total * pour.size == worth(pour.amounts, part_totals, @links.size)
+    and every at in 0..@links.size {
+      pour.amounts[at] >= 0
+        and @links[at].proportion.has(Fraction { top: pour.amounts[at], bottom: pour.size })
+    }
+}
 
 pub data UnknownProduct { name: Text }
 
@@ -46,22 +85,34 @@ pub fn Composition.new(catalog: Catalog, product: Str) -> Composition fails Unkn
 
   var denominators = List.filled(ingredient_count, Integer.from_int(1)), blends = List<Blend>()
   for name in names[ingredient_count..] {
-    parts = catalog.mixtures[name]
-    var common = Integer.from_int(1)
-    for part in parts { common = ratio.lcm(common, denominators[nodes[part.name]]) }
+    invariant are_consistent(blends, denominators, ingredient_count)
 
-    links = parts.map(part => {
-      node = nodes[part.name]
-      Link { node, proportion: part.proportion, scale: ratio.divide(common, denominators[node]) }
-    })
-
-    amounts = recipe_of(parts)
-    denominators.push(common.mul(amounts.whole))
-    blends.push(Blend { links, recipe: amounts, total: recipe.sum_of(amounts.parts) })
+    (blend, denominator) = blend_of(catalog.mixtures[name], nodes, denominators)
+    blends.push(blend)
+    denominators.push(denominator)
   }
 
   places = places_in(blends, ingredient_count)
   Composition { names, denominators, ingredient_count, blends, places }
+}
+
+// Returns a mixture's node and its denominator, given the denominators of the nodes before it.
+fn blend_of(parts: [Part], nodes: Map<Text, Int>, denominators: [Integer]) -> (Blend, Integer) {
+  claim if every each in denominators { each.value() > 0 } {
+    result.0.fits(denominators, result.1.value())
+  }
+
+  var common = Integer.from_int(1)
+  for part in parts { common = ratio.lcm(common, denominators[nodes[part.name]]) }
+
+  links = parts.map(part => {
+    node = nodes[part.name]
+    Link { node, proportion: part.proportion, scale: ratio.divide(common, denominators[node]) }
+  })
+
+  amounts = recipe_of(parts)
+  denominator = common.mul(amounts.whole)
+  (Blend { links, total: recipe.sum_of(amounts.parts), recipe: amounts }, denominator)
 }
 
 fn places_in(blends: [Blend], ingredient_count: Size) -> List<List<Place>> {
@@ -91,6 +142,11 @@ fn contents(catalog: Catalog, product: Str) -> List<Text> fails UnknownProduct {
 }
 
 fn recipe_of(parts: [Part]) -> Recipe {
+  claim result.whole.value() > 0 and result.parts.size == parts.size
+  claim every at in 0..parts.size {
+    is_same_range(parts[at].proportion, result.parts[at], result.whole.value())
+  }
+
   ends = parts.map(part => part.proportion.low) + parts.map(part => part.proportion.high)
   scaled = ratio.over_one_denominator(ends)
   limits = List.filled_by(parts.size, index => {
@@ -114,13 +170,27 @@ pub fn Composition.link_at(self, place: Place) -> read Link {
 pub fn Composition.total(self, weights: [Ratio]) -> Interval {
   require weights.size == @ingredient_count
 
-  Interval { low: @least_total(weights), high: @least_total(weights.map(each => each.neg())).neg() }
-}
+  claim every scenario: Scenario {
+    if @allows(scenario, weights) { result.has(scenario.total()) }
+  }
 
-fn Composition.least_total(self, weights: [Ratio]) -> Ratio {
   scaled = ratio.over_one_denominator(weights)
-  least = @least_values(scaled.numerators)[@product()]
-  Ratio.new(least, scaled.denominator.mul(@denominators[@product()]))
+  denominator = scaled.denominator.mul(@denominators[@product()])
+  lows = @least_values(scaled.numerators)
+  negated_highs = @least_values(scaled.numerators.map(each => each.neg()))
+  low = Ratio(lows[@product()], denominator)
+  high = Ratio(negated_highs[@product()].neg(), denominator)
+
+  prove every scenario: Scenario {
+    if @allows(scenario, weights) {
+      low.is_at_most(scenario.total()) and high.is_at_least(scenario.total())
+    }
+  } by {
+    floor_holds(self, scenario, weights, lows, scaled.denominator.value(), @product())
+    floor_holds(self, scenario, weights, negated_highs, -scaled.denominator.value(), @product())
+  }
+
+  Interval { low, high }
 }
 
 // Returns the amount of each ingredient in a batch of the product whose weighted total is least.
@@ -149,9 +219,26 @@ pub fn Composition.cheapest_batch(self, weights: [Integer]) -> List<Integer> {
 // Returns the least that a unit of each node can be worth. No share is negative, so a mixture is
 // worth least when each of its parts is, even if another mixture contains that part too.
 fn Composition.least_values(self, weights: [Integer]) -> List<Integer> {
+  require weights.size == @ingredient_count
+
+  claim result.size == @names.size and result[..weights.size] == weights
+  claim are_floors(@blends, result, @ingredient_count, @blends.size)
+
   var values = copy weights
-  for blend in @blends { values.push(blend.recipe.least(blend.part_values(values))) }
+  for index, blend in @blends {
+    invariant values.size == weights.size + index and values[..weights.size] == weights
+    invariant are_floors(@blends, values, @ingredient_count, index)
+
+    values.push(blend.least(values))
+  }
+
   values
+}
+
+fn Blend.least(self, values: [Integer]) -> Integer {
+  claim @has_floor(values, result.value())
+
+  @recipe.least(@part_values(values))
 }
 
 fn Blend.part_values(self, values: [Integer]) -> List<Integer> {
