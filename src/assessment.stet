@@ -1,10 +1,11 @@
 // Applies a rulebook to a product, and reports on each label.
 
 import ./catalog { Catalog }
-import ./composition { Composition, UnknownProduct }
+import ./composition { Composition, Scenario, UnknownProduct }
 import ./contributors { Contributor, Detail, Explainer }
 import ./interval { Interval }
 import ./joint { Demand }
+import ./ratio { Ratio }
 import ./rules { Condition, Rule, Rulebook, Verdict }
 import ./standing { Standing }
 
@@ -69,6 +70,19 @@ pub fn assess(
   rulebook: Rulebook,
   detail: Detail = Detail {},
 ) -> Assessment fails UnknownProduct | UndeclaredAttribute {
+  claim if succeeds { result.outcomes.size == rulebook.rules.size }
+
+  // An earned label has earned each of its conditions, and no stronger label is earned with it.
+  claim if succeeds {
+    every index, outcome in result.outcomes {
+      if outcome.verdict == :earned {
+        outcome.findings.all(each => each.verdict == :earned)
+          and outcome.findings.map(each => each.condition) == rulebook.rules[index].conditions
+          and every at in rulebook.stronger[index] { result.outcomes[at].verdict != :earned }
+      }
+    }
+  }
+
   check_attributes(products, rulebook)
   nested = Composition(products, product)
   explainer = Explainer(nested, detail)
@@ -93,23 +107,44 @@ pub fn assess(
 data Examined { findings: List<Finding>, standing: Standing }
 
 fn examine(products: Catalog, product: Composition, explainer: Explainer, rule: Rule) -> Examined {
+  claim result.findings.map(each => each.condition) == rule.conditions
+  claim (result.standing.verdict == :earned) == result.findings.all(each => each.verdict == :earned)
+
   ingredients = product.names[..product.ingredient_count]
   var findings = List<Finding>(), open = List<Demand>()
   for condition in rule.conditions {
     weights = ingredients.map(name => condition.total.weight_of(products.ingredients[name]))
-    total = product.total(weights)
-    verdict = condition.verdict(total)
-    if verdict == :uncertain { open.push(Demand(condition, weights)) }
-    findings.push(Finding {
-      condition,
-      total,
-      verdict,
-      contributors: explainer.contributors(product, weights),
-      contributor_count: weights.count(weight => weight.sign() != 0),
-    })
+    finding = measure(product, explainer, condition, weights)
+    if finding.verdict == :uncertain { open.push(Demand(condition, weights)) }
+    findings.push(finding)
   }
 
   Examined { standing: Standing(product, findings.map(each => each.verdict), open), findings }
+}
+
+fn measure(
+  product: Composition,
+  explainer: Explainer,
+  condition: Condition,
+  weights: [Ratio],
+) -> Finding {
+  // No proportions within the ranges contradict a verdict of earned or ruled out.
+  claim every scenario: Scenario {
+    if product.allows(scenario, weights) and result.verdict != :uncertain {
+      condition.holds_at(scenario.total()) == (result.verdict == :earned)
+    }
+  }
+
+  claim result.condition == condition
+
+  total = product.total(weights)
+  Finding {
+    condition,
+    total,
+    verdict: condition.verdict(total),
+    contributors: explainer.contributors(product, weights),
+    contributor_count: weights.count(weight => weight.sign() != 0),
+  }
 }
 
 fn labels_standing_at(
