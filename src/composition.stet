@@ -225,12 +225,7 @@ fn Composition.least_values(self, weights: [Integer]) -> List<Integer> {
   claim are_floors(@blends, result, @ingredient_count, @blends.size)
 
   var values = copy weights
-  for index, blend in @blends {
-    invariant values.size == weights.size + index and values[..weights.size] == weights
-    invariant are_floors(@blends, values, @ingredient_count, index)
-
-    values.push(blend.least(values))
-  }
+  for blend in @blends { values.push(blend.least(values)) }
 
   values
 }

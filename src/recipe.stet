@@ -121,7 +121,6 @@ proof fn bound_is_low(recipe: Recipe, values: [Int], marginal: Int, pour: Pour, 
     excess = values[count - 1] - marginal
     part = recipe.parts[count - 1]
     poured = pour.amounts[count - 1] * recipe.whole.value()
-    prove pour.amounts[..count].sum() == pour.amounts[..count - 1].sum() + pour.amounts[count - 1]
     if excess < 0 {
       mul_monotonic(poured, part.high.value() * pour.size, -excess)
     } else {

@@ -95,6 +95,7 @@ proof fn floor_holds(
   }
 }
 
+// One step of that: a mixture keeps the bound if all of the nodes before it do.
 proof fn mixture_keeps_floor(
   blend: Blend,
   pour: Pour,
@@ -121,44 +122,16 @@ proof fn mixture_keeps_floor(
   count = blend.links.size
   floors = blend.scaled(values)
   part_totals = blend.links.map(link => totals.get(link.node) else 0)
-  prove every at in 0..count {
-    blend.recipe.parts[at].low.value() * pour.size <= pour.amounts[at] * whole
-      and pour.amounts[at] * whole <= blend.recipe.parts[at].high.value() * pour.size
-  } by {
-    within_limits(
-      blend.links[at].proportion,
-      blend.recipe.parts[at],
-      whole,
-      pour.amounts[at],
-      pour.size,
-    )
-  }
 
   prove blend.recipe.allows(pour)
   prove every at in 0..count {
     floors[at] * (whole * unit) <= part_totals[at] * (factor * denominator)
-  } by {
-    link = blend.links[at]
-    mul_monotonic(
-      values[link.node].value() * unit,
-      factor * totals[link.node] * denominators[link.node].value(),
-      whole * link.scale.value(),
-    )
   }
 
   worth_grows(pour.amounts, floors, whole * unit, part_totals, factor * denominator, count)
-  mul_monotonic(floor * pour.size, whole * worth(pour.amounts, floors, count), unit)
-  prove floor * unit * pour.size <= factor * total * denominator * pour.size
 }
 
-proof fn within_limits(proportion: Interval, limits: Limits, whole: Int, amount: Int, size: Int) {
-  require whole > 0,
-    is_same_range(proportion, limits, whole),
-    proportion.has(Fraction { top: amount, bottom: size })
-
-  claim limits.low.value() * size <= amount * whole and amount * whole <= limits.high.value() * size
-}
-
+// Amounts are worth no less if no value is less. `x` and `y` bring the values to the same unit.
 proof fn worth_grows(amounts: [Int], lesser: [Int], x: Int, greater: [Int], y: Int, count: Int) {
   require 0 <= count <= amounts.size, lesser.size == amounts.size, greater.size == amounts.size
   require every at in 0..amounts.size { amounts[at] >= 0 and lesser[at] * x <= greater[at] * y }
@@ -166,8 +139,5 @@ proof fn worth_grows(amounts: [Int], lesser: [Int], x: Int, greater: [Int], y: I
 
   claim worth(amounts, lesser, count) * x <= worth(amounts, greater, count) * y
 
-  if count > 0 {
-    worth_grows(amounts, lesser, x, greater, y, count - 1)
-    mul_monotonic(lesser[count - 1] * x, greater[count - 1] * y, amounts[count - 1])
-  }
+  if count > 0 { worth_grows(amounts, lesser, x, greater, y, count - 1) }
 }
