@@ -132,3 +132,27 @@ test "a finding lists its largest contributors and their routes, and counts the 
     == "a 1/2 1 2"
   expect largest.routes.map(route => route.path.join(" ")) == ["top inner a"]
 }
+
+test "a label survives wherever a stronger one misses any of its conditions" {
+  // Wherever the weak label is met, so is one of the strong label's conditions.
+  (implied, other) = (Total.of("a").at_least(percent(20)), Total.of("b").at_least(percent(10)))
+  conditions = each([implied, other], [other, implied])
+  rulebook = Rulebook([
+    Rule { label: "weak", conditions: [Total.of("a").at_least(percent(30))] },
+    Rule { label: "strong", conditions, replaces: ["weak"] },
+  ])
+
+  most_c = each(0, 50)
+  top = mix("top", [("a", 0, 80), ("b", 0, 100), ("c", 0, most_c)])
+  verdict = assess(abc([top]), "top", rulebook).outcomes[0].verdict
+  expect verdict == if most_c == 0 { :ruled_out } else { :uncertain }
+}
+
+test "a refusal says what's wrong" {
+  expect "{UnknownProduct { name: "bar" }}" == "bar isn't in the catalog"
+  expect "{UndeclaredAttribute { label: "nut free", attribute: "nut" }}"
+    == "nut free depends on nut, which the catalog doesn't declare"
+  expect "{RuleError.unknown_label("gold", "sliver")}" == "gold replaces sliver, which has no rule"
+  expect "{CatalogError.undeclared_attribute("almond", "nut")}"
+    == "almond has nut, which isn't declared"
+}
