@@ -13,3 +13,15 @@
 5. Regrouping exact ingredients into intermediate mixtures never changes a label.
 6. A label is never earned together with a stronger one that replaces it.
 7. Input that has no meaning, such as a misspelled name or parts that can't make up a whole, is refused and never gets a label.
+
+## Other rules
+- Replacing carries down: if gold replaces silver and silver replaces bronze, gold replaces bronze even where silver isn't met.
+- A label has one rule, and a second is refused. So are labels that replace each other, and replacing a label that has no rule.
+- A rule with no conditions is always met, which suits a default label that stronger ones replace.
+- A rule that names an attribute which the catalog doesn't declare is refused, and so is an ingredient that does.
+- A part that a mixture lists twice counts twice, as one route.
+- A part that can only be 0% isn't in the product, and has no route.
+- A basic ingredient can be assessed as a product, and is 100% of itself.
+- Contributors and flattened ingredients that tie are listed by name. An ingredient whose weight is 0 isn't a contributor.
+- Routes are listed by their greatest share.
+- Names are compared exactly, including their case.
