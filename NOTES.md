@@ -20,7 +20,8 @@
 - A rule with no conditions is always met, which suits a default label that stronger ones replace.
 - A rule that names an attribute which the catalog doesn't declare is refused, and so is an ingredient that does.
 - A part that a mixture lists twice counts twice, as one route.
-- A part that can only be 0% isn't in the product, and has no route.
+- A part that can only be 0% isn't in the product, and has no route. It's still checked, so a mixture that lists itself at 0% is refused.
+- An attribute that's declared twice is refused as a repeated name. An attribute may have the name of an ingredient or a mixture.
 - A basic ingredient can be assessed as a product, and is 100% of itself.
 - Contributors and flattened ingredients that tie are listed by name. An ingredient whose weight is 0 isn't a contributor.
 - Routes are listed by their greatest share.

@@ -61,20 +61,26 @@ pub type Catalog {
 // misspelled "nuts" would count as 0, and earn "nut free". The lists can be in any order.
 pub fn Catalog.new(attributes: [Str], ingredients: [Ingredient], mixtures: [Mixture]) -> Catalog
     fails CatalogError {
-  var names = Set<Text>()
-  for name in ingredients.map(each => each.name) + mixtures.map(each => each.name) {
-    if names.has(name) { fail :repeated_name(name) }
-    names.add(name)
-  }
-
-  var declared = Set<Text>()
-  for attribute in attributes { declared.add(attribute) }
+  names = distinct(ingredients.map(each => each.name) + mixtures.map(each => each.name))
+  declared = distinct(attributes.map(attribute => Text(attribute)))
+  values = Map.of(ingredients, each => (each.name, checked_attributes(each, declared)))
+  parts = Map.of(mixtures, each => (each.name, checked_parts(each, names)))
 
   Catalog {
     attributes: declared,
-    ingredients: Map.of(ingredients, each => (each.name, checked_attributes(each, declared))),
-    mixtures: innermost_first(Map.of(mixtures, each => (each.name, checked_parts(each, names)))),
+    ingredients: values,
+    mixtures: Map.of(innermost_first(mixtures), name => (name, parts[name])),
   }
+}
+
+fn distinct(names: [Text]) -> Set<Text> fails CatalogError {
+  var seen = Set<Text>()
+  for name in names {
+    if seen.has(name) { fail :repeated_name(name) }
+    seen.add(name)
+  }
+
+  seen
 }
 
 fn checked_attributes(ingredient: Ingredient, declared: Set<Text>) -> Map<Text, Ratio>
@@ -121,16 +127,19 @@ fn narrowed(stated: Interval, total: Interval) -> Interval {
   }
 }
 
-fn innermost_first(mixtures: Map<Text, List<Part>>) -> Map<Text, List<Part>> fails CatalogError {
+// Orders the mixtures by their parts as they were stated, so that a cycle is refused even if one of
+// its parts can only be 0%.
+fn innermost_first(mixtures: [Mixture]) -> List<Text> fails CatalogError {
+  names = Set.of(mixtures.map(each => each.name))
   var edges = List<(Text, Text)>()
-  for name, parts in mixtures {
-    for part in parts {
-      if mixtures.has(part.name) { edges.push((name, part.name)) }
+  for mixture in mixtures {
+    for part in mixture.parts {
+      if names.has(part.name) { edges.push((mixture.name, part.name)) }
     }
   }
 
-  match graph.dependency_order(mixtures.keys(), edges) {
-    :sorted(names) => Map.of(names, name => (name, mixtures.get(name) else panic("it's a key")))
-    :cycle(names) => fail :cycle(names)
+  match graph.dependency_order(names.keys(), edges) {
+    :sorted(order) => order
+    :cycle(cycle) => fail :cycle(cycle)
   }
 }

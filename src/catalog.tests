@@ -57,6 +57,19 @@ test "a mixture can't contain itself" {
     == "these mixtures contain themselves: a, b"
 }
 
+test "a mixture can't contain itself through a part that can only be 0%" {
+  // The oats leave no room for the dough, whatever its own range allows.
+  most = each(0, 5)
+  expect pantry([mix("dough", [("oats", 100, 100), ("dough", 0, most)])]) fails :cycle(["dough"])
+  expect refusal([mix("a", [("b", 100, 100)]), mix("b", [("a", 0, most), ("oats", 100, 100)])])
+    == "these mixtures contain themselves: a, b"
+}
+
+test "an attribute is declared once, and may share an ingredient's name" {
+  expect Catalog(["nuts", "salt", "nuts"], [], []) fails :repeated_name("nuts")
+  expect Catalog(["nuts", "salt"], [Ingredient { name: "salt" }], []) succeeds
+}
+
 test "an attribute has to be declared, and given once" {
   almond = Ingredient { name: "almond", attributes: [("nut", whole(1))] }
   expect Catalog(["nuts"], [almond], []) fails :undeclared_attribute("almond", "nut")
