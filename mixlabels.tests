@@ -65,6 +65,37 @@ test "a misspelled attribute doesn't earn a label" {
   ) fails UndeclaredAttribute { label: "label", attribute: "A" }
 }
 
+test "a misspelled attribute is refused wherever it is in the rulebook" {
+  (rule, condition, weight) = (each(0..3), each(0..3), each(0..3))
+  factor = whole(each(0, 1))
+  book = List.filled_by(3, rule_at => {
+    conditions = List.filled_by(3, condition_at => {
+      weights: List<(Text, Ratio)> = List.filled_by(3, weight_at => {
+        is_misspelled = (rule_at, condition_at, weight_at) == (rule, condition, weight)
+        (Text(if is_misspelled { "nust" } else { "b" }), factor)
+      })
+
+      Total.weighted(weights).at_most(whole(0))
+    })
+
+    Rule { label: "free {rule_at}", conditions }
+  })
+
+  _ = assess(abc([]), "a", Rulebook(book)) catch e {
+    expect "{e}" == "free {rule} depends on nust, which the catalog doesn't declare"
+    return
+  }
+
+  panic("the misspelling was accepted")
+}
+
+test "a product that isn't in the catalog gets no labels and no contents" {
+  products = abc([mix("top", [("a", 100, 100)])])
+  name = each("Top", "top ", "")
+  expect assess(products, name, Rulebook([])) fails UnknownProduct { .. }
+  expect flatten(products, name) fails UnknownProduct { .. }
+}
+
 test "conditions that can't be met together rule a label out" {
   inner = mix("inner", [("a", 0, 100), ("b", 0, 100)])
   top = mix("top", [("inner", 50, 80), ("c", 0, 100)])
@@ -153,6 +184,9 @@ test "a refusal says what's wrong" {
   expect "{UndeclaredAttribute { label: "nut free", attribute: "nut" }}"
     == "nut free depends on nut, which the catalog doesn't declare"
   expect "{RuleError.unknown_label("gold", "sliver")}" == "gold replaces sliver, which has no rule"
+  expect "{RuleError.repeated_label("gold")}" == "gold has two rules"
+  expect "{RuleError.cycle(["gold", "silver"])}" == "these labels replace themselves: gold, silver"
+  expect "{CatalogError.repeated_attribute("almond", "nuts")}" == "almond has nuts twice"
   expect "{CatalogError.undeclared_attribute("almond", "nut")}"
     == "almond has nut, which isn't declared"
 }

@@ -70,6 +70,9 @@ pub fn assess(
   rulebook: Rulebook,
   detail: Detail = Detail {},
 ) -> Assessment fails UnknownProduct | UndeclaredAttribute {
+  // An unknown product or attribute is refused, and nothing else is.
+  claim succeeds == (products.has(product) and are_declared(products, rulebook.rules))
+
   claim if succeeds { result.outcomes.size == rulebook.rules.size }
 
   // An earned label has earned each of its conditions, and no stronger label is earned with it.
@@ -156,11 +159,23 @@ fn labels_standing_at(
   among.filter(at => standings[at].verdict == verdict).map(at => rulebook.rules[at].label)
 }
 
+// Whether the catalog declares every attribute that the rules name.
+spec fn are_declared(products: Catalog, rules: [Rule]) -> Bool {
+  every rule in rules {
+    every condition in rule.conditions {
+      every weight in condition.total.weights { products.attributes.has(weight.0) }
+    }
+  }
+}
+
 fn check_attributes(products: Catalog, rulebook: Rulebook) fails UndeclaredAttribute {
+  claim succeeds == are_declared(products, rulebook.rules)
+
   for rule in rulebook.rules {
-    for (attribute, _) in rule.conditions.flat_map(condition => condition.total.weights) {
-      if not products.attributes.has(attribute) {
-        fail UndeclaredAttribute { label: rule.label, attribute }
+    for condition in rule.conditions {
+      weights = condition.total.weights
+      if weights.first_where(weight => not products.attributes.has(weight.0)) is some(weight) {
+        fail UndeclaredAttribute { label: rule.label, attribute: weight.0 }
       }
     }
   }

@@ -73,6 +73,9 @@ pub fn Catalog.new(attributes: [Str], ingredients: [Ingredient], mixtures: [Mixt
   }
 }
 
+// Whether an ingredient or a mixture has this name.
+pub spec fn Catalog.has(self, name: Str) -> Bool { @ingredients.has(name) or @mixtures.has(name) }
+
 fn distinct(names: [Text]) -> Set<Text> fails CatalogError {
   var seen = Set<Text>()
   for name in names {

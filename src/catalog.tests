@@ -77,3 +77,33 @@ test "an attribute has to be declared, and given once" {
   twice = Ingredient { name: "almond", attributes: [("nuts", whole(1)), ("nuts", whole(0))] }
   expect Catalog(["nuts"], [twice], []) fails :repeated_attribute("almond", "nuts")
 }
+
+test "a bad part is refused wherever it is, even in a mixture that nothing uses" {
+  (bad, problem) = each(
+    (("oat", 0, 0), "# contains oat, which isn't defined"),
+    (("salt", -1, 0), "salt in # needs 0 <= low <= high <= 1"),
+    (("salt", 1, 0), "salt in # needs 0 <= low <= high <= 1"),
+    (("salt", 0, 101), "salt in # needs 0 <= low <= high <= 1"),
+    (("salt", 1, 1), "the parts of # total 101/100, and not 1"),
+  )
+
+  var mixtures = List.filled_by(3, at => mix("{at}", [("oats", 50, 50), ("water", 50, 50)]))
+  mixture = each(0..3)
+  mixtures[mixture].parts.insert(each(0..3), mix("", [bad]).parts[0])
+  expect refusal(mixtures) == problem.replace("#", "{mixture}")
+}
+
+test "a bad attribute is refused wherever it is" {
+  attributes: List<(Text, Ratio)> = [("nuts", whole(0)), ("salt", whole(390))]
+  var ingredients = List.filled_by(3, at => Ingredient { name: "{at}", attributes })
+  (ingredient, bad) = (each(0..3), each("nut", "nuts"))
+  ingredients[ingredient].attributes.insert(each(0..3), (bad, whole(0)))
+
+  problem = if bad == "nut" { "has nut, which isn't declared" } else { "has nuts twice" }
+  _ = Catalog(["nuts", "salt"], ingredients, []) catch e {
+    expect "{e}" == "{ingredient} {problem}"
+    return
+  }
+
+  panic("the attribute was accepted")
+}

@@ -79,6 +79,8 @@ pub UnknownProduct is Shown {
 }
 
 pub fn Composition.new(catalog: Catalog, product: Str) -> Composition fails UnknownProduct {
+  claim succeeds == catalog.has(product)
+
   names = contents(catalog, product)
   nodes = Map.of(List.filled_by(names.size, node => node), node => (names[node], node))
   ingredient_count = names.count(name => catalog.ingredients.has(name))

@@ -56,3 +56,49 @@ test "a label can only replace another that exists and is weaker" {
   expect Rulebook([replacing("gold", ["gold"])]) fails :cycle(["gold"])
   expect Rulebook([replacing("a", ["b"]), replacing("b", ["a"])]) fails :cycle(["a", "b"])
 }
+
+test "a misspelled label is refused wherever it is" {
+  var rules = ["x", "y", "z"].map(label => replacing(label, ["tin", "lead"]))
+  rules[each(0..3)].replaces.insert(each(0..3), "led")
+  expect Rulebook(rules + [replacing("tin", []), replacing("lead", [])]) fails :unknown_label(
+    _,
+    "led",
+  )
+}
+
+// Tries every way in which three labels can name each other, and four that don't name themselves.
+test "which labels are stronger doesn't depend on the order of the rules" {
+  count = each(3, 4)
+  var pairs = List<(Int, Int)>()
+  for strong in 0..count {
+    for weak in 0..count {
+      if count == 3 or strong != weak { pairs.push((strong, weak)) }
+    }
+  }
+
+  labels = List.filled_by(count, at => at)
+  for choice in 0..(1 << pairs.size) {
+    var rules = labels.map(at => replacing("{at}", []))
+    var is_over = List.filled(count, List.filled(count, false))
+    for bit, (strong, weak) in pairs {
+      if ((choice >> bit) & 1) == 0 { continue }
+      rules[strong].replaces.push("{weak}")
+      is_over[strong][weak] = true
+    }
+
+    for between in labels {
+      for strong in labels {
+        for weak in labels {
+          if is_over[strong][between] and is_over[between][weak] { is_over[strong][weak] = true }
+        }
+      }
+    }
+
+    if labels.any(at => is_over[at][at]) {
+      expect Rulebook(rules) fails :cycle(_)
+    } else {
+      expect Rulebook(rules).stronger.map(each => each.sorted())
+        == labels.map(weak => labels.filter(strong => is_over[strong][weak]))
+    }
+  }
+}
