@@ -190,3 +190,41 @@ test "a refusal says what's wrong" {
   expect "{CatalogError.undeclared_attribute("almond", "nut")}"
     == "almond has nut, which isn't declared"
 }
+
+test "an attribute can be any number, and one that lowers a total still contributes" {
+  ingredients = [
+    Ingredient { name: "stock", attributes: [("sodium", whole(390)), ("potassium", whole(10))] },
+    Ingredient { name: "beans", attributes: [("potassium", whole(400))] },
+    Ingredient { name: "water" },
+  ]
+
+  soup = mix("soup", [("stock", 50, 50), ("beans", 10, 20), ("water", 0, 100)])
+  balance = Total.weighted([("sodium", whole(1)), ("potassium", whole(-1))])
+  rulebook = Rulebook([
+    Rule { label: "low sodium", conditions: [Total.of("sodium").at_most(whole(140))] },
+    Rule { label: "balanced", conditions: [balance.at_most(whole(140))] },
+  ])
+
+  report = assess(Catalog(["sodium", "potassium"], ingredients, [soup]), "soup", rulebook)
+  expect report.outcomes.map(each => "{each.verdict.name} {each.findings[0].total}")
+    == ["ruled_out 195", "uncertain 110 to 150"]
+
+  finding = report.outcomes[1].findings[0]
+  expect finding.contributor_count == 2
+  expect finding.contributors.map(each => "{each.ingredient} {each.amount}")
+    == ["stock 190", "beans -80 to -40"]
+}
+
+test "five contributors are listed unless the caller says otherwise, with three routes each" {
+  names = List.filled_by(10, at => "nut {at}")
+  ingredients = names.map(name => Ingredient { name, attributes: [("nuts", whole(1))] })
+  bags = List.filled_by(4, at => mix("bag {at}", names.map(name => (name[..], 10, 10))))
+  top = mix("top", bags.map(bag => (bag.name[..], 25, 25)))
+  rule = Rule { label: "nuts", conditions: [Total.of("nuts").more_than(whole(0))] }
+
+  report = assess(Catalog(["nuts"], ingredients, bags + [top]), "top", Rulebook([rule]))
+  finding = report.outcomes[0].findings[0]
+  expect finding.contributor_count == 10
+  expect finding.contributors.map(each => each.ingredient) == names[..5]
+  expect finding.contributors.all(each => each.routes.size == 3 and "{each.route_count}" == "4")
+}

@@ -2,6 +2,7 @@
 
 import ./catalog { Mixture, Part }
 import ./helpers { Sketch, Small, abc, basics }
+import ./model { Case, Model }
 import ./ratio { fraction, whole }
 import ./rules { Comparison, Rule, Total }
 
@@ -103,4 +104,46 @@ test "regrouping exact ingredients never changes a label" (sketch: Sketch, book:
   parts = basics.map(name => Part.exactly(name, helpers.plain_share(nested, "top", name)))
   expect verdicts(nested, book) == verdicts([Mixture { name: "top", parts }], book)
   expect verdicts(nested, book) == modeled([nested], book)
+}
+
+test "a finding has the model's total and verdict, whatever the attributes are" (case: Case) {
+  plain = Model(case)
+  report = assess(plain.catalog(), "top", Rulebook(plain.rules))
+  expect report.outcomes.map(each => each.label) == plain.rules.map(each => each.label)
+  for index, rule in plain.rules {
+    findings = report.outcomes[index].findings
+    expect findings.map(each => each.condition) == rule.conditions
+    for finding in findings {
+      expect finding.total == plain.range_of(finding.condition.total)
+      expect finding.verdict == model.verdict_of(plain.meets(plain.extremes, finding.condition))
+    }
+  }
+}
+
+// Each contributor's name, share and amount, by the most that it can add or take and then by name.
+fn modeled_contributors(plain: Model, total: Total) -> List<(Text, Interval, Interval)> {
+  var found = List<(Text, Interval, Interval)>()
+  for at, weight in plain.weights(total) {
+    shares = plain.extremes.map(makeup => makeup.shares[at])
+    amounts = shares.map(share => share.mul(weight))
+    if amounts.any(amount => amount.sign() != 0) {
+      found.push((basics[at], helpers.span(shares), helpers.span(amounts)))
+    }
+  }
+
+  found.sort_with((a, b) => a.2.high.max(a.2.low.neg()).compare(b.2.high.max(b.2.low.neg())) > 0)
+  found
+}
+
+type Limit = Int where 0 <= it <= 3
+
+test "a finding lists and counts the model's contributors" (case: Case, limit: Limit) {
+  plain = Model(case)
+  report = assess(plain.catalog(), "top", Rulebook(plain.rules), Detail { contributors: limit })
+  for finding in report.outcomes.flat_map(outcome => outcome.findings) {
+    expected = modeled_contributors(plain, finding.condition.total)
+    expect finding.contributor_count == expected.size
+    expect finding.contributors.map(each => (each.ingredient, each.share, each.amount))
+      == expected.first_items(limit)
+  }
 }

@@ -1,0 +1,134 @@
+// A slow model of a whole assessment, written from the spec. It shares only `Ratio` with the code.
+
+import ./catalog { Catalog, Ingredient, Mixture }
+import ./helpers { Sketch, basics }
+import ./interval { Interval }
+import ./ratio { Ratio, fraction, whole }
+import ./rules { Comparison, Condition, Rule, Total, Verdict }
+
+// An attribute's value, or its weight in a total.
+pub table Number | top: Int | bottom: Int {
+  one            | 1        | 1
+  zero           | 0        | 1
+  large          | 390      | 1
+  fractional     | 4        | 5
+  over_one       | 7        | 3
+  negative       | -2       | 1
+  just_negative  | -1       | 7
+}
+
+fn Number.ratio(self) -> Ratio { fraction(@top, @bottom) }
+
+pub type Attribute = sodium | nuts | recycled
+
+// Where a threshold is in its total's range, in quarters of that range. -1 and 5 are outside it.
+pub type Position = Int where -1 <= it <= 5
+
+pub data ConditionSketch {
+  first: (Attribute, Number),
+  others: [(Attribute, Number)?; 2],
+  comparison: Comparison,
+  position: Position,
+}
+
+// `replaces` has a flag for each earlier rule.
+pub data RuleSketch { conditions: [ConditionSketch?; 3], replaces: [Bool; 3] }
+
+// Nested mixtures of a, b and c, the attributes of those, and a rulebook.
+pub data Case { mixtures: Sketch, values: [[Number?; 3]; 3], rules: [RuleSketch; 4] }
+
+// The shares of a, b and c in the product.
+pub data Makeup { shares: List<Ratio> }
+
+// `extremes` has the makeup for each choice of proportions on a grid that has all of the extremes.
+pub data Model {
+  ingredients: List<Ingredient>,
+  mixtures: List<Mixture>,
+  extremes: List<Makeup>,
+  rules: List<Rule>,
+}
+
+pub fn Model.new(case: Case) -> Model {
+  ingredients = List.filled_by(3, at => Ingredient {
+    name: basics[at],
+    attributes: Attribute.all.filter_map(attribute => {
+      case.values[at][Int(attribute)].map(value => (Text(attribute.name), value.ratio()))
+    }),
+  })
+
+  mixtures = case.mixtures.mixtures()
+  var model = Model { ingredients, mixtures, extremes: [], rules: [] }
+  for exact in helpers.exact_versions(mixtures) { model.extremes.push_unique(makeup_of(exact)) }
+
+  for index, rule in case.rules {
+    conditions = rule.conditions.filter_map(slot => slot.map(each => model.condition(each)))
+    weaker = List.filled_by(index, at => at).filter(at => rule.replaces[at])
+    model.rules.push(Rule { label: "{index}", conditions, replaces: weaker.map(at => "{at}") })
+  }
+
+  model
+}
+
+pub fn makeup_of(exact: [Mixture]) -> Makeup {
+  Makeup { shares: basics.map(name => helpers.plain_share(exact, "top", name)) }
+}
+
+fn Model.condition(self, sketch: ConditionSketch) -> Condition {
+  terms = [sketch.first] + sketch.others.filter_map(term => term)
+  total = Total { weights: terms.map(((name, weight)) => (Text(name.name), weight.ratio())) }
+  Interval { low, high } = @range_of(total)
+  threshold = match sketch.position {
+    -1 => low.sub(fraction(1, 1000))
+    5 => high.add(fraction(1, 1000))
+    else => low.add(high.sub(low).mul(fraction(sketch.position, 4)))
+  }
+
+  Condition { total, comparison: sketch.comparison, threshold }
+}
+
+pub fn Model.catalog(self) -> Catalog {
+  Catalog(Attribute.all.map(each => each.name), @ingredients, @mixtures) catch e { panic("{e}") }
+}
+
+// What each ingredient would total by itself.
+pub fn Model.weights(self, total: Total) -> List<Ratio> {
+  @ingredients.map(ingredient => {
+    var sum = whole(0)
+    for (named, weight) in total.weights {
+      for (attribute, value) in ingredient.attributes {
+        if attribute == named { sum = sum.add(weight.mul(value)) }
+      }
+    }
+
+    sum
+  })
+}
+
+pub fn Makeup.total(self, weights: [Ratio]) -> Ratio {
+  var sum = whole(0)
+  for at, share in @shares { sum = sum.add(share.mul(weights[at])) }
+  sum
+}
+
+pub fn Model.range_of(self, total: Total) -> Interval {
+  weights = @weights(total)
+  helpers.span(@extremes.map(makeup => makeup.total(weights)))
+}
+
+// Says whether each makeup meets the condition.
+pub fn Model.meets(self, makeups: [Makeup], condition: Condition) -> List<Bool> {
+  weights = @weights(condition.total)
+  makeups.map(makeup => {
+    excess = makeup.total(weights).sub(condition.threshold).sign()
+    match condition.comparison {
+      :at_least => excess != -1
+      :more_than => excess == 1
+      :at_most => excess != 1
+      :less_than => excess == -1
+    }
+  })
+}
+
+pub fn verdict_of(holds: [Bool]) -> Verdict {
+  if not holds.has(false) { :earned } else if not holds.has(true) { :ruled_out } else { :uncertain }
+}
