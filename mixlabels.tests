@@ -135,6 +135,7 @@ test "a label that may be replaced isn't earned, but is still the strongest that
   report = tiers_for(90, 100, [("some", 10), ("mostly", 50), ("all", 95)])
   expect report.labels(:uncertain) == ["mostly", "all"] and report.labels(:ruled_out) == ["some"]
   expect report.outcomes[1].may_be_replaced_by == ["all"]
+  expect report.outcomes.map(each => each.on_its_own) == [:earned, :earned, :uncertain]
   expect report.strongest_certain() == ["mostly"]
 }
 

@@ -2,7 +2,8 @@
 
 import ./catalog { Mixture, Part }
 import ./helpers { Sketch, Small, abc, basics }
-import ./model { Case, Model }
+import ./model { Case, Model, Ruling }
+import ./plane
 import ./ratio { fraction, whole }
 import ./rules { Comparison, Rule, Total }
 
@@ -145,5 +146,78 @@ test "a finding lists and counts the model's contributors" (case: Case, limit: L
     expect finding.contributor_count == expected.size
     expect finding.contributors.map(each => (each.ingredient, each.share, each.amount))
       == expected.first_items(limit)
+  }
+}
+
+fn expect_modeled_outcomes(plain: Model) {
+  expected = plain.rulings(plane.samples(plain))
+  for book in [copy plain.rules, plain.rules.reversed()] {
+    for outcome in assess(plain.catalog(), "top", Rulebook(book)).outcomes {
+      found = Ruling {
+        verdict: outcome.verdict,
+        on_its_own: outcome.on_its_own,
+        replaced_by: outcome.replaced_by.sorted(),
+        may_be_replaced_by: outcome.may_be_replaced_by.sorted(),
+      }
+
+      expect found == expected[outcome.label]
+    }
+  }
+}
+
+test "every outcome is the model's, for nested mixtures and any weights" (case: Case) {
+  expect_modeled_outcomes(Model(case))
+}
+
+// The model and the search in joint.stet both rely on this. It isn't obvious, since a mixture
+// that's used twice has the same proportions in both places.
+test "some proportions give any makeup that's between two others" (
+  sketch: Sketch,
+  picks: (u16, u16),
+  quarters: Quarters,
+) {
+  versions = helpers.exact_versions(sketch.mixtures())
+  (from, to) = (versions[picks.0 % versions.size], versions[picks.1 % versions.size])
+  portion = fraction(quarters, 4)
+
+  // Each mixture is as if what the two batches use of it were stirred together.
+  between = List.filled_by(from.size, index => {
+    name = from[index].name
+    first = helpers.plain_share(from, "top", name).mul(whole(1).sub(portion))
+    second = helpers.plain_share(to, "top", name).mul(portion)
+    lean = if second.sign() == 0 { second } else { second.div(first.add(second)) }
+    parts = List.filled_by(from[index].parts.size, at => {
+      (start, end) = (from[index].parts[at].proportion.low, to[index].parts[at].proportion.low)
+      Part.exactly(from[index].parts[at].name, start.add(end.sub(start).mul(lean)))
+    })
+
+    Mixture { name, parts }
+  })
+
+  expect model.makeup_of(between)
+    == plane.toward(model.makeup_of(from), model.makeup_of(to), portion)
+}
+
+test "regrouping never changes a total or a label, whatever the attributes are" (
+  case: Case,
+  pick: u16,
+) {
+  plain = Model(case)
+  versions = helpers.exact_versions(plain.mixtures)
+  nested = versions[pick % versions.size]
+  makeup = model.makeup_of(nested)
+  parts = List.filled_by(3, at => Part.exactly(basics[at], makeup.shares[at]))
+  flat: List<Mixture> = [Mixture { name: "top", parts }]
+
+  reports = [nested, flat].map(mixtures => {
+    assess(Model { ..plain, mixtures }.catalog(), "top", Rulebook(plain.rules))
+  })
+
+  expected = plain.rulings([makeup])
+  for report in reports {
+    expect report.outcomes.map(each => each.verdict) == expected.values().map(each => each.verdict)
+    for finding in report.outcomes.flat_map(outcome => outcome.findings) {
+      expect finding.total == Interval.exactly(makeup.total(plain.weights(finding.condition.total)))
+    }
   }
 }

@@ -132,3 +132,42 @@ pub fn Model.meets(self, makeups: [Makeup], condition: Condition) -> List<Bool> 
 pub fn verdict_of(holds: [Bool]) -> Verdict {
   if not holds.has(false) { :earned } else if not holds.has(true) { :ruled_out } else { :uncertain }
 }
+
+// Whether one label replaces another, either by name or through others.
+pub fn Model.replaces(self, strong: Str, weak: Str) -> Bool {
+  @rules.any(rule => {
+    rule.label == strong and rule.replaces.any(named => named == weak or @replaces(named, weak))
+  })
+}
+
+// What the spec says of a label. The lists are in order of name.
+pub data Ruling {
+  verdict: Verdict,
+  on_its_own: Verdict,
+  replaced_by: List<Text>,
+  may_be_replaced_by: List<Text>,
+}
+
+// Rules on each label, given makeups that stand for all of the product's.
+pub fn Model.rulings(self, makeups: [Makeup]) -> Map<Text, Ruling> {
+  met = Map.of(@rules, rule => {
+    flags = rule.conditions.map(condition => @meets(makeups, condition))
+    (rule.label, List.filled_by(makeups.size, at => flags.all(each => each[at])))
+  })
+
+  Map.of(met.keys(), label => {
+    stronger = met.keys().filter(other => @replaces(other, label)).sorted()
+    holds = List.filled_by(makeups.size, at => {
+      met[label][at] and not stronger.any(other => met[other][at])
+    })
+
+    ruling = Ruling {
+      verdict: verdict_of(holds),
+      on_its_own: verdict_of(met[label]),
+      replaced_by: stronger.filter(other => verdict_of(met[other]) == :earned),
+      may_be_replaced_by: stronger.filter(other => verdict_of(met[other]) == :uncertain),
+    }
+
+    (label, ruling)
+  })
+}
