@@ -2,7 +2,8 @@
 
 ## Open questions about the spec
 - **Is a label earned if a stronger one might replace it?** Say that "all recycled" (95%) replaces "mostly recycled" (50%), and the share is 90% to 100%. The spec wants an earned label to hold for all proportions, and at 96% the weaker one is replaced. So both are called uncertain. The caller can still ask for the strongest labels whose thresholds are certainly met, which gives "mostly recycled".
-- **What is a replaced label?** The spec has only three answers, so it's ruled out, and its result names the labels that replace it.
+- **What is a replaced label?** The spec has only three answers, so it's ruled out, and its result names the labels that replace it, or that may.
+- **What should be printed if a label is always replaced, but not always by the same one?** A yarn is 40% to 60% cotton and the rest wool, and both "mostly cotton" (at least 50%) and "mostly wool" (more than 50%) replace "blend". "Blend" is ruled out, and the other two are uncertain. `strongest_certain()` still lists "blend", since its conditions are certainly met and no stronger label's are. Otherwise an "irritant" that's certainly one of two worse things would get no warning at all.
 - **What does "contributed most" mean for a range?** Here it's the most that the ingredient can add to the total, or take from it.
 
 ## Rules that must always hold

@@ -59,6 +59,7 @@ For any one choice of proportions, a label holds if its conditions are met and t
 
 - `report.labels(:earned)` lists the labels with a verdict, and `report.outcome(label)` finds one.
 - **A label that may be replaced is uncertain.** So a product that's certainly either "irritant" or "corrosive" earns neither. To choose what to print, use `report.strongest_certain()`, which gives "irritant", and for warnings look at the uncertain labels too. An outcome's `on_its_own`, `replaced_by` and `may_be_replaced_by` say more.
+- **`strongest_certain()` can list a label that's ruled out.** Say that "mostly cotton" and "mostly wool" both replace "blend", and that a yarn is always one or the other, but neither is certain. "Blend" never holds, yet it's the most that's certain. Its `replaced_by` is empty, and `may_be_replaced_by` has both. If you mustn't print such a label, check its `verdict`.
 - An outcome has a `Finding` for each condition, with the range of its `total` and its `contributors`. Each of those has its `share`, the `amount` that it adds, and its `routes`.
 - Five contributors are listed, with three routes each, and `contributor_count` and `route_count` say how many there are. To change that, pass `assess` a `Detail { contributors: 20, routes: 10 }`.
 - `mixlabels.flatten(catalog, "bottle")` lists every basic ingredient with its combined share.

@@ -150,6 +150,28 @@ test "a label that's replaced whenever it's met is ruled out" {
   expect report.strongest_certain().is_empty()
 }
 
+test "a label that one stronger label or another always replaces is still the strongest certain" {
+  (cotton, wool) = (Total.of("a"), Total.of("b"))
+  rulebook = Rulebook([
+    Rule { label: "blend", conditions: [] },
+    Rule {
+      label: "mostly cotton",
+      conditions: [cotton.at_least(percent(50))],
+      replaces: ["blend"],
+    },
+    Rule { label: "mostly wool", conditions: [wool.more_than(percent(50))], replaces: ["blend"] },
+  ])
+
+  report = assess(abc([mix("yarn", [("a", 40, 60), ("b", 0, 100)])]), "yarn", rulebook)
+  expect report.labels(:ruled_out) == ["blend"]
+  expect report.labels(:uncertain) == ["mostly cotton", "mostly wool"]
+
+  blend = report.outcomes[0]
+  expect blend.on_its_own == :earned and blend.replaced_by.is_empty()
+  expect blend.may_be_replaced_by == ["mostly cotton", "mostly wool"]
+  expect report.strongest_certain() == ["blend"]
+}
+
 test "a finding lists its largest contributors and their routes, and counts the rest" {
   inner = mix("inner", [("a", 80, 80), ("c", 20, 20)])
   top = mix("top", [("a", 10, 10), ("inner", 50, 50), ("b", 40, 40)])

@@ -46,6 +46,8 @@ pub fn Assessment.labels(self, verdict: Verdict) -> List<Text> {
 // Returns the strongest labels whose conditions are met for all proportions. Those are the earned
 // labels, and also any that miss being earned only because a stronger one may apply. So a product
 // that's certainly either "irritant" or "corrosive" gets "irritant" here, though neither is earned.
+// A label here can even be ruled out, if one stronger label or another always applies but none of
+// them is certain. Leaving it out would leave the product with no warning at all.
 pub fn Assessment.strongest_certain(self) -> List<Text> {
   @outcomes.filter_map(outcome => {
     if outcome.on_its_own == :earned and outcome.replaced_by.is_empty() {

@@ -169,6 +169,20 @@ test "every outcome is the model's, for nested mixtures and any weights" (case: 
   expect_modeled_outcomes(Model(case))
 }
 
+test "the strongest certain labels are all true, and lose no label that's certain" (case: Case) {
+  plain = Model(case)
+  rulings = plain.rulings(plane.samples(plain))
+  certain = rulings.keys().filter(label => rulings[label].on_its_own == :earned)
+
+  report = assess(plain.catalog(), "top", Rulebook(plain.rules))
+  listed = report.strongest_certain()
+  expect listed.all(label => certain.has(label))
+  expect report.labels(:earned).all(label => listed.has(label))
+  for label in certain {
+    expect listed.has(label) != listed.any(other => plain.replaces(other, label))
+  }
+}
+
 // The model and the search in joint.stet both rely on this. It isn't obvious, since a mixture
 // that's used twice has the same proportions in both places.
 test "some proportions give any makeup that's between two others" (
