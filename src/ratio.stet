@@ -1,6 +1,8 @@
 // Exact fractions of any size. A share that's exactly at a threshold has to stay there, however
 // many times it's multiplied and added up, so the package has no floats.
 
+part proofs/ratio
+
 import big { Integer }
 
 // A fraction in its lowest terms, so that `==` compares values.
@@ -11,6 +13,27 @@ pub Ratio is Equal
 
 // Any fraction, for claims. It only has a meaning if its bottom is positive.
 pub spec data Fraction { top: Int, bottom: Int }
+
+pub spec fn Fraction.plus(self, other: Fraction) -> Fraction {
+  Fraction { top: @top * other.bottom + other.top * @bottom, bottom: @bottom * other.bottom }
+}
+
+pub spec fn Fraction.minus(self, other: Fraction) -> Fraction {
+  Fraction { top: @top * other.bottom - other.top * @bottom, bottom: @bottom * other.bottom }
+}
+
+pub spec fn Fraction.times(self, other: Fraction) -> Fraction {
+  Fraction { top: @top * other.top, bottom: @bottom * other.bottom }
+}
+
+// Whether both have a meaning, and it's the same number.
+pub spec fn Fraction.is_same(self, other: Fraction) -> Bool {
+  @bottom > 0 and other.bottom > 0 and @top * other.bottom == other.top * @bottom
+}
+
+pub spec fn Ratio.value(self) -> Fraction {
+  Fraction { top: @numerator.value(), bottom: @denominator.value() }
+}
 
 pub spec fn Ratio.equals(self, top: Int, bottom: Int) -> Bool {
   @numerator.value() * bottom == top * @denominator.value()
@@ -85,6 +108,8 @@ pub fn Ratio.neg(self) -> Ratio {
 }
 
 pub fn Ratio.add(self, other: Ratio) -> Ratio {
+  claim result.value().is_same(@value().plus(other.value()))
+
   // Only a factor that the denominators share can cancel, and it's often far shorter than they are.
   shared = gcd(@denominator, other.denominator)
   own_part = divide(@denominator, shared)
@@ -96,9 +121,15 @@ pub fn Ratio.add(self, other: Ratio) -> Ratio {
   }
 }
 
-pub fn Ratio.sub(self, other: Ratio) -> Ratio { @add(other.neg()) }
+pub fn Ratio.sub(self, other: Ratio) -> Ratio {
+  claim result.value().is_same(@value().minus(other.value()))
+
+  @add(other.neg())
+}
 
 pub fn Ratio.mul(self, other: Ratio) -> Ratio {
+  claim result.value().is_same(@value().times(other.value()))
+
   // Canceling first is much faster when a long fraction is multiplied by a short one.
   first = gcd(@numerator, other.denominator)
   second = gcd(other.numerator, @denominator)

@@ -15,12 +15,38 @@ pub fn Total.weighted(weights: [(Text, Ratio)]) -> Total { Total { weights } }
 
 // Returns what a product that's nothing but this ingredient would total.
 pub fn Total.weight_of(self, attributes: Map<Text, Ratio>) -> Ratio {
+  claim result.value().is_same(@exact_weight(attributes, @weights.size))
+
   var sum = whole(0)
-  for (attribute, weight) in @weights {
-    if attributes.get(attribute) is some(value) { sum = sum.add(value.mul(weight)) }
+  for at, (attribute, weight) in @weights {
+    invariant sum.value().is_same(@exact_weight(attributes, at))
+
+    value = attributes.get(attribute) else continue
+    term = value.mul(weight)
+    spec before = sum
+    sum = sum.add(term)
+
+    spec exact_term = value.value().times(weight.value())
+    proof ratio.same_sum(before.value(), @exact_weight(attributes, at), term.value(), exact_term)
+    proof ratio.same_is_transitive(
+      sum.value(),
+      before.value().plus(term.value()),
+      @exact_weight(attributes, at + 1),
+    )
   }
 
   sum
+}
+
+// The first `count` weights, each times its attribute's value, added up.
+pub spec fn Total.exact_weight(self, attributes: Map<Text, Ratio>, count: Int) -> Fraction {
+  claim result.bottom > 0
+
+  if count <= 0 or count > @weights.size { return Fraction { top: 0, bottom: 1 } }
+  (attribute, weight) = @weights[count - 1]
+  before = @exact_weight(attributes, count - 1)
+  value = attributes.get(attribute) else return before
+  before.plus(value.value().times(weight.value()))
 }
 
 pub type Comparison = at_least | more_than | at_most | less_than
