@@ -135,8 +135,8 @@ fn measure(
 ) -> Finding {
   // No proportions within the ranges contradict a verdict of earned or ruled out.
   claim every scenario: Scenario {
-    if product.allows(scenario, weights) and result.verdict != :uncertain {
-      condition.holds_at(scenario.total()) == (result.verdict == :earned)
+    if product.allows(scenario) and result.verdict != :uncertain {
+      condition.holds_at(scenario.total(ratio.values_of(weights))) == (result.verdict == :earned)
     }
   }
 

@@ -33,43 +33,71 @@ pub type Composition {
   pub readonly blends: List<Blend>,
   // Where each node is used.
   pub readonly places: List<List<Place>>,
-}
+} where names.size > 0
   claim @names.size == @denominators.size
     and are_consistent(@blends, @denominators, @ingredient_count)
 
-// One choice of proportions for every mixture, and the weighted total that each node then has,
-// which is `totals[node] / unit`.
-pub spec data Scenario { pours: List<Pour>, totals: List<Int>, unit: Int }
+// One choice of proportions for every mixture. An ingredient's combined share of a node is then
+// `shares[ingredient][node] / unit`.
+pub spec data Scenario { pours: List<Pour>, shares: List<List<Int>>, unit: Int }
 
-// The product's total.
-pub spec fn Scenario.total(self) -> Fraction {
-  Fraction { top: @totals.last() else 0, bottom: @unit }
+// The amount of each ingredient in `unit` of the product.
+pub spec fn Scenario.batch(self) -> [Int] { @shares.map(each => each.last() else 0) }
+
+// Each ingredient's share of the product times its weight, added up.
+pub spec fn Scenario.total(self, weights: [Fraction]) -> Fraction {
+  weighted_sum(@batch(), @unit, weights, weights.size)
 }
 
-// Whether a scenario can happen. An ingredient's total is its weight, and a mixture's is the mean
-// of its parts' totals, in proportions that are within their ranges and make up the whole.
-pub spec fn Composition.allows(self, scenario: Scenario, weights: [Ratio]) -> Bool {
-  Scenario { pours, totals, unit } = scenario
+pub spec fn weighted_sum(batch: [Int], unit: Int, weights: [Fraction], count: Int) -> Fraction {
+  if count <= 0 or count > batch.size or count > weights.size {
+    return Fraction { top: 0, bottom: 1 }
+  }
+
+  share = Fraction { top: batch[count - 1], bottom: unit }
+  weighted_sum(batch, unit, weights, count - 1).plus(share.times(weights[count - 1]))
+}
+
+// Whether a scenario can happen. Each mixture's proportions are within their ranges and make up the
+// whole. An ingredient is all of itself and none of any other, and the rest follows from mixing.
+pub spec fn Composition.allows(self, scenario: Scenario) -> Bool {
+  Scenario { pours, shares, unit } = scenario
   unit > 0
-    and weights.size == @ingredient_count
     and pours.size == @blends.size
-    and totals.size == @ingredient_count + @blends.size
-    and (every node in 0..weights.size { weights[node].equals(totals[node], unit) })
-    and every at in 0..@blends.size {
-      @blends[at].gives(pours[at], totals, totals[@ingredient_count + at])
+    and (every at in 0..@blends.size { @blends[at].allows(pours[at]) })
+    and shares.size == @ingredient_count
+    and every ingredient in 0..@ingredient_count {
+      @mixes(pours, shares[ingredient]) and every node in 0..@ingredient_count {
+        shares[ingredient][node] == if node == ingredient { unit } else { 0 }
+      }
     }
 }
 
-spec fn Blend.gives(self, pour: Pour, totals: [Int], total: Int) -> Bool {
-  part_totals = @links.map(link => totals.get(link.node) else 0)
+spec fn Blend.allows(self, pour: Pour) -> Bool {
   pour.size > 0
     and pour.amounts.size == @links.size
     and pour.amounts.sum() == pour.size
-    and total * pour.size == worth(pour.amounts, part_totals, @links.size)
     and every at in 0..@links.size {
       pour.amounts[at] >= 0
         and @links[at].proportion.has(Fraction { top: pour.amounts[at], bottom: pour.size })
     }
+}
+
+// Whether each mixture's level of something is the mean of its parts' levels, in these proportions.
+spec fn Composition.mixes(self, pours: [Pour], levels: [Int]) -> Bool {
+  pours.size == @blends.size
+    and levels.size == @ingredient_count + @blends.size
+    and every at in 0..@blends.size {
+      @blends[at].gives(pours[at], levels, levels[@ingredient_count + at])
+    }
+}
+
+spec fn Blend.gives(self, pour: Pour, levels: [Int], level: Int) -> Bool {
+  level * pour.size == worth(pour.amounts, @part_levels(levels), @links.size)
+}
+
+spec fn Blend.part_levels(self, levels: [Int]) -> [Int] {
+  @links.map(link => levels.get(link.node) else 0)
 }
 
 pub data UnknownProduct { name: Text }
@@ -172,27 +200,76 @@ pub fn Composition.link_at(self, place: Place) -> read Link {
 pub fn Composition.total(self, weights: [Ratio]) -> Interval {
   require weights.size == @ingredient_count
 
+  spec exact = ratio.values_of(weights)
   claim every scenario: Scenario {
-    if @allows(scenario, weights) { result.has(scenario.total()) }
+    if @allows(scenario) { result.has(scenario.total(exact)) }
   }
 
   scaled = ratio.over_one_denominator(weights)
+  negated = scaled.numerators.map(each => each.neg())
   denominator = scaled.denominator.mul(@denominators[@product()])
-  lows = @least_values(scaled.numerators)
-  negated_highs = @least_values(scaled.numerators.map(each => each.neg()))
-  low = Ratio(lows[@product()], denominator)
-  high = Ratio(negated_highs[@product()].neg(), denominator)
+  least = @least_worth(scaled.numerators)
+  most = @least_worth(negated).neg()
+  low = Ratio(least, denominator)
+  high = Ratio(most, denominator)
 
   prove every scenario: Scenario {
-    if @allows(scenario, weights) {
-      low.is_at_most(scenario.total()) and high.is_at_least(scenario.total())
-    }
+    if @allows(scenario) { Interval { low, high }.has(scenario.total(exact)) }
   } by {
-    floor_holds(self, scenario, weights, lows, scaled.denominator.value(), @product())
-    floor_holds(self, scenario, weights, negated_highs, -scaled.denominator.value(), @product())
+    numerators = recipe.values_of(scaled.numerators)
+    batch = scenario.batch()
+    sum_is_worth(batch, scenario.unit, exact, numerators, scaled.denominator.value(), exact.size)
+    recipe.worth_is_linear(batch, numerators, -2, numerators, recipe.values_of(negated), batch.size)
+    sum = Fraction {
+      top: worth(batch, numerators, batch.size),
+      bottom: scenario.unit * scaled.denominator.value(),
+    }
+
+    lower = Fraction { top: least.value(), bottom: denominator.value() }
+    upper = Fraction { top: most.value(), bottom: denominator.value() }
+    mul_monotonic(
+      least.value() * scenario.unit,
+      sum.top * @denominators[@product()].value(),
+      scaled.denominator.value(),
+    )
+    mul_monotonic(
+      sum.top * @denominators[@product()].value(),
+      most.value() * scenario.unit,
+      scaled.denominator.value(),
+    )
+    ratio.same_order(low.value(), lower, scenario.total(exact), sum)
+    ratio.same_order(scenario.total(exact), sum, high.value(), upper)
   }
 
   Interval { low, high }
+}
+
+// Returns the least that a batch can be worth, if its size is the product's denominator.
+pub fn Composition.least_worth(self, weights: [Integer]) -> Integer {
+  require weights.size == @ingredient_count
+
+  spec exact = recipe.values_of(weights)
+  spec size = @denominators[@names.size - 1].value()
+  claim every scenario: Scenario {
+    if @allows(scenario) {
+      result.value() * scenario.unit <= worth(scenario.batch(), exact, exact.size) * size
+    }
+  }
+
+  values = @least_values(weights)
+
+  prove every scenario: Scenario {
+    if @allows(scenario) {
+      values[@names.size - 1].value() * scenario.unit
+        <= worth(scenario.batch(), exact, exact.size) * size
+    }
+  } by {
+    totals_mix(self, scenario, exact, exact.size)
+    totals = node_totals(scenario, exact, exact.size, @names.size)
+    floor_holds(self, scenario.pours, totals, scenario.unit, values, @names.size - 1)
+  }
+
+  values[@product()]
 }
 
 // Returns the amount of each ingredient in a batch of the product whose weighted total is least.

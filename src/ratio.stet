@@ -35,6 +35,8 @@ pub spec fn Ratio.value(self) -> Fraction {
   Fraction { top: @numerator.value(), bottom: @denominator.value() }
 }
 
+pub spec fn values_of(ratios: [Ratio]) -> [Fraction] { ratios.map(each => each.value()) }
+
 pub spec fn Ratio.equals(self, top: Int, bottom: Int) -> Bool {
   @numerator.value() * bottom == top * @denominator.value()
 }

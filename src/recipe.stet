@@ -19,6 +19,8 @@ pub data Recipe { whole: Integer, parts: List<Limits> }
 // One way to mix some parts: each has the proportion `amount / size`.
 pub spec data Pour { amounts: List<Int>, size: Int }
 
+pub spec fn values_of(numbers: [Integer]) -> [Int] { numbers.map(each => each.value()) }
+
 // What the first `count` amounts are worth.
 pub spec fn worth(amounts: [Int], values: [Int], count: Int) -> Int {
   if count <= 0 or count > amounts.size or count > values.size { return 0 }
@@ -75,7 +77,7 @@ pub fn Recipe.cheapest(self, values: [Integer]) -> Filling {
 pub fn Recipe.least(self, values: [Integer]) -> Integer {
   require values.size == @parts.size
 
-  spec exact = values.map(each => each.value())
+  spec exact = values_of(values)
   claim @has_floor(exact, result.value())
 
   marginal = @cheapest(values).marginal
@@ -127,4 +129,38 @@ proof fn bound_is_low(recipe: Recipe, values: [Int], marginal: Int, pour: Pour, 
       mul_monotonic(part.low.value() * pour.size, poured, excess)
     }
   }
+}
+
+// If each value is `first + factor * second`, so is what some amounts are worth.
+pub proof fn worth_is_linear(
+  amounts: [Int],
+  first: [Int],
+  factor: Int,
+  second: [Int],
+  values: [Int],
+  count: Int,
+) {
+  require 0 <= count <= amounts.size,
+    count <= first.size,
+    count <= second.size,
+    count <= values.size
+  require every at in 0..count { values[at] == first[at] + factor * second[at] }
+  decreases count
+
+  claim worth(amounts, values, count)
+    == worth(amounts, first, count) + factor * worth(amounts, second, count)
+
+  if count > 0 {
+    worth_is_linear(amounts, first, factor, second, values, count - 1)
+  }
+}
+
+pub proof fn worth_at_one_value(amounts: [Int], values: [Int], value: Int, count: Int) {
+  require 0 <= count <= amounts.size, count <= values.size
+  require every at in 0..count { values[at] == value }
+  decreases count
+
+  claim worth(amounts, values, count) == value * amounts[..count].sum()
+
+  if count > 0 { worth_at_one_value(amounts, values, value, count - 1) }
 }

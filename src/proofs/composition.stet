@@ -51,46 +51,169 @@ spec fn are_floors(blends: [Blend], values: [Integer], first: Int, count: Int) -
   }
 }
 
-// If the ingredients' values are their weights times a factor, then no node's value is more than
-// its total times that factor.
-proof fn floor_holds(
-  product: Composition,
-  scenario: Scenario,
-  weights: [Ratio],
-  values: [Integer],
+// Each node's total, times the scenario's unit, if only the first `count` ingredients have weights.
+spec fn node_totals(scenario: Scenario, weights: [Int], count: Int, size: Size) -> [Int] {
+  claim result.size == size
+
+  if count <= 0 or count > weights.size or count > scenario.shares.size {
+    return range_list(0, size).map(_ => 0)
+  }
+
+  before = node_totals(scenario, weights, count - 1, size)
+  range_list(0, size).map(node => {
+    (before.get(node) else 0) + weights[count - 1] * (scenario.shares[count - 1].get(node) else 0)
+  })
+}
+
+// Totals mix as shares do, from the ingredients' weights up to what the product's batch is worth.
+proof fn totals_mix(product: Composition, scenario: Scenario, weights: [Int], count: Int) {
+  require product.allows(scenario), weights.size == product.ingredient_count
+  require 0 <= count <= weights.size
+  decreases count
+
+  spec totals = node_totals(scenario, weights, count, product.names.size)
+  claim product.mixes(scenario.pours, totals)
+  claim every node in 0..weights.size {
+    totals[node] == if node < count { weights[node] * scenario.unit } else { 0 }
+  }
+
+  claim totals[totals.size - 1] == worth(scenario.batch(), weights, count)
+
+  if count == 0 {
+    prove every node in 0..totals.size { totals[node] == 0 }
+    prove every at in 0..product.blends.size {
+      product.blends[at].gives(scenario.pours[at], totals, totals[weights.size + at])
+    } by {
+      blend = product.blends[at]
+      recipe.worth_at_one_value(
+        scenario.pours[at].amounts,
+        blend.part_levels(totals),
+        0,
+        blend.links.size,
+      )
+    }
+  } else {
+    totals_mix(product, scenario, weights, count - 1)
+    before = node_totals(scenario, weights, count - 1, product.names.size)
+    shares = scenario.shares[count - 1]
+    prove product.mixes(scenario.pours, shares)
+    prove every node in 0..totals.size {
+      totals[node] == before[node] + weights[count - 1] * shares[node]
+    }
+
+    prove every at in 0..product.blends.size {
+      product.blends[at].gives(scenario.pours[at], totals, totals[weights.size + at])
+    } by {
+      mixing_is_linear(
+        product.blends[at],
+        scenario.pours[at],
+        before,
+        weights[count - 1],
+        shares,
+        totals,
+        weights.size + at,
+      )
+    }
+  }
+}
+
+proof fn mixing_is_linear(
+  blend: Blend,
+  pour: Pour,
+  first: [Int],
   factor: Int,
+  second: [Int],
+  levels: [Int],
   node: Int,
 ) {
-  require product.allows(scenario, weights),
-    0 <= node < values.size,
-    values.size == product.names.size
+  require pour.amounts.size == blend.links.size, 0 <= node < levels.size
+  require first.size == levels.size, second.size == levels.size
+  require every at in 0..levels.size { levels[at] == first[at] + factor * second[at] }
+  require blend.gives(pour, first, first[node]), blend.gives(pour, second, second[node])
+
+  claim blend.gives(pour, levels, levels[node])
+
+  recipe.worth_is_linear(
+    pour.amounts,
+    blend.part_levels(first),
+    factor,
+    blend.part_levels(second),
+    blend.part_levels(levels),
+    blend.links.size,
+  )
+}
+
+// A sum of fractions can be worked out in whole numbers, once its weights have one denominator.
+pub proof fn sum_is_worth(
+  batch: [Int],
+  unit: Int,
+  weights: [Fraction],
+  numerators: [Int],
+  denominator: Int,
+  count: Int,
+) {
+  require unit > 0, denominator > 0
+  require 0 <= count <= batch.size, weights.size == batch.size, numerators.size == batch.size
+  require every at in 0..batch.size {
+    weights[at].is_same(Fraction { top: numerators[at], bottom: denominator })
+  }
+
+  decreases count
+
+  spec sum = Fraction { top: worth(batch, numerators, count), bottom: unit * denominator }
+  claim weighted_sum(batch, unit, weights, count).is_same(sum)
+
+  if count > 0 {
+    sum_is_worth(batch, unit, weights, numerators, denominator, count - 1)
+    before = Fraction { top: worth(batch, numerators, count - 1), bottom: unit * denominator }
+    term = Fraction { top: batch[count - 1] * numerators[count - 1], bottom: unit * denominator }
+    share = Fraction { top: batch[count - 1], bottom: unit }
+    ratio.same_sum(
+      weighted_sum(batch, unit, weights, count - 1),
+      before,
+      share.times(weights[count - 1]),
+      term,
+    )
+    ratio.same_is_transitive(weighted_sum(batch, unit, weights, count), before.plus(term), sum)
+  }
+}
+
+// If the ingredients' values are their totals, then no node's value is more than its total.
+proof fn floor_holds(
+  product: Composition,
+  pours: [Pour],
+  totals: [Int],
+  unit: Int,
+  values: [Integer],
+  node: Int,
+) {
+  require unit > 0, 0 <= node < values.size, values.size == product.names.size
+  require product.mixes(pours, totals)
+  require every at in 0..pours.size { product.blends[at].allows(pours[at]) }
   require are_floors(product.blends, values, product.ingredient_count, product.blends.size)
-  require every at in 0..weights.size { weights[at].equals(values[at].value(), factor) }
+  require every at in 0..product.ingredient_count { totals[at] == values[at].value() * unit }
   decreases node
 
-  claim values[node].value() * scenario.unit
-    <= factor * scenario.totals[node] * product.denominators[node].value()
+  claim values[node].value() * unit <= totals[node] * product.denominators[node].value()
 
   if node >= product.ingredient_count {
     at = node - product.ingredient_count
     prove every inner in 0..node {
-      values[inner].value() * scenario.unit
-        <= factor * scenario.totals[inner] * product.denominators[inner].value()
+      values[inner].value() * unit <= totals[inner] * product.denominators[inner].value()
     } by {
-      floor_holds(product, scenario, weights, values, factor, inner)
+      floor_holds(product, pours, totals, unit, values, inner)
     }
 
     mixture_keeps_floor(
       product.blends[at],
-      scenario.pours[at],
-      scenario.totals,
-      scenario.unit,
-      factor,
+      pours[at],
+      totals,
+      unit,
       values[..node],
       product.denominators[..node],
       values[node].value(),
       product.denominators[node].value(),
-      scenario.totals[node],
+      totals[node],
     )
   }
 }
@@ -101,7 +224,6 @@ proof fn mixture_keeps_floor(
   pour: Pour,
   totals: [Int],
   unit: Int,
-  factor: Int,
   values: [Integer],
   denominators: [Integer],
   floor: Int,
@@ -111,24 +233,30 @@ proof fn mixture_keeps_floor(
   require unit > 0, values.size == denominators.size, values.size <= totals.size
   require blend.fits(denominators, denominator),
     blend.has_floor(values, floor),
+    blend.allows(pour),
     blend.gives(pour, totals, total)
   require every inner in 0..values.size {
-    values[inner].value() * unit <= factor * totals[inner] * denominators[inner].value()
+    values[inner].value() * unit <= totals[inner] * denominators[inner].value()
   }
 
-  claim floor * unit <= factor * total * denominator
+  claim floor * unit <= total * denominator
 
   whole = blend.recipe.whole.value()
   count = blend.links.size
   floors = blend.scaled(values)
-  part_totals = blend.links.map(link => totals.get(link.node) else 0)
+  part_totals = blend.part_levels(totals)
 
   prove blend.recipe.allows(pour)
-  prove every at in 0..count {
-    floors[at] * (whole * unit) <= part_totals[at] * (factor * denominator)
+  prove every at in 0..count { floors[at] * (whole * unit) <= part_totals[at] * denominator } by {
+    node = blend.links[at].node
+    mul_monotonic(
+      values[node].value() * unit,
+      totals[node] * denominators[node].value(),
+      whole * blend.links[at].scale.value(),
+    )
   }
 
-  worth_grows(pour.amounts, floors, whole * unit, part_totals, factor * denominator, count)
+  worth_grows(pour.amounts, floors, whole * unit, part_totals, denominator, count)
 }
 
 // Amounts are worth no less if no value is less. `x` and `y` bring the values to the same unit.
