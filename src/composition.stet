@@ -44,6 +44,11 @@ pub spec data Scenario { pours: List<Pour>, shares: List<List<Int>>, unit: Int }
 // The amount of each ingredient in `unit` of the product.
 pub spec fn Scenario.batch(self) -> [Int] { @shares.map(each => each.last() else 0) }
 
+// Whether the batch has this many ingredients, and their shares add up to 1.
+pub spec fn Scenario.is_whole(self, count: Int) -> Bool {
+  @unit > 0 and @shares.size == count and @batch().sum() == @unit
+}
+
 // Each ingredient's share of the product times its weight, added up.
 pub spec fn Scenario.total(self, weights: [Fraction]) -> Fraction {
   weighted_sum(@batch(), @unit, weights, weights.size)

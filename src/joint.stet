@@ -5,32 +5,89 @@
 // linear program. There are too many extreme batches to list, so the simplex method asks the
 // composition for the most useful one at each step, which is known as column generation.
 
+part proofs/joint
+
 import big { Integer }
 
-import ./composition { Composition }
-import ./ratio { Ratio, whole }
+import ./composition { Composition, Scenario }
+import ./ratio { Fraction, Ratio, whole }
+import ./recipe { worth }
 import ./rules { Condition }
 
 // A condition, as a test of a batch: an amount of each ingredient, in any unit. Each amount times
 // its margin has to total at least 0, or more than 0 if the demand is strict.
 pub data Demand { margins: List<Integer>, is_strict: Bool }
 
+pub spec fn Demand.holds_in(self, scenario: Scenario) -> Bool {
+  margin = worth(scenario.batch(), recipe.values_of(@margins), @margins.size)
+  if @is_strict { margin > 0 } else { margin >= 0 }
+}
+
 pub fn Demand.new(condition: Condition, weights: [Ratio]) -> Demand {
+  spec exact = ratio.values_of(weights)
+  claim every scenario: Scenario {
+    if scenario.is_whole(weights.size) {
+      result.holds_in(scenario) == condition.holds_at(scenario.total(exact))
+    }
+  }
+
   threshold = condition.threshold
   margins = weights.map(weight => match condition.comparison {
     :at_least | :more_than => weight.sub(threshold)
     :at_most | :less_than => threshold.sub(weight)
   })
 
-  Demand {
-    margins: ratio.over_one_denominator(margins).numerators,
+  scaled = ratio.over_one_denominator(margins)
+  spec (numerators, denominator) = (recipe.values_of(scaled.numerators), scaled.denominator.value())
+  spec direction = if condition.comparison is :at_least | :more_than { 1 } else { -1 }
+  demand = Demand {
+    margins: scaled.numerators,
     is_strict: condition.comparison is :more_than | :less_than,
   }
+
+  prove every at in 0..weights.size {
+    is_past(exact[at], threshold.value(), direction * numerators[at], denominator)
+  } by {
+    margin = Fraction { top: numerators[at], bottom: denominator }
+    if direction == 1 {
+      ratio.same_is_transitive(exact[at].minus(threshold.value()), margins[at].value(), margin)
+    } else {
+      ratio.same_is_transitive(threshold.value().minus(exact[at]), margins[at].value(), margin)
+    }
+  }
+
+  prove every scenario: Scenario {
+    if scenario.is_whole(weights.size) {
+      demand.holds_in(scenario) == condition.holds_at(scenario.total(exact))
+    }
+  } by {
+    margins_follow_total(scenario, exact, threshold.value(), direction, numerators, denominator)
+  }
+
+  demand
 }
 
 // Returns the demand that a batch meets exactly when it misses this one.
 pub fn Demand.opposite(self) -> Demand {
-  Demand { margins: @margins.map(margin => margin.neg()), is_strict: not @is_strict }
+  claim every scenario: Scenario { result.holds_in(scenario) != @holds_in(scenario) }
+
+  opposite = Demand { margins: @margins.map(margin => margin.neg()), is_strict: not @is_strict }
+
+  prove every scenario: Scenario { opposite.holds_in(scenario) != @holds_in(scenario) } by {
+    own = recipe.values_of(@margins)
+    if own.size <= scenario.batch().size {
+      recipe.worth_is_linear(
+        scenario.batch(),
+        own,
+        -2,
+        own,
+        recipe.values_of(opposite.margins),
+        own.size,
+      )
+    }
+  }
+
+  opposite
 }
 
 pub fn Demand.is_met_by(self, batch: [Integer]) -> Bool {

@@ -143,6 +143,39 @@ proof fn mixing_is_linear(
   )
 }
 
+// In any scenario, the ingredients' combined shares make up the whole product.
+pub proof fn nothing_is_lost(product: Composition, scenario: Scenario) {
+  require product.allows(scenario)
+
+  claim scenario.is_whole(product.ingredient_count)
+
+  ones = scenario.batch().map(_ => 1)
+  totals_mix(product, scenario, ones, ones.size)
+  totals = node_totals(scenario, ones, ones.size, product.names.size)
+  level_is_even(product, scenario.pours, totals, scenario.unit, totals.size - 1)
+  recipe.worth_at_one_value(scenario.batch(), ones, 1, ones.size)
+}
+
+// If all of the ingredients have the same level, so does each mixture.
+proof fn level_is_even(product: Composition, pours: [Pour], levels: [Int], level: Int, node: Int) {
+  require product.mixes(pours, levels), 0 <= node < levels.size
+  require every at in 0..pours.size { product.blends[at].allows(pours[at]) }
+  require every at in 0..product.ingredient_count { levels[at] == level }
+  decreases node
+
+  claim levels[node] == level
+
+  if node >= product.ingredient_count {
+    at = node - product.ingredient_count
+    blend = product.blends[at]
+    prove every inner in 0..node { levels[inner] == level } by {
+      level_is_even(product, pours, levels, level, inner)
+    }
+
+    recipe.worth_at_one_value(pours[at].amounts, blend.part_levels(levels), level, blend.links.size)
+  }
+}
+
 // A sum of fractions can be worked out in whole numbers, once its weights have one denominator.
 pub proof fn sum_is_worth(
   batch: [Int],
