@@ -4,6 +4,8 @@
 // The batches that a composition allows are exactly the blends of its extreme batches, so this is a
 // linear program. There are too many extreme batches to list, so the simplex method asks the
 // composition for the most useful one at each step, which is known as column generation.
+//
+// The search isn't proved. When it finds no batch, its prices have to pass `rules_out`, which is.
 
 part proofs/joint
 
@@ -19,8 +21,15 @@ import ./rules { Condition }
 pub data Demand { margins: List<Integer>, is_strict: Bool }
 
 pub spec fn Demand.holds_in(self, scenario: Scenario) -> Bool {
-  margin = worth(scenario.batch(), recipe.values_of(@margins), @margins.size)
-  if @is_strict { margin > 0 } else { margin >= 0 }
+  if @is_strict { @margin_in(scenario) > 0 } else { @margin_in(scenario) >= 0 }
+}
+
+pub spec fn Demand.margin_in(self, scenario: Scenario) -> Int {
+  worth(scenario.batch(), recipe.values_of(@margins), @margins.size)
+}
+
+pub spec fn all_hold(demands: [Demand], scenario: Scenario) -> Bool {
+  every demand in demands { demand.holds_in(scenario) }
 }
 
 pub fn Demand.new(condition: Condition, weights: [Ratio]) -> Demand {
@@ -113,9 +122,25 @@ data Column { unknown: Unknown, effects: List<Ratio> }
 
 // Returns a batch of the product that meets all of the demands, if there is one.
 pub fn find_batch(product: Composition, wanted: [Demand]) -> List<Integer>? {
+  claim every scenario: Scenario {
+    if product.allows(scenario) and all_hold(wanted, scenario) { result is not none }
+  }
+
   // An empty batch would meet every demand that isn't strict.
   ones = List.filled(product.ingredient_count, Integer.from_int(1))
   demands = wanted + [Demand { margins: ones, is_strict: true }]
+
+  prove every scenario: Scenario {
+    if product.allows(scenario) and all_hold(wanted, scenario) { all_hold(demands, scenario) }
+  } by {
+    composition.nothing_is_lost(product, scenario)
+    recipe.worth_at_one_value(
+      scenario.batch(),
+      recipe.values_of(demands[wanted.size].margins),
+      1,
+      product.ingredient_count,
+    )
+  }
 
   // A batch can be scaled up, so a margin that can be above 0 can also reach a goal of 1.
   var rows = List.filled_by(demands.size, index => {
@@ -130,7 +155,16 @@ pub fn find_batch(product: Composition, wanted: [Demand]) -> List<Integer>? {
     }
 
     if lacking[0].sign() == 0 { break }
-    pivot(edit rows, try helpful_column(product, demands, lacking[1..]))
+    prices = ratio.over_one_denominator(lacking[1..]).numerators
+    column = helpful_column(product, demands, prices) else {
+      if not rules_out(product, demands, prices) {
+        panic("every batch falls short at these prices")
+      }
+
+      return none
+    }
+
+    pivot(edit rows, column)
   }
 
   batch = blend_of(rows, product.ingredient_count)
@@ -140,22 +174,98 @@ pub fn find_batch(product: Composition, wanted: [Demand]) -> List<Integer>? {
 
 // Returns an unknown that would lessen the total shortfall, given what each demand's margin is
 // worth. If there's none, then every batch falls short on this weighted sum of the demands.
-fn helpful_column(product: Composition, demands: [Demand], prices: [Ratio]) -> Column? {
+fn helpful_column(product: Composition, demands: [Demand], prices: [Integer]) -> Column? {
   if prices.find_where(price => price.sign() < 0) is some(index) {
     effects = unit_vector(demands.size, index).map(cell => cell.neg())
     return Column { unknown: :surplus, effects }
   }
 
-  var costs = List.filled(product.ingredient_count, Integer.from_int(0))
-  for index, price in ratio.over_one_denominator(prices).numerators {
-    for at, margin in demands[index].margins { costs[at] = costs[at].sub(price.mul(margin)) }
-  }
-
-  batch = product.cheapest_batch(costs)
-  effects = demands.map(demand => Ratio(demand.margin_of(batch), Integer.from_int(1)))
-  if dot(prices, effects).sign() <= 0 { return none }
+  batch = product.cheapest_batch(costs_at(prices, demands, product.ingredient_count))
+  effects = demands.map(demand => as_ratio(demand.margin_of(batch)))
+  if dot(prices.map(price => as_ratio(price)), effects).sign() <= 0 { return none }
   Column { unknown: :batch(batch), effects }
 }
+
+// Whether these prices show that no batch meets all of the demands. One that did would cost less
+// than nothing at them, so it's enough that even the cheapest batch doesn't.
+fn rules_out(product: Composition, demands: [Demand], prices: [Integer]) -> Bool {
+  claim every scenario: Scenario {
+    if result and product.allows(scenario) { not all_hold(demands, scenario) }
+  }
+
+  if not are_fair(prices, demands) { return false }
+  costs = costs_at(prices, demands, product.ingredient_count)
+  prove every scenario: Scenario {
+    if all_hold(demands, scenario) { earnings(prices, demands, scenario, prices.size) > 0 }
+  } by {
+    demands_pay(prices, demands, scenario, prices.size)
+  }
+
+  product.least_worth(costs).sign() >= 0
+}
+
+// Whether no price is negative, and some strict demand's is positive.
+fn are_fair(prices: [Integer], demands: [Demand]) -> Bool {
+  prices.size == demands.size
+    and prices.all(price => price.sign() >= 0)
+    and any at in 0..prices.size { demands[at].is_strict and prices[at].sign() > 0 }
+}
+
+// Returns what each ingredient costs, if it's paid each demand's price for its margin there.
+fn costs_at(prices: [Integer], demands: [Demand], count: Size) -> List<Integer> {
+  require prices.size == demands.size, demands.all(demand => demand.margins.size == count)
+
+  claim result.size == count
+  claim every scenario: Scenario {
+    if scenario.shares.size == count {
+      worth(scenario.batch(), recipe.values_of(result), count)
+        == -earnings(prices, demands, scenario, prices.size)
+    }
+  }
+
+  var costs = List.filled(count, Integer.from_int(0))
+  prove every scenario: Scenario {
+    if scenario.shares.size == count {
+      worth(scenario.batch(), recipe.values_of(costs), count) == 0
+    }
+  } by {
+    recipe.worth_at_one_value(scenario.batch(), recipe.values_of(costs), 0, count)
+  }
+
+  for index, price in prices {
+    invariant costs.size == count
+    invariant every scenario: Scenario {
+      if scenario.shares.size == count {
+        worth(scenario.batch(), recipe.values_of(costs), count)
+          == -earnings(prices, demands, scenario, index)
+      }
+    }
+
+    spec before = recipe.values_of(costs)
+    margins = demands[index].margins
+    costs = List.filled_by(count, at => costs[at].sub(price.mul(margins[at])))
+
+    prove every scenario: Scenario {
+      if scenario.shares.size == count {
+        worth(scenario.batch(), recipe.values_of(costs), count)
+          == -earnings(prices, demands, scenario, index + 1)
+      }
+    } by {
+      recipe.worth_is_linear(
+        scenario.batch(),
+        before,
+        -price.value(),
+        recipe.values_of(margins),
+        recipe.values_of(costs),
+        count,
+      )
+    }
+  }
+
+  costs
+}
+
+fn as_ratio(number: Integer) -> Ratio { Ratio(number, Integer.from_int(1)) }
 
 // Brings a column into the basis, in place of the unknown that reaches 0 first as it grows. Ties
 // go by the rest of the row, which keeps the method from going around in circles.

@@ -1,4 +1,4 @@
-// Why a demand says the same as its condition.
+// Why a demand says the same as its condition, and why some prices can rule demands out.
 
 part of joint
 
@@ -46,4 +46,29 @@ proof fn margins_follow_total(
     == threshold.bottom * threshold.bottom * excess
   ratio.same_order(threshold, threshold, total, sum)
   ratio.same_order(total, sum, threshold, threshold)
+}
+
+// What a batch is paid for its margins on the first `count` demands.
+spec fn earnings(prices: [Integer], demands: [Demand], scenario: Scenario, count: Int) -> Int {
+  if count <= 0 or count > prices.size or count > demands.size { return 0 }
+  earnings(prices, demands, scenario, count - 1)
+    + prices[count - 1].value() * demands[count - 1].margin_in(scenario)
+}
+
+proof fn demands_pay(prices: [Integer], demands: [Demand], scenario: Scenario, count: Int) {
+  require 0 <= count <= prices.size, prices.size == demands.size, all_hold(demands, scenario)
+  require every price in prices { price.value() >= 0 }
+  decreases count
+
+  claim earnings(prices, demands, scenario, count) >= 0
+  claim every at in 0..count {
+    if demands[at].is_strict and prices[at].value() > 0 {
+      earnings(prices, demands, scenario, count) > 0
+    }
+  }
+
+  if count > 0 {
+    demands_pay(prices, demands, scenario, count - 1)
+    prove demands[count - 1].holds_in(scenario)
+  }
 }
