@@ -3,13 +3,19 @@
 // For any one set of proportions, a label holds if its conditions are met and those of no stronger
 // label are. Its verdict says whether that's so for all of the possible proportions, or for none.
 
-import ./composition { Composition }
-import ./joint { Demand }
+import ./composition { Composition, Scenario }
+import ./joint { Demand, all_hold }
 import ./rules { Verdict }
 
 // How a label's own conditions stand, whatever may replace it. `open` has those that are uncertain
 // by themselves.
 pub data Standing { verdict: Verdict, open: List<Demand> }
+  where verdict != :earned or open.is_empty()
+
+// Whether the label's own conditions are met in a scenario.
+pub spec fn Standing.holds_in(self, scenario: Scenario) -> Bool {
+  @verdict != :ruled_out and all_hold(@open, scenario)
+}
 
 pub fn Standing.new(
   product: Composition,
@@ -18,6 +24,11 @@ pub fn Standing.new(
 ) -> Standing {
   claim (result.verdict == :earned) == verdicts.all(each => each == :earned)
   claim if verdicts.has(:ruled_out) { result.verdict == :ruled_out }
+  claim every scenario: Scenario {
+    if product.allows(scenario) {
+      result.holds_in(scenario) == (not verdicts.has(:ruled_out) and all_hold(old open, scenario))
+    }
+  }
 
   if verdicts.all(each => each == :earned) { return Standing { verdict: :earned, open } }
 
@@ -40,6 +51,14 @@ pub fn verdict(
     == (standings[label].verdict == :earned
       and every at in stronger { standings[at].verdict == :ruled_out })
 
+  claim every scenario: Scenario {
+    if product.allows(scenario) and result != :uncertain {
+      (result == :earned)
+        == (standings[label].holds_in(scenario)
+          and every at in stronger { not standings[at].holds_in(scenario) })
+    }
+  }
+
   own = standings[label]
   is_replaced = stronger.any(at => standings[at].verdict == :earned)
   if own.verdict == :ruled_out or is_replaced { return :ruled_out }
@@ -52,9 +71,32 @@ pub fn verdict(
 // Returns whether some batch meets the demands while it misses a condition of each rival. A rival
 // only adds a demand once a batch has met it, which keeps the search small.
 fn can_avoid(product: Composition, demands: [Demand], rivals: [List<Demand>]) -> Bool {
+  claim every scenario: Scenario {
+    if product.allows(scenario) and all_hold(demands, scenario) and not result {
+      any rival in rivals { all_hold(rival, scenario) }
+    }
+  }
+
   batch = joint.find_batch(product, demands) else return false
   rival = rivals.first_where(each => each.all(demand => demand.is_met_by(batch))) else return true
 
-  // allow(may-not-terminate): no later batch meets this rival, so each level has one fewer left.
-  rival.any(demand => can_avoid(product, demands + [demand.opposite()], rivals))
+  for index, demand in rival {
+    invariant every scenario: Scenario {
+      if product.allows(scenario) and all_hold(demands, scenario) {
+        all_hold(rival[..index], scenario) or any other in rivals { all_hold(other, scenario) }
+      }
+    }
+
+    narrower = demands + [demand.opposite()]
+    prove every scenario: Scenario {
+      if all_hold(demands, scenario) and not demand.holds_in(scenario) {
+        all_hold(narrower, scenario)
+      }
+    }
+
+    // allow(may-not-terminate): no later batch meets this rival, so each level has one fewer left.
+    if can_avoid(product, narrower, rivals) { return true }
+  }
+
+  false
 }
