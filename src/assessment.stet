@@ -1,12 +1,15 @@
 // Applies a rulebook to a product, and reports on each label.
 
+part proofs/assessment
+
 import ./catalog { Catalog }
-import ./composition { Composition, Scenario, UnknownProduct }
+import ./composition { Composition, Scenario, UnknownProduct, weighted_sum }
 import ./contributors { Contributor, Detail, Explainer }
 import ./interval { Interval }
-import ./joint { Demand }
-import ./ratio { Ratio }
-import ./rules { Condition, Rule, Rulebook, Verdict }
+import ./joint { Demand, all_hold }
+import ./meaning { Sample }
+import ./ratio { Fraction, Ratio }
+import ./rules { Condition, Rule, Rulebook, Total, Verdict }
 import ./standing { Standing }
 
 // How a product stands against one condition, taken by itself.
@@ -17,6 +20,11 @@ pub data Finding {
   // The ingredients that can move the total most, and how many move it at all.
   contributors: List<Contributor>,
   contributor_count: Size,
+}
+
+// Whether a sample's total is in the finding's range, and agrees with its verdict.
+spec fn Finding.is_true_of(self, sample: Sample) -> Bool {
+  @total.has(sample.total(@condition.total)) and @verdict.admits(sample.meets(@condition))
 }
 
 pub data Outcome {
@@ -88,6 +96,21 @@ pub fn assess(
     }
   }
 
+  // No proportions within the ranges contradict anything that an outcome says.
+  claim if succeeds and Composition(products, product) returns made {
+    every scenario: Scenario {
+      sample = Sample { products, product: made, scenario }
+      if made.allows(scenario) {
+        every index, outcome in result.outcomes {
+          outcome.label == rulebook.rules[index].label
+            and outcome.verdict.admits(sample.has_label(rulebook, index))
+            and outcome.on_its_own.admits(sample.meets_rule(rulebook.rules[index]))
+            and every finding in outcome.findings { finding.is_true_of(sample) }
+        }
+      }
+    }
+  }
+
   check_attributes(products, rulebook)
   nested = Composition(products, product)
   explainer = Explainer(nested, detail)
@@ -114,17 +137,54 @@ data Examined { findings: List<Finding>, standing: Standing }
 fn examine(products: Catalog, product: Composition, explainer: Explainer, rule: Rule) -> Examined {
   claim result.findings.map(each => each.condition) == rule.conditions
   claim (result.standing.verdict == :earned) == result.findings.all(each => each.verdict == :earned)
+  claim every scenario: Scenario {
+    sample = Sample { products, product, scenario }
+    if product.allows(scenario) {
+      result.standing.holds_in(scenario) == sample.meets_rule(rule)
+        and every finding in result.findings { finding.is_true_of(sample) }
+    }
+  }
 
-  ingredients = product.names[..product.ingredient_count]
   var findings = List<Finding>(), open = List<Demand>()
-  for condition in rule.conditions {
-    weights = ingredients.map(name => condition.total.weight_of(products.ingredients[name]))
+  for index, condition in rule.conditions {
+    invariant findings.size == index
+      and every at in 0..index { findings[at].condition == rule.conditions[at] }
+    invariant every scenario: Scenario {
+      if product.allows(scenario) {
+        are_accounted_for(findings, open, Sample { products, product, scenario })
+      }
+    }
+
+    weights = weights_for(products, product, condition.total)
     finding = measure(product, explainer, condition, weights)
+    spec (earlier, was_open) = (findings, open)
+    spec latest = finding
     if finding.verdict == :uncertain { open.push(Demand(condition, weights)) }
     findings.push(finding)
+
+    prove every scenario: Scenario {
+      if product.allows(scenario) {
+        are_accounted_for(findings, open, Sample { products, product, scenario })
+      }
+    } by {
+      sample = Sample { products, product, scenario }
+      composition.nothing_is_lost(product, scenario)
+      same_answers(sample, condition, weights, latest.total)
+      prove latest.is_true_of(sample)
+      prove are_accounted_for(earlier, was_open, sample)
+      prove all_hold(open, scenario)
+        == (all_hold(was_open, scenario)
+          and (latest.verdict != :uncertain or sample.meets(condition)))
+    }
   }
 
   Examined { standing: Standing(product, findings.map(each => each.verdict), open), findings }
+}
+
+fn weights_for(products: Catalog, product: Composition, total: Total) -> List<Ratio> {
+  claim are_same(result, meaning.exact_weights(products, product, total))
+
+  product.names[..product.ingredient_count].map(name => total.weight_of(products.ingredients[name]))
 }
 
 fn measure(
@@ -133,10 +193,11 @@ fn measure(
   condition: Condition,
   weights: [Ratio],
 ) -> Finding {
-  // No proportions within the ranges contradict a verdict of earned or ruled out.
+  // No proportions within the ranges contradict the range, or a verdict of earned or ruled out.
   claim every scenario: Scenario {
-    if product.allows(scenario) and result.verdict != :uncertain {
-      condition.holds_at(scenario.total(ratio.values_of(weights))) == (result.verdict == :earned)
+    value = scenario.total(ratio.values_of(weights))
+    if product.allows(scenario) {
+      result.total.has(value) and result.verdict.admits(condition.holds_at(value))
     }
   }
 

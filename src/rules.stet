@@ -72,6 +72,15 @@ pub fn Total.less_than(self, threshold: Ratio) -> Condition {
 // Whether something is true for all of the possible proportions, for none, or only for some.
 pub type Verdict = earned | ruled_out | uncertain
 
+// Whether some proportions may give this answer.
+pub spec fn Verdict.admits(self, holds: Bool) -> Bool {
+  match self {
+    :earned => holds
+    :ruled_out => not holds
+    :uncertain => true
+  }
+}
+
 pub fn Condition.verdict(self, total: Interval) -> Verdict {
   claim every value: Fraction {
     if total.has(value) and result != :uncertain { @holds_at(value) == (result == :earned) }

@@ -1,0 +1,36 @@
+// What it means for a label to hold, in the spec's terms. Only claims use this, and it calls none
+// of the code that they judge.
+
+import ./catalog { Catalog }
+import ./composition { Composition, Scenario }
+import ./ratio { Fraction }
+import ./rules { Condition, Rule, Rulebook, Total }
+
+// A product of the catalog, at one choice of proportions.
+pub spec data Sample { products: Catalog, product: Composition, scenario: Scenario }
+
+// A label holds if its conditions are met, and those of no stronger label are.
+pub spec fn Sample.has_label(self, rulebook: Rulebook, index: Int) -> Bool {
+  @meets_rule(rulebook.rules[index])
+    and every at in rulebook.stronger[index] { not @meets_rule(rulebook.rules[at]) }
+}
+
+pub spec fn Sample.meets_rule(self, rule: Rule) -> Bool {
+  every condition in rule.conditions { @meets(condition) }
+}
+
+pub spec fn Sample.meets(self, condition: Condition) -> Bool {
+  condition.holds_at(@total(condition.total))
+}
+
+pub spec fn Sample.total(self, total: Total) -> Fraction {
+  @scenario.total(exact_weights(@products, @product, total))
+}
+
+// What each of the product's ingredients would total by itself.
+pub spec fn exact_weights(products: Catalog, product: Composition, total: Total) -> [Fraction] {
+  product.names[..product.ingredient_count].map(name => match products.ingredients.get(name) {
+    some(attributes) => total.exact_weight(attributes, total.weights.size)
+    none => Fraction { top: 0, bottom: 1 }
+  })
+}
