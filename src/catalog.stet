@@ -61,10 +61,40 @@ pub type Catalog {
 // misspelled "nuts" would count as 0, and earn "nut free". The lists can be in any order.
 pub fn Catalog.new(attributes: [Str], ingredients: [Ingredient], mixtures: [Mixture]) -> Catalog
     fails CatalogError {
+  // It declares just these attributes, and keeps each ingredient's exactly as they were given.
+  claim if succeeds {
+    every name: Text {
+      result.attributes.has(name) == attributes.any(each => each == name)
+    }
+  }
+
+  claim if succeeds {
+    every ingredient in ingredients {
+      result.ingredients.get(ingredient.name) is some(values)
+        and ingredient.has_values(values)
+        and every pair in ingredient.attributes { result.attributes.has(pair.0) }
+    }
+  }
+
+  // Every part is defined, and has a range within the whole.
+  claim if succeeds {
+    every mixture in mixtures {
+      every part in mixture.parts {
+        part.has_valid_range()
+          and (ingredients.any(each => each.name == part.name)
+            or mixtures.any(each => each.name == part.name))
+      }
+    }
+  }
+
   names = distinct(ingredients.map(each => each.name) + mixtures.map(each => each.name))
   declared = distinct(attributes.map(attribute => Text(attribute)))
   values = Map.of(ingredients, each => (each.name, checked_attributes(each, declared)))
-  parts = Map.of(mixtures, each => (each.name, checked_parts(each, names)))
+  parts = parts_by_name(mixtures, names)
+
+  prove every name in names {
+    ingredients.any(each => each.name == name) or mixtures.any(each => each.name == name)
+  }
 
   Catalog {
     attributes: declared,
@@ -76,7 +106,25 @@ pub fn Catalog.new(attributes: [Str], ingredients: [Ingredient], mixtures: [Mixt
 // Whether an ingredient or a mixture has this name.
 pub spec fn Catalog.has(self, name: Str) -> Bool { @ingredients.has(name) or @mixtures.has(name) }
 
+pub spec fn Ingredient.has_values(self, values: Map<Text, Ratio>) -> Bool {
+  (every pair in @attributes { values.get(pair.0) == pair.1 })
+    and every attribute, _ in values { @attributes.any(pair => pair.0 == attribute) }
+}
+
+pub spec fn Part.has_valid_range(self) -> Bool {
+  Interval { low, high } = @proportion
+  low.value().top >= 0 and low.is_at_most(high.value()) and high.value().top <= high.value().bottom
+}
+
 fn distinct(names: [Text]) -> Set<Text> fails CatalogError {
+  claim succeeds == every at in 0..names.size {
+    every before in 0..at { names[before] != names[at] }
+  }
+
+  claim if succeeds {
+    every name: Text { result.has(name) == names.has(name) }
+  }
+
   var seen = Set<Text>()
   for name in names {
     if seen.has(name) { fail :repeated_name(name) }
@@ -88,6 +136,10 @@ fn distinct(names: [Text]) -> Set<Text> fails CatalogError {
 
 fn checked_attributes(ingredient: Ingredient, declared: Set<Text>) -> Map<Text, Ratio>
     fails CatalogError {
+  claim if succeeds {
+    ingredient.has_values(result) and every pair in ingredient.attributes { declared.has(pair.0) }
+  }
+
   var values = Map<Text, Ratio>()
   for (attribute, value) in ingredient.attributes {
     if not declared.has(attribute) { fail :undeclared_attribute(ingredient.name, attribute) }
@@ -98,9 +150,26 @@ fn checked_attributes(ingredient: Ingredient, declared: Set<Text>) -> Map<Text, 
   values
 }
 
+fn parts_by_name(mixtures: [Mixture], names: Set<Text>) -> Map<Text, List<Part>>
+    fails CatalogError {
+  claim if succeeds {
+    every mixture in mixtures {
+      every part in mixture.parts { names.has(part.name) and part.has_valid_range() }
+    }
+  }
+
+  var parts = Map<Text, List<Part>>()
+  for mixture in mixtures { parts[mixture.name] = checked_parts(mixture, names) }
+  parts
+}
+
 // Merges the parts that have the same name, narrows their ranges, and drops those that are
 // always 0.
 fn checked_parts(mixture: Mixture, names: Set<Text>) -> List<Part> fails CatalogError {
+  claim if succeeds {
+    every part in mixture.parts { names.has(part.name) and part.has_valid_range() }
+  }
+
   nothing = Interval.exactly(whole(0))
   var merged = Map<Text, Interval>(), total = nothing
   for part in mixture.parts {

@@ -105,6 +105,22 @@ spec fn Blend.part_levels(self, levels: [Int]) -> [Int] {
   @links.map(link => levels.get(link.node) else 0)
 }
 
+// Whether the last node is the product, and each mixture has the catalog's parts and ranges.
+spec fn Composition.describes(self, catalog: Catalog, product: Str) -> Bool {
+  @names[@names.size - 1] == product and every at in 0..@blends.size {
+    catalog.mixtures.get(@names[@ingredient_count + at]) is some(parts)
+      and @blends[at].lists(parts, @names)
+  }
+}
+
+spec fn Blend.lists(self, parts: [Part], names: [Text]) -> Bool {
+  @links.size == parts.size and every at in 0..parts.size {
+    @links[at].node < names.size
+      and names[@links[at].node] == parts[at].name
+      and @links[at].proportion == parts[at].proportion
+  }
+}
+
 pub data UnknownProduct { name: Text }
 
 pub UnknownProduct is Shown {
@@ -113,13 +129,21 @@ pub UnknownProduct is Shown {
 
 pub fn Composition.new(catalog: Catalog, product: Str) -> Composition fails UnknownProduct {
   claim succeeds == catalog.has(product)
+  claim if succeeds { result.describes(catalog, product) }
 
   names = contents(catalog, product)
+  if names[names.size - 1] != product { panic("a product comes after all that it contains") }
   nodes = Map.of(List.filled_by(names.size, node => node), node => (names[node], node))
+  prove every name, node in nodes { 0 <= node < names.size and names[node] == name }
   ingredient_count = names.count(name => catalog.ingredients.has(name))
 
   var denominators = List.filled(ingredient_count, Integer.from_int(1)), blends = List<Blend>()
-  for name in names[ingredient_count..] {
+  for index, name in names[ingredient_count..] {
+    invariant blends.size == index and every at in 0..index {
+      catalog.mixtures.get(names[ingredient_count + at]) is some(parts)
+        and blends[at].lists(parts, names)
+    }
+
     invariant are_consistent(blends, denominators, ingredient_count)
 
     (blend, denominator) = blend_of(catalog.mixtures[name], nodes, denominators)
@@ -135,6 +159,11 @@ pub fn Composition.new(catalog: Catalog, product: Str) -> Composition fails Unkn
 fn blend_of(parts: [Part], nodes: Map<Text, Int>, denominators: [Integer]) -> (Blend, Integer) {
   claim if every each in denominators { each.value() > 0 } {
     result.0.fits(denominators, result.1.value())
+  }
+
+  claim result.0.links.size == parts.size and every at in 0..parts.size {
+    nodes.get(parts[at].name) == result.0.links[at].node
+      and result.0.links[at].proportion == parts[at].proportion
   }
 
   var common = Integer.from_int(1)
