@@ -84,6 +84,11 @@ pub fn assess(
   claim succeeds == (products.has(product) and are_declared(products, rulebook.rules))
 
   claim if succeeds { result.outcomes.size == rulebook.rules.size }
+  claim if succeeds {
+    every index, outcome in result.outcomes {
+      outcome.findings.map(each => each.condition) == rulebook.rules[index].conditions
+    }
+  }
 
   // An earned label has earned each of its conditions, and no stronger label is earned with it.
   claim if succeeds {
