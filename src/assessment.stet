@@ -162,7 +162,6 @@ fn examine(products: Catalog, product: Composition, explainer: Explainer, rule: 
 
     weights = weights_for(products, product, condition.total)
     finding = measure(product, explainer, condition, weights)
-    spec (earlier, was_open) = (findings, open)
     spec latest = finding
     if finding.verdict == :uncertain { open.push(Demand(condition, weights)) }
     findings.push(finding)
@@ -175,11 +174,6 @@ fn examine(products: Catalog, product: Composition, explainer: Explainer, rule: 
       sample = Sample { products, product, scenario }
       composition.nothing_is_lost(product, scenario)
       same_answers(sample, condition, weights, latest.total)
-      prove latest.is_true_of(sample)
-      prove are_accounted_for(earlier, was_open, sample)
-      prove all_hold(open, scenario)
-        == (all_hold(was_open, scenario)
-          and (latest.verdict != :uncertain or sample.meets(condition)))
     }
   }
 

@@ -92,10 +92,6 @@ pub fn Catalog.new(attributes: [Str], ingredients: [Ingredient], mixtures: [Mixt
   values = Map.of(ingredients, each => (each.name, checked_attributes(each, declared)))
   parts = parts_by_name(mixtures, names)
 
-  prove every name in names {
-    ingredients.any(each => each.name == name) or mixtures.any(each => each.name == name)
-  }
-
   Catalog {
     attributes: declared,
     ingredients: values,

@@ -224,16 +224,7 @@ fn costs_at(prices: [Integer], demands: [Demand], count: Size) -> List<Integer> 
   }
 
   var costs = List.filled(count, Integer.from_int(0))
-  prove every scenario: Scenario {
-    if scenario.shares.size == count {
-      worth(scenario.batch(), recipe.values_of(costs), count) == 0
-    }
-  } by {
-    recipe.worth_at_one_value(scenario.batch(), recipe.values_of(costs), 0, count)
-  }
-
   for index, price in prices {
-    invariant costs.size == count
     invariant every scenario: Scenario {
       if scenario.shares.size == count {
         worth(scenario.batch(), recipe.values_of(costs), count)

@@ -28,11 +28,6 @@ pub fn Total.weight_of(self, attributes: Map<Text, Ratio>) -> Ratio {
 
     spec exact_term = value.value().times(weight.value())
     proof ratio.same_sum(before.value(), @exact_weight(attributes, at), term.value(), exact_term)
-    proof ratio.same_is_transitive(
-      sum.value(),
-      before.value().plus(term.value()),
-      @exact_weight(attributes, at + 1),
-    )
   }
 
   sum

@@ -87,15 +87,8 @@ fn can_avoid(product: Composition, demands: [Demand], rivals: [List<Demand>]) ->
       }
     }
 
-    narrower = demands + [demand.opposite()]
-    prove every scenario: Scenario {
-      if all_hold(demands, scenario) and not demand.holds_in(scenario) {
-        all_hold(narrower, scenario)
-      }
-    }
-
     // allow(may-not-terminate): no later batch meets this rival, so each level has one fewer left.
-    if can_avoid(product, narrower, rivals) { return true }
+    if can_avoid(product, demands + [demand.opposite()], rivals) { return true }
   }
 
   false

@@ -38,11 +38,6 @@ proof fn same_answers(sample: Sample, condition: Condition, weights: [Ratio], ra
   claim range.has(reduced) == range.has(meant)
 
   same_total(sample.scenario, weights, exact, exact.size)
-  threshold = condition.threshold.value()
-  ratio.same_order(threshold, threshold, reduced, meant)
-  ratio.same_order(reduced, meant, threshold, threshold)
-  ratio.same_order(range.low.value(), range.low.value(), reduced, meant)
-  ratio.same_order(reduced, meant, range.high.value(), range.high.value())
 }
 
 // Whether the findings are true of a sample, and the open demands stand for the uncertain ones.

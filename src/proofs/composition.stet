@@ -81,25 +81,10 @@ proof fn totals_mix(product: Composition, scenario: Scenario, weights: [Int], co
 
   if count == 0 {
     prove every node in 0..totals.size { totals[node] == 0 }
-    prove every at in 0..product.blends.size {
-      product.blends[at].gives(scenario.pours[at], totals, totals[weights.size + at])
-    } by {
-      blend = product.blends[at]
-      recipe.worth_at_one_value(
-        scenario.pours[at].amounts,
-        blend.part_levels(totals),
-        0,
-        blend.links.size,
-      )
-    }
   } else {
     totals_mix(product, scenario, weights, count - 1)
     before = node_totals(scenario, weights, count - 1, product.names.size)
     shares = scenario.shares[count - 1]
-    prove product.mixes(scenario.pours, shares)
-    prove every node in 0..totals.size {
-      totals[node] == before[node] + weights[count - 1] * shares[node]
-    }
 
     prove every at in 0..product.blends.size {
       product.blends[at].gives(scenario.pours[at], totals, totals[weights.size + at])
@@ -153,7 +138,6 @@ pub proof fn nothing_is_lost(product: Composition, scenario: Scenario) {
   totals_mix(product, scenario, ones, ones.size)
   totals = node_totals(scenario, ones, ones.size, product.names.size)
   level_is_even(product, scenario.pours, totals, scenario.unit, totals.size - 1)
-  recipe.worth_at_one_value(scenario.batch(), ones, 1, ones.size)
 }
 
 // If all of the ingredients have the same level, so does each mixture.
@@ -198,16 +182,6 @@ pub proof fn sum_is_worth(
 
   if count > 0 {
     sum_is_worth(batch, unit, weights, numerators, denominator, count - 1)
-    before = Fraction { top: worth(batch, numerators, count - 1), bottom: unit * denominator }
-    term = Fraction { top: batch[count - 1] * numerators[count - 1], bottom: unit * denominator }
-    share = Fraction { top: batch[count - 1], bottom: unit }
-    ratio.same_sum(
-      weighted_sum(batch, unit, weights, count - 1),
-      before,
-      share.times(weights[count - 1]),
-      term,
-    )
-    ratio.same_is_transitive(weighted_sum(batch, unit, weights, count), before.plus(term), sum)
   }
 }
 

@@ -33,15 +33,11 @@ proof fn margins_follow_total(
   bases = margins.map(_ => base)
   numerators = margins.map(margin => base + direction * threshold.bottom * margin)
   bottom = threshold.bottom * denominator
-  prove every at in 0..count {
-    weights[at].is_same(Fraction { top: numerators[at], bottom })
-  }
 
   composition.sum_is_worth(batch, scenario.unit, weights, numerators, bottom, count)
   recipe.worth_is_linear(batch, bases, direction * threshold.bottom, margins, numerators, count)
   recipe.worth_at_one_value(batch, bases, base, count)
   sum = Fraction { top: worth(batch, numerators, count), bottom: scenario.unit * bottom }
-  prove sum.top == base * scenario.unit + threshold.bottom * excess
   prove sum.top * threshold.bottom - threshold.top * sum.bottom
     == threshold.bottom * threshold.bottom * excess
   ratio.same_order(threshold, threshold, total, sum)
@@ -67,8 +63,5 @@ proof fn demands_pay(prices: [Integer], demands: [Demand], scenario: Scenario, c
     }
   }
 
-  if count > 0 {
-    demands_pay(prices, demands, scenario, count - 1)
-    prove demands[count - 1].holds_in(scenario)
-  }
+  if count > 0 { demands_pay(prices, demands, scenario, count - 1) }
 }

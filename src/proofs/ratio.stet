@@ -18,7 +18,4 @@ pub proof fn same_order(a: Fraction, b: Fraction, c: Fraction, d: Fraction) {
   require a.is_same(b), c.is_same(d)
 
   claim (a.top * c.bottom <= c.top * a.bottom) == (b.top * d.bottom <= d.top * b.bottom)
-
-  prove (c.top * a.bottom - a.top * c.bottom) * (b.bottom * d.bottom)
-    == (d.top * b.bottom - b.top * d.bottom) * (a.bottom * c.bottom)
 }
