@@ -1,4 +1,4 @@
-import ./src/helpers { abc, mix }
+import ./src/helpers { Sketch, abc, mix }
 
 test "flattening lists each ingredient once, largest first" {
   inner = mix("inner", [("c", 50, 50), ("b", 50, 50)])
@@ -11,6 +11,18 @@ test "flattening lists each ingredient once, largest first" {
 test "equal shares are listed by name" {
   contents = flatten(abc([mix("top", [("c", 50, 50), ("a", 50, 50)])]), "top")
   expect contents.map(each => each.ingredient) == ["a", "c"]
+}
+
+test "flattening gives the model's shares, by their greatest and then by name" (sketch: Sketch) {
+  versions = helpers.exact_versions(sketch.mixtures())
+  all = helpers.basics.map(ingredient => {
+    share = helpers.span(versions.map(exact => helpers.plain_share(exact, "top", ingredient)))
+    Content { ingredient, share }
+  })
+
+  var expected = all.filter(each => each.share.high.sign() > 0)
+  expected.sort_with((a, b) => b.share.high.sub(a.share.high).sign() < 0)
+  expect flatten(abc(sketch.mixtures()), "top") == expected
 }
 
 fn verdict_for(mixtures: [Mixture], conditions: [Condition]) -> Verdict {
@@ -56,6 +68,23 @@ test "a trace is found however deep it is" {
 
   mixtures.push(mix("top", [("199", 100, 100)]))
   expect verdict_for(mixtures, [Total.of("a").more_than(whole(0))]) == :earned
+}
+
+test "the faintest chance of a trace is never ruled out" {
+  hair = fraction(1, Int.max_value()).mul(fraction(1, Int.max_value()))
+
+  // The trace is either stated, or all the room that the other part leaves.
+  parts: List<Part> = if each(true, false) {
+    [Part.between("a", whole(0), hair), Part.rest("b")]
+  } else {
+    [Part.rest("a"), Part.between("b", whole(1).sub(hair), whole(1))]
+  }
+
+  (top, a) = (Mixture { name: "top", parts }, Total.of("a"))
+  expect verdict_for([top], [a.more_than(whole(0))]) == :uncertain
+  expect verdict_for([top], [a.at_most(whole(0))]) == :uncertain
+  expect verdict_for([top], [a.more_than(whole(0)), a.less_than(hair)]) == :uncertain
+  expect verdict_for([top], [a.more_than(hair)]) == :ruled_out
 }
 
 test "a misspelled attribute doesn't earn a label" {
@@ -200,6 +229,20 @@ test "a label survives wherever a stronger one misses any of its conditions" {
   top = mix("top", [("a", 0, 80), ("b", 0, 100), ("c", 0, most_c)])
   verdict = assess(abc([top]), "top", rulebook).outcomes[0].verdict
   expect verdict == if most_c == 0 { :ruled_out } else { :uncertain }
+}
+
+test "many stronger labels rule one out only if they leave it no gap" {
+  // Six labels each take a tenth of the range. One may leave out the point where its tenth begins.
+  (a, gap) = (Total.of("a"), each(0..=6))
+  bands = List.filled_by(6, at => {
+    start = if at == gap { a.more_than(percent(10 * at)) } else { a.at_least(percent(10 * at)) }
+    conditions: List<Condition> = [start, a.less_than(percent(10 * at + 10))]
+    Rule { label: "band {at}", conditions, replaces: ["other"] }
+  })
+
+  rulebook = Rulebook([Rule { label: "other", conditions: [] }] + bands)
+  report = assess(abc([mix("top", [("a", 0, 59), ("b", 0, 100)])]), "top", rulebook)
+  expect report.outcomes[0].verdict == if gap == 6 { :ruled_out } else { :uncertain }
 }
 
 test "a refusal says what's wrong" {

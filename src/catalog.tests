@@ -38,6 +38,13 @@ test "parts that can't make up a whole are refused" {
     == "the parts of gruel total 101/100, and not 1"
 }
 
+test "parts that miss the whole by a hair are refused" {
+  hair = ratio.fraction(each(-1, 1), Int.max_value()).mul(ratio.fraction(1, Int.max_value()))
+  half = ratio.percent(50)
+  parts: List<Part> = [Part.exactly("oats", half), Part.exactly("water", half.add(hair))]
+  expect pantry([Mixture { name: "gruel", parts }]) fails :cannot_total_whole("gruel", _)
+}
+
 test "a range has to be in order, and within the whole" {
   (low, high) = each((-1, 50), (60, 50), (50, 101))
   expect refusal([mix("gruel", [("oats", low, high), ("water", 0, 100)])])
