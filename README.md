@@ -44,7 +44,7 @@ demo/main.stet is a longer example, which `stet run demo/main.stet` runs.
 
 ## What you give it
 - **Numbers** are `Ratio`s: `percent(40)`, `whole(3)`, `fraction(1, 3)` or `Ratio.parse("12.5%")`. `to_fixed` shows one as a decimal.
-- **A `Catalog`** declares the attributes, and holds the ingredients and mixtures. A mixture's parts always total 100%. An attribute is any number, and is 0 where it's left out. The catalog refuses a name that's unknown or repeated, a mixture that contains itself, and parts that can't total 100%.
+- **A `Catalog`** declares the attributes, and holds the ingredients and mixtures. A mixture's parts always total 100%. An attribute is any number, and is 0 where it's left out. The catalog refuses a name that's unknown or repeated, a mixture that contains itself (even at 0%), and parts that can't total 100%.
 - **A `Total`** adds up each ingredient's share times an attribute. `Total.weighted([("toxic", whole(10)), ("harmful", whole(1))])` weighs several. `at_least`, `more_than`, `at_most` and `less_than` make it a condition.
 - **A `Rule`** gives a label that needs all of its conditions, and may name weaker labels that it `replaces`.
 
@@ -67,16 +67,28 @@ For any one choice of proportions, a label holds if its conditions are met and t
 Each range is as narrow as it can be. The ends of different ranges may not be reached together, so the ends of routes or contributors needn't add up to those of their total.
 
 ## What's proved
-The proofs are about calls that return. They start from the product's graph and each ingredient's weight. Building those from the catalog, which narrows and merges ranges and looks up attributes, is only tested.
-- A total's range contains the total for all proportions within the ranges, however deep or shared the mixtures are.
-- A condition that's called earned is met for all of those proportions, and one that's called ruled out is met for none.
-- A label is earned only if each of its rule's conditions is, and never together with a stronger label. Working out which labels are stronger is only tested.
+The proofs are about calls that return, at any depth and however the mixtures are shared. src/meaning.stet says what it means for a label to hold.
+- **A label that's called earned holds for all proportions within the ranges, and one that's called ruled out holds for none.** That covers labels with several conditions, and those that stronger ones may replace. The same goes for `on_its_own`, and for the verdict on each condition.
+- A label is never earned together with a stronger one.
+- A finding's range contains its total for all of those proportions. That total counts each ingredient at its exact combined share, with the attributes that the catalog was given, and nothing is rounded.
+- `assess` refuses a product that isn't in the catalog, or an undeclared attribute anywhere in the rules, and it refuses nothing else.
+- The catalog accepts no ingredient with an undeclared attribute, no unknown part, and no range that's out of order or outside 0% to 100%.
 
-The rest is tested, mostly against a model that tries proportions one at a time:
-- Ranges are no wider than they have to be, and a label is uncertain only if it can go either way.
-- A label is ruled out when its conditions can't be met together, or when it's replaced wherever they are. When the search finds proportions that meet several conditions, it checks them against those conditions on every call.
-- An ingredient counts at its exact combined share, and regrouping exact ingredients never changes a label.
-- The contributors, the routes and the refusals of bad input.
+The proofs stop at two things that they take as given, and that are only tested:
+- **The ranges are those that the catalog stores.** It works them out from yours, by merging a part that's listed twice, narrowing each range to what can total 100%, and dropping a part that can only be 0%.
+- **The stronger labels are those that the rulebook stores.** It works them out from each rule's `replaces`.
+
+These are checked on every call, so a bug in them would panic rather than give a wrong label:
+- The search for proportions that meet several conditions isn't proved. If it finds none, a proved check has to confirm that there are none. If it finds some, they're checked against the conditions.
+- Fractions are only reduced by factors that leave no remainder, and a product comes after all that it contains.
+
+The rest is only tested. The main model is exact, and is run on three ingredients in up to three nested mixtures, with drawn attributes and weights, and four labels of up to three conditions each.
+- A label is uncertain only if it can go either way, and ranges are no wider than they have to be. The proofs of `assess` don't stop it from saying "uncertain" too often.
+- Regrouping exact ingredients never changes a label.
+- `flatten`, the contributors with their shares and count, and the routes.
+- `replaced_by`, `may_be_replaced_by`, `strongest_certain`, `labels` and `outcome`.
+- The other refusals of a catalog or a rulebook, and that they accept good input.
+- Reading and showing numbers.
 
 ## Sizes
 There are no limits on depth or size. These are the times of bench/main.stet, which also builds its catalog:
