@@ -245,6 +245,42 @@ test "many stronger labels rule one out only if they leave it no gap" {
   expect report.outcomes[0].verdict == if gap == 6 { :ruled_out } else { :uncertain }
 }
 
+// Each of a, b and c can be up to 25% of the product, whatever the others are.
+fn diluted() -> Catalog {
+  solutes = helpers.basics.map(name => Ingredient { name, attributes: [(name, whole(1))] })
+  top = mix("top", [("a", 0, 25), ("b", 0, 25), ("c", 0, 25), ("water", 0, 100)])
+  Catalog(["a", "b", "c"], solutes + [Ingredient { name: "water" }], [top])
+}
+
+// The conditions for one of `count` equal bands between 0% and 25%. The last includes its end.
+fn band(attribute: Str, at: Int, count: Int) -> List<Condition> {
+  (total, end) = (Total.of(attribute), fraction(at + 1, 4 * count))
+  below_end = if at == count - 1 { total.at_most(end) } else { total.less_than(end) }
+  [total.at_least(fraction(at, 4 * count)), below_end]
+}
+
+// The verdict on a default label, if a grade with each of these lists of conditions replaces it.
+fn verdict_on_ungraded(grades: [List<Condition>]) -> Verdict {
+  graded = List.filled_by(grades.size, at => {
+    Rule { label: "grade {at}", conditions: grades[at], replaces: ["ungraded"] }
+  })
+
+  rulebook = Rulebook([Rule { label: "ungraded", conditions: [] }] + graded)
+  assess(diluted(), "top", rulebook).outcomes[0].verdict
+}
+
+test "a table of 64 grades on three totals is decided promptly" {
+  grades = List.filled_by(64, at => {
+    band("a", at / 16, 4) + band("b", at / 4 % 4, 4) + band("c", at % 4, 4)
+  })
+
+  expect verdict_on_ungraded(grades) == :ruled_out
+}
+
+test "a scale of 100 grades on one total is decided promptly" {
+  expect verdict_on_ungraded(List.filled_by(100, at => band("a", at, 100))) == :ruled_out
+}
+
 test "a refusal says what's wrong" {
   expect "{UnknownProduct { name: "bar" }}" == "bar isn't in the catalog"
   expect "{UndeclaredAttribute { label: "nut free", attribute: "nut" }}"
