@@ -1,3 +1,5 @@
+import random
+
 import ./src/helpers { Sketch, abc, mix }
 
 test "flattening lists each ingredient once, largest first" {
@@ -279,6 +281,49 @@ test "a table of 64 grades on three totals is decided promptly" {
 
 test "a scale of 100 grades on one total is decided promptly" {
   expect verdict_on_ungraded(List.filled_by(100, at => band("a", at, 100))) == :ruled_out
+}
+
+// A box of shares of a, b and c, in steps of 0.25%. It includes `from`, and stops short of `to`.
+data Cell { from: [Int; 3], to: [Int; 3] }
+
+fn Cell.conditions(self, total_count: Size) -> List<Condition> {
+  List.filled_by(total_count, at => at).flat_map(at => {
+    total = Total.of(helpers.basics[at])
+    [total.at_least(fraction(@from[at], 400)), total.less_than(fraction(@to[at], 400))]
+  })
+}
+
+// Cuts all of the possible shares into this many cells, by cuts across the first few totals.
+fn cut_up(edit rng: random.Rng, total_count: Size, cell_count: Size) -> List<Cell> {
+  var cells: List<Cell> = [Cell { from: [0; 3], to: [101; 3] }]
+  while cells.size < cell_count {
+    (index, at) = (rng.below(cells.size), rng.below(total_count))
+    var upper = cells[index]
+    width = upper.to[at] - upper.from[at]
+    if width < 2 { continue }
+    upper.from[at] += 1 + rng.below(width - 1)
+    cells[index].to[at] = upper.from[at]
+    cells.push(upper)
+  }
+
+  cells
+}
+
+type TotalCount = Int where 1 <= it <= 3
+
+// A search whose time grows steeply with the number of grades can't finish this.
+test "any table of many grades on a few totals rules out the default, unless it has a gap" (
+  seed: u32,
+  total_count: TotalCount,
+  has_gap: Bool,
+) {
+  var rng = random.new(seed)
+  var grades = cut_up(edit rng, total_count, 80).map(cell => cell.conditions(total_count))
+  rng.shuffle(edit grades)
+  for edit conditions in grades { rng.shuffle(edit conditions) }
+
+  if has_gap { _ = grades.pop() }
+  expect verdict_on_ungraded(grades) == if has_gap { :uncertain } else { :ruled_out }
 }
 
 test "a refusal says what's wrong" {
