@@ -100,5 +100,6 @@ There are no limits on depth or size. These are the times of bench/main.stet, wh
 | 1,000 and 10,000 ranged mixtures, each of ten parts that others share | 0.3 s and 48 s |
 | 1,000 uncertain labels that each replace the last | 1.7 s |
 | A label with 40 uncertain conditions | 1.1 s |
+| 1,000 uncertain bands of one total, which all replace one label | 6 s |
 
-One case can take exponential time: a label that many stronger ones may replace, when each of those has several uncertain conditions. If strangers write the rules, give the call a CPU limit with `tasks.isolated`.
+One case can take exponential time: a label that many stronger ones may replace, when each of those has several uncertain conditions and they use many different totals. A hundred overlapping rules on eight totals can take more than half a minute. If strangers write the rules, give the call a CPU limit with `tasks.isolated`.

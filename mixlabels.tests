@@ -310,10 +310,11 @@ fn cut_up(edit rng: random.Rng, total_count: Size, cell_count: Size) -> List<Cel
 }
 
 type TotalCount = Int where 1 <= it <= 3
+type TableSeed = Int where 0 <= it <= 4  // Each table takes about a second.
 
 // A search whose time grows steeply with the number of grades can't finish this.
 test "any table of many grades on a few totals rules out the default, unless it has a gap" (
-  seed: u32,
+  seed: TableSeed,
   total_count: TotalCount,
   has_gap: Bool,
 ) {

@@ -1,7 +1,8 @@
 // Assesses a large product of a given shape and size, and prints its verdicts.
 
 import mixlabels {
-  Catalog, Condition, Ingredient, Mixture, Part, Rule, Rulebook, Total, fraction, percent, whole,
+  Catalog, Condition, Ingredient, Mixture, Part, Ratio, Rule, Rulebook, Total, fraction, percent,
+  whole,
 }
 import random
 
@@ -10,7 +11,8 @@ import random
 // - shared: `size` mixtures in ten layers, each with ten parts from the layer below.
 // - tiers: a small product, and `size` uncertain labels that each replace the one before.
 // - conditions: a small product, and a label with `size` uncertain conditions.
-type Shape = wide | deep | shared | tiers | conditions
+// - grades: a small product, and `size` bands of one total that each replace a default label.
+type Shape = wide | deep | shared | tiers | conditions | grades
 
 const attribute_count = 40
 
@@ -56,7 +58,7 @@ fn catalog_for(shape: Shape, size: Size) -> Catalog {
     :wide => (size, List.filled(1, loose_mixture("top", layer(0, size))))
     :deep => (size, deep(size))
     :shared => (size / 10, shared(size / 10))
-    :tiers | :conditions => (100, List.filled(1, loose_mixture("top", layer(0, 100))))
+    :tiers | :conditions | :grades => (100, List.filled(1, loose_mixture("top", layer(0, 100))))
   }
 
   attributes = List.filled_by(attribute_count, index => attribute(index))
@@ -65,15 +67,24 @@ fn catalog_for(shape: Shape, size: Size) -> Catalog {
 
 fn over_half(index: Int) -> Condition { Total.of(attribute(index)).more_than(percent(50)) }
 
+// One of `count` even steps from 45% to 55%, all of which the small product can reach.
+fn threshold(index: Int, count: Size) -> Ratio { percent(45).add(fraction(index, 10 * count)) }
+
 fn rules_for(shape: Shape, size: Size) -> List<Rule> {
   first = Total.of(attribute(0))
   match shape {
     :tiers => List.filled_by(size, index => Rule {
       label: "{index}",
-      conditions: [first.at_least(percent(45).add(fraction(index, 10 * size)))],
+      conditions: [first.at_least(threshold(index, size))],
       replaces: if index == 0 { [] } else { ["{index - 1}"] },
     })
     :conditions => [Rule { label: "all", conditions: List.filled_by(size, at => over_half(at)) }]
+    :grades => [Rule { label: "ungraded", conditions: [] }] + List.filled_by(size, index => {
+      from = if index == 0 { whole(0) } else { threshold(index, size) }
+      to = if index == size - 1 { whole(1) } else { threshold(index + 1, size) }
+      conditions: List<Condition> = [first.at_least(from), first.less_than(to)]
+      Rule { label: "{index}", conditions, replaces: ["ungraded"] }
+    })
     :wide | :deep | :shared => [
       Rule { label: "some", conditions: [first.more_than(whole(0))] },
       Rule { label: "pure", conditions: [first.at_least(whole(1))] },
@@ -95,6 +106,6 @@ fn main() -> u8 {
     return 0
   }
 
-  Log.line("usage: bench wide|deep|shared|tiers|conditions SIZE, with a size of 20 or more")
+  Log.line("usage: bench wide|deep|shared|tiers|conditions|grades SIZE, with a size of 20 or more")
   2
 }

@@ -99,6 +99,22 @@ pub fn Demand.opposite(self) -> Demand {
   opposite
 }
 
+// Returns true only if every batch that meets this demand meets the other. It always notices that
+// if they limit the same side of the same total, and may not if they don't.
+pub fn Demand.implies(self, other: Demand, product: Composition) -> Bool {
+  claim every scenario: Scenario {
+    if result and product.allows(scenario) and @holds_in(scenario) { other.holds_in(scenario) }
+  }
+
+  // The margins of two such limits rise and fall together, which is quicker to test than to search.
+  for at in 1..@margins.size {
+    step = @margins[at].compare(@margins[at - 1])
+    if other.margins[at].compare(other.margins[at - 1]) != step { return false }
+  }
+
+  find_batch(product, [self, other.opposite()]) is none
+}
+
 pub fn Demand.is_met_by(self, batch: [Integer]) -> Bool {
   sign = @margin_of(batch).sign()
   if @is_strict { sign > 0 } else { sign >= 0 }

@@ -80,16 +80,34 @@ fn can_avoid(product: Composition, demands: [Demand], rivals: [List<Demand>]) ->
   batch = joint.find_batch(product, demands) else return false
   rival = rivals.first_where(each => each.all(demand => demand.is_met_by(batch))) else return true
 
+  // Each branch takes the batches that first miss the rival at one demand, so that no batch is
+  // searched twice. `left` stands for those that haven't missed it yet.
+  var left = copy demands
   for index, demand in rival {
     invariant every scenario: Scenario {
       if product.allows(scenario) and all_hold(demands, scenario) {
-        all_hold(rival[..index], scenario) or any other in rivals { all_hold(other, scenario) }
+        (all_hold(rival[..index], scenario) and all_hold(left, scenario))
+          or any other in rivals { all_hold(other, scenario) }
       }
     }
 
     // allow(may-not-terminate): no later batch meets this rival, so each level has one fewer left.
-    if can_avoid(product, demands + [demand.opposite()], rivals) { return true }
+    if can_avoid(product, tightened(product, left, demand.opposite()), rivals) { return true }
+    left = tightened(product, left, demand)
   }
 
   false
+}
+
+// Adds a demand, and keeps only the tighter of two limits on the same side of a total. Otherwise a
+// scale of grades would pile up a demand for each, and a search's time grows steeply with those.
+fn tightened(product: Composition, demands: [Demand], added: Demand) -> List<Demand> {
+  claim every scenario: Scenario {
+    if product.allows(scenario) {
+      all_hold(result, scenario) == (all_hold(demands, scenario) and added.holds_in(scenario))
+    }
+  }
+
+  if demands.any(each => each.implies(added, product)) { return demands }
+  demands.filter(each => not added.implies(each, product)) + [added]
 }

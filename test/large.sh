@@ -17,3 +17,4 @@ check deep 3000 "1 earned, 1 ruled_out, 2 uncertain"
 check shared 1000 "1 earned, 1 ruled_out, 2 uncertain"
 check tiers 300 "0 earned, 0 ruled_out, 300 uncertain"
 check conditions 30 "0 earned, 0 ruled_out, 1 uncertain"
+check grades 300 "0 earned, 1 ruled_out, 300 uncertain"
