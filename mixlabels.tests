@@ -376,3 +376,32 @@ test "five contributors are listed unless the caller says otherwise, with three 
   expect finding.contributors.map(each => each.ingredient) == names[..5]
   expect finding.contributors.all(each => each.routes.size == 3 and "{each.route_count}" == "4")
 }
+
+// Ten layers of ranged mixtures that share their parts, in a mixture called "bulk".
+fn bulk(width: Size) -> (List<Ingredient>, List<Mixture>) {
+  var rng = random.new(1)
+  all = List.filled_by(width, at => Part.rest("10.{at}"))
+  var mixtures: List<Mixture> = [Mixture { name: "bulk", parts: all }]
+  for level in 1..=10 {
+    for at in 0..width {
+      parts = List.filled_by(10, _ => {
+        Part.between("{level - 1}.{rng.below(width)}", percent(5), percent(20))
+      })
+
+      mixtures.push(Mixture { name: "{level}.{at}", parts })
+    }
+  }
+
+  (List.filled_by(width, at => Ingredient { name: "0.{at}" }), mixtures)
+}
+
+test "one nut in a large product is explained promptly" {
+  (ingredients, mixtures) = bulk(700)
+  nut = Ingredient { name: "nut", attributes: [("nuts", whole(1))] }
+  top = mix("top", [("nut", 1, 1), ("bulk", 99, 99)])
+  products = Catalog(["nuts"], ingredients + [nut], mixtures + [top])
+  rule = Rule { label: "nuts", conditions: [Total.of("nuts").more_than(whole(0))] }
+
+  finding = assess(products, "top", Rulebook([rule])).outcomes[0].findings[0]
+  expect finding.contributors.map(each => "{each.ingredient} {each.share}") == ["nut 1/100"]
+}
