@@ -405,3 +405,39 @@ test "one nut in a large product is explained promptly" {
   finding = assess(products, "top", Rulebook([rule])).outcomes[0].findings[0]
   expect finding.contributors.map(each => "{each.ingredient} {each.share}") == ["nut 1/100"]
 }
+
+// Why the ingredients of the bulk can't be listed as contributors.
+type Unlisted = other_attribute | zero_value | zero_weight | weights_cancel | none_asked_for
+
+// Working out the bulk's shares, or its routes, would take longer than a test may.
+test "no time goes to explaining ingredients that can't be listed" {
+  reason = each(Unlisted.all)
+  (one, zero) = (whole(1), whole(0))
+  attributes: List<(Text, Ratio)> = match reason {
+    :other_attribute => [("fiber", one)]
+    :zero_value => [("nuts", zero)]
+    :zero_weight => [("water", one)]
+    :weights_cancel => [("nuts", one), ("removed", one)]
+    :none_asked_for => [("nuts", one)]
+  }
+
+  (plain, mixtures) = bulk(700)
+  ingredients = plain.map(each => Ingredient { ..each, attributes })
+    + [Ingredient { name: "nut", attributes: [("nuts", one)] }]
+  paste = mix("paste", [("nut", 10, 20), ("bulk", 0, 100)])
+  top = mix("top", [("nut", 1, 1), ("paste", 10, 10), ("bulk", 0, 100)])
+  products = Catalog(["nuts", "fiber", "water", "removed"], ingredients, mixtures + [paste, top])
+
+  total = Total.weighted([("nuts", one), ("water", zero), ("removed", one.neg())])
+  rulebook = Rulebook([Rule { label: "nuts", conditions: [total.more_than(zero)] }])
+  detail = Detail { contributors: if reason == :none_asked_for { 0 } else { 5 }, routes: 1000 }
+  outcome = assess(products, "top", rulebook, detail).outcomes[0]
+  expect outcome.verdict == :earned
+
+  listed = outcome.findings[0].contributors.map(each => {
+    "{each.ingredient} {each.share}: {each.routes.map(route => route.path.join(" ")).join(", ")}"
+  })
+
+  expect listed.join("; ")
+    == if reason == :none_asked_for { "" } else { "nut 1/50 to 3/100: top paste nut, top nut" }
+}
