@@ -102,4 +102,6 @@ There are no limits on depth or size. These are the times of bench/main.stet, wh
 | A label with 40 uncertain conditions | 1.1 s |
 | 1,000 uncertain bands of one total, which all replace one label | 6 s |
 
+With shared mixtures, nearly all of that time goes to ranking the contributors, since every ingredient there has a weight. Ingredients that no rule weighs cost little, and `Detail { contributors: 0 }` gets the same verdicts without ranking any.
+
 One case can take exponential time: a label that many stronger ones may replace, when each of those has several uncertain conditions and they use many different totals. A hundred overlapping rules on eight totals can take more than half a minute. If strangers write the rules, give the call a CPU limit with `tasks.isolated`.

@@ -72,11 +72,8 @@ pub data Content { ingredient: Text, share: Interval }
 // Lists the basic ingredients that a product can contain, by their greatest share and then by name.
 pub fn flatten(products: Catalog, product: Str) -> List<Content> fails UnknownProduct {
   nested = Composition(products, product)
-  all = shares.of_ingredients(nested)
-  var contents = List.filled_by(nested.ingredient_count, node => {
-    Content { ingredient: nested.names[node], share: all[node] }
-  })
-
+  all = shares.of_ingredients(nested, nested.ingredients())
+  var contents = all.map((node, share) => Content { ingredient: nested.names[node], share })
   contents.sort_by(content => content.ingredient[..])
   contents.sort_with((a, b) => a.share.high.compare(b.share.high) > 0)
   contents

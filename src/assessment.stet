@@ -118,7 +118,7 @@ pub fn assess(
 
   check_attributes(products, rulebook)
   nested = Composition(products, product)
-  explainer = Explainer(nested, detail)
+  explainer = Explainer(nested, weighted_ingredients(products, nested, rulebook), detail)
   examined = rulebook.rules.map(rule => examine(products, nested, explainer, rule))
   standings = examined.map(each => each.standing)
 
@@ -135,6 +135,16 @@ pub fn assess(
   })
 
   Assessment { outcomes }
+}
+
+// Returns the nodes of the ingredients whose weight isn't 0 in some condition.
+fn weighted_ingredients(products: Catalog, product: Composition, rulebook: Rulebook) -> Set<Int> {
+  product.ingredients().filter(node => {
+    attributes = products.ingredients[product.names[node]]
+    rulebook.rules.any(rule => {
+      rule.conditions.any(condition => condition.total.weight_of(attributes).sign() != 0)
+    })
+  })
 }
 
 data Examined { findings: List<Finding>, standing: Standing }

@@ -222,6 +222,11 @@ fn recipe_of(parts: [Part]) -> Recipe {
 
 pub fn Composition.product(self) -> Size { @names.size - 1 }
 
+// The nodes of all of the basic ingredients.
+pub fn Composition.ingredients(self) -> Set<Int> {
+  Set.of(List.filled_by(@ingredient_count, node => node))
+}
+
 pub fn Composition.blend_at(self, node: Size) -> read Blend { @blends[node - @ingredient_count] }
 
 pub fn Composition.link_at(self, place: Place) -> read Link {

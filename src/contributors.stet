@@ -24,12 +24,15 @@ pub data Contributor {
 }
 
 // What all of a product's explanations have in common.
-pub type Explainer { shares: List<Interval>, routes: Routes, limit: Size }
+pub type Explainer { shares: Map<Int, Interval>, routes: Routes, limit: Size }
 
-pub fn Explainer.new(product: Composition, detail: Detail) -> Explainer {
+// `weighted` has the ingredients that have a weight in any of the totals. Shares and routes can
+// take far longer than a verdict, so they're only worked out for ingredients that might be listed.
+pub fn Explainer.new(product: Composition, weighted: Set<Int>, detail: Detail) -> Explainer {
+  wanted = if detail.contributors > 0 { weighted } else { Set<Int>() }
   Explainer {
-    shares: shares.of_ingredients(product),
-    routes: Routes(product, detail.routes),
+    shares: shares.of_ingredients(product, wanted),
+    routes: Routes(product, wanted, detail.routes),
     limit: detail.contributors,
   }
 }
@@ -39,6 +42,8 @@ data Candidate { node: Size, effect: Ratio }
 
 // Returns the ingredients that can move the total most, by that and then by name.
 pub fn Explainer.contributors(self, product: Composition, weights: [Ratio]) -> List<Contributor> {
+  if @limit == 0 { return [] }
+
   var candidates = Heap<Candidate>()
   for node, weight in weights {
     if weight.sign() == 0 { continue }

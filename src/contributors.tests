@@ -5,7 +5,7 @@ fn explain(mixtures: [Mixture], weights: [Small; 3], detail: Detail) -> List<Con
   product = Composition(abc(mixtures), "top")
   names = product.names[..product.ingredient_count]
   by_node = names.map(name => ratio.whole(weights[name[0] - 'a']))
-  Explainer(product, detail).contributors(product, by_node)
+  Explainer(product, product.ingredients(), detail).contributors(product, by_node)
 }
 
 fn ranking(weights: [Small; 3], limit: Size) -> Text {

@@ -20,8 +20,13 @@ data TrailId { node: Size, rank: Size }
 
 pub type Routes { largest: List<List<Trail>>, pub readonly counts: List<Nat> }
 
-// Keeps up to `limit` routes to each node, by their greatest share.
-pub fn Routes.new(product: Composition, limit: Size) -> Routes {
+// Keeps up to `limit` routes to each ingredient that's wanted, by their greatest share.
+pub fn Routes.new(product: Composition, wanted: Set<Int>, limit: Size) -> Routes {
+  var is_on_the_way = List.filled_by(product.ingredient_count, node => wanted.has(node))
+  for blend in product.blends {
+    is_on_the_way.push(blend.links.any(link => is_on_the_way[link.node]))
+  }
+
   var largest = List.filled(product.names.size, List<Trail>())
   var counts = List.filled(product.names.size, Nat.zero())
   if limit > 0 {
@@ -30,6 +35,7 @@ pub fn Routes.new(product: Composition, limit: Size) -> Routes {
 
   counts[product.product()] = Nat.from_u64(1)
   for node in reverse 0..product.product() {
+    if not is_on_the_way[node] { continue }
     var trails = List<Trail>()
     for place in product.places[node] {
       counts[node] = counts[node].add(counts[place.mixture])
@@ -47,7 +53,7 @@ pub fn Routes.new(product: Composition, limit: Size) -> Routes {
   Routes { largest, counts }
 }
 
-// Returns the routes that were kept for a node, largest first.
+// Returns the routes that were kept for a wanted ingredient, largest first.
 pub fn Routes.to(self, product: Composition, node: Size) -> List<Route> {
   @largest[node].map(trail => {
     var path: List<Text> = [product.names[node]]

@@ -4,7 +4,7 @@ import ./helpers { Sketch, abc, mix }
 fn routes_to_a(mixtures: [Mixture], limit: Size) -> (List<Route>, Text) {
   product = Composition(abc(mixtures), "top")
   node = product.names.find_where(name => name == "a") else return ([], "0")
-  routes = Routes(product, limit)
+  routes = Routes(product, Set.of([node]), limit)
   (routes.to(product, node), "{routes.counts[node]}")
 }
 

@@ -8,11 +8,12 @@ import ./interval { Interval }
 import ./ratio { Ratio, whole }
 import ./recipe { Limits, Recipe }
 
-// Returns the least and the greatest share of each ingredient. Some proportions reach each end.
-pub fn of_ingredients(composition: Composition) -> List<Interval> {
+// Returns the least and the greatest share of each ingredient that's wanted, by its node. Some
+// proportions reach each end.
+pub fn of_ingredients(composition: Composition, wanted: Set<Int>) -> Map<Int, Interval> {
   var shares = List.filled(composition.names.size, Interval.exactly(whole(0)))
   shares[composition.product()] = Interval.exactly(whole(1))
-  methods = plan(composition)
+  methods = plan(composition, wanted)
   for node in reverse 0..composition.product() {
     match methods[node] {
       :not_needed => {}
@@ -24,15 +25,14 @@ pub fn of_ingredients(composition: Composition) -> List<Interval> {
     }
   }
 
-  shares.truncate(composition.ingredient_count)
-  shares
+  Map.of(wanted.keys(), node => (node, shares[node]))
 }
 
 // A node's share is the sum of the portions that it has through each mixture that uses it. If two
 // of those vary, they may not be able to reach their ends together, which takes a slower method.
 type Method = add_up | combine | not_needed
 
-fn plan(composition: Composition) -> List<Method> {
+fn plan(composition: Composition, wanted: Set<Int>) -> List<Method> {
   var varying_portions = List.filled(composition.names.size, 0)
   for node in reverse 0..composition.product() {
     varying_portions[node] = composition.places[node].count(place => {
@@ -43,8 +43,11 @@ fn plan(composition: Composition) -> List<Method> {
   // A mixture's own share is only needed to add up that of one of its parts.
   var methods = List<Method>()
   for node, count in varying_portions {
-    is_needed = node < composition.ingredient_count
-      or composition.blend_at(node).links.any(link => methods[link.node] == :add_up)
+    is_needed = if node < composition.ingredient_count {
+      wanted.has(node)
+    } else {
+      composition.blend_at(node).links.any(link => methods[link.node] == :add_up)
+    }
 
     methods.push(if not is_needed { :not_needed } else if count > 1 { :combine } else { :add_up })
   }

@@ -4,7 +4,9 @@ import ./helpers { Sketch, abc, mix, percents }
 fn share_of(mixtures: [Mixture], name: Str) -> Interval {
   composition = Composition(abc(mixtures), "top")
   node = composition.names.find_where(each => each == name) else return percents(0, 0)
-  of_ingredients(composition)[node]
+  share = of_ingredients(composition, Set.of([node]))[node]
+  expect share == of_ingredients(composition, composition.ingredients())[node]
+  share
 }
 
 test "routes that vary against each other combine into an exact share" {
