@@ -72,6 +72,16 @@ test "a trace is found however deep it is" {
   expect verdict_for(mixtures, [Total.of("a").more_than(whole(0))]) == :earned
 }
 
+test "a share that's 2,600 levels deep reads back as it's shown" {
+  var mixtures: List<Mixture> = [mix("0", [("a", 100, 100)])]
+  for depth in 1..=2600 {
+    mixtures.push(mix("{depth}", [("{depth - 1}", 99, 99), ("b", 1, 1)]))
+  }
+
+  shares = flatten(abc(mixtures), "2600").map(each => each.share.low)
+  expect shares.map(share => Ratio.parse("{share}") == share) == [true, true]
+}
+
 test "the faintest chance of a trace is never ruled out" {
   hair = fraction(1, Int.max_value()).mul(fraction(1, Int.max_value()))
 
