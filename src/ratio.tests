@@ -35,6 +35,17 @@ test "a fraction reads back as it's shown" (numerator: Int, denominator: Denomin
   expect Ratio.parse("{ratio}") == ratio
 }
 
+test "a number of any length reads back, in each way that it can be written" {
+  places = each(1, 20, 1000, 5000, 20_000)
+  power = Integer.from_int(10).pow(places)
+  tiny = Ratio(Integer.from_int(each(-3, 7)), power)
+  for number in [copy tiny, tiny.add(whole(1)), whole(21).div(tiny)] {
+    expect Ratio.parse("{number}") == number
+    expect Ratio.parse(number.to_fixed(places)) == number
+    expect Ratio.parse("{number}%") == number.mul(percent(1))
+  }
+}
+
 test "nothing overflows or is rounded" {
   tiny = fraction(1, Int.max_value())
   expect whole(1).add(tiny.mul(tiny)).sub(whole(1)).div(tiny) == tiny
