@@ -4,6 +4,7 @@
 part proofs/ratio
 
 import big { Integer }
+import system { no_limit }
 
 // A fraction in its lowest terms, so that `==` compares values.
 pub type Ratio { pub readonly numerator: Integer, pub readonly denominator: Integer }
@@ -70,7 +71,8 @@ pub fn Ratio.new(numerator: Integer, denominator: Integer) -> Ratio {
 }
 
 // Reads a decimal or a fraction, with a percent sign if it has one, such as "-0.25", "1/3" or
-// "12.5%". Returns none for anything else.
+// "12.5%". Returns none for anything else. It can have any number of digits, as a deeply nested
+// share does, so limit the size of text that comes from strangers.
 pub fn Ratio.parse(text: Str) -> Ratio? {
   if text.strip_suffix("%") is some(number) { return (try parse_number(number)).mul(percent(1)) }
   parse_number(text)
@@ -79,15 +81,16 @@ pub fn Ratio.parse(text: Str) -> Ratio? {
 fn parse_number(text: Str) -> Ratio? {
   (top, bottom) = text.cut('/')
   if bottom is some(digits) {
-    denominator = (try big.Nat.parse_decimal(digits)).to_integer()
+    denominator = (try big.Nat.parse_decimal(digits, no_limit)).to_integer()
     if denominator.is_zero() { return none }
-    return Ratio.new(try Integer.parse_decimal(top), denominator)
+    return Ratio.new(try Integer.parse_decimal(top, no_limit), denominator)
   }
 
   (units, after_point) = text.cut('.')
   places = after_point else ""
   if not places.bytes.all(byte => byte.is_digit()) { return none }
-  Ratio.new(try Integer.parse_decimal(units + places), Integer.from_int(10).pow(places.size))
+  numerator = try Integer.parse_decimal(units + places, no_limit)
+  Ratio.new(numerator, Integer.from_int(10).pow(places.size))
 }
 
 // Returns -1, 0 or 1, as this is less than, equal to or greater than `other`.
