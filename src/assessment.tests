@@ -235,3 +235,25 @@ test "regrouping never changes a total or a label, whatever the attributes are" 
     }
   }
 }
+
+test "regrouping exact ingredients changes nothing when other parts are ranged" (
+  case: Case,
+  amounts: [Quarters; 3],
+) {
+  plain = Model(case)
+  counts = [amounts[0] + 1, amounts[1], amounts[2]]
+  ranged: List<Part> = [Part.rest("top"), Part.between("inner", whole(0), fraction(1, 5))]
+  loose = List.filled_by(3, at => Part.exactly(basics[at], fraction(counts[at], 40)))
+  grouped = List.filled_by(3, at => Part.exactly(basics[at], fraction(counts[at], counts.sum())))
+  group = Part.exactly("group", fraction(counts.sum(), 40))
+  mixtures = plain.mixtures + [
+    Mixture { name: "group", parts: grouped },
+    Mixture { name: "before", parts: ranged + loose },
+    Mixture { name: "after", parts: ranged + [group] },
+  ]
+
+  // The contributors are left out, since their routes differ.
+  (products, detail) = (Model { ..plain, mixtures }.catalog(), Detail { contributors: 0 })
+  expect assess(products, "after", Rulebook(plain.rules), detail)
+    == assess(products, "before", Rulebook(plain.rules), detail)
+}
