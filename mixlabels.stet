@@ -51,6 +51,12 @@ pub fn assess(
   rulebook: Rulebook,
   detail: Detail = Detail {},
 ) -> Assessment fails UnknownProduct | UndeclaredAttribute {
+  // Callers get the answer that the claims in src/assessment.stet are about, and it's unchanged.
+  claim succeeds == (assessment.assess(products, product, rulebook, detail) returns _)
+  claim if succeeds and assessment.assess(products, product, rulebook, detail) returns proved {
+    identical(result, proved)
+  }
+
   assessment.assess(products, product, rulebook, detail)
 }
 

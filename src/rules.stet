@@ -136,6 +136,8 @@ pub type Rulebook {
 }
 
 pub fn Rulebook.new(rules: [Rule]) -> Rulebook fails RuleError {
+  claim if succeeds { result.rules == rules }
+
   replaces = replacements(rules)
   weakest_first = replaces.reverse_toposort() catch cycle {
     fail :cycle(cycle.nodes.map(position => rules[position].label))
