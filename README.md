@@ -43,7 +43,7 @@ bottle > body > flake: 27/50 to 18/25
 demo/main.stet is a longer example, which `stet run demo/main.stet` runs.
 
 ## What you give it
-- **Numbers** are `Ratio`s: `percent(40)`, `whole(3)`, `fraction(1, 3)` or `Ratio.parse("12.5%")`. `to_fixed` shows one as a decimal.
+- **Numbers** are `Ratio`s: `percent(40)`, `whole(3)`, `fraction(1, 3)` or `Ratio.parse("12.5%")`, and can have any number of digits. `to_fixed` shows one as a decimal.
 - **A `Catalog`** declares the attributes, and holds the ingredients and mixtures. A mixture's parts always total 100%. An attribute is any number, and is 0 where it's left out. The catalog refuses a name that's unknown or repeated, a mixture that contains itself (even at 0%), and parts that can't total 100%.
 - **A `Total`** adds up each ingredient's share times an attribute. `Total.weighted([("toxic", whole(10)), ("harmful", whole(1))])` weighs several. `at_least`, `more_than`, `at_most` and `less_than` make it a condition.
 - **A `Rule`** gives a label that needs all of its conditions, and may name weaker labels that it `replaces`.
@@ -59,6 +59,7 @@ For any one choice of proportions, a label holds if its conditions are met and t
 
 - `report.labels(:earned)` lists the labels with a verdict, and `report.outcome(label)` finds one.
 - **A label that may be replaced is uncertain.** So a product that's certainly either "irritant" or "corrosive" earns neither. To choose what to print, use `report.strongest_certain()`, which gives "irritant", and for warnings look at the uncertain labels too. An outcome's `on_its_own`, `replaced_by` and `may_be_replaced_by` say more.
+- **A label that's replaced is ruled out, even though its conditions are met.** If "mostly nuts" replaces "contains nuts", then a bag of nuts has "contains nuts" ruled out. To ask whether there may be nuts, read `on_its_own`.
 - **`strongest_certain()` can list a label that's ruled out.** Say that "mostly cotton" and "mostly wool" both replace "blend", and that a yarn is always one or the other, but neither is certain. "Blend" never holds, yet it's the most that's certain. Its `replaced_by` is empty, and `may_be_replaced_by` has both. If you mustn't print such a label, check its `verdict`.
 - An outcome has a `Finding` for each condition, with the range of its `total` and its `contributors`. Each of those has its `share`, the `amount` that it adds, and its `routes`.
 - Five contributors are listed, with three routes each, and `contributor_count` and `route_count` say how many there are. To change that, pass `assess` a `Detail { contributors: 20, routes: 10 }`.
@@ -74,17 +75,18 @@ The proofs are about calls that return, at any depth and however the mixtures ar
 - `assess` refuses a product that isn't in the catalog, or an undeclared attribute anywhere in the rules, and it refuses nothing else.
 - The catalog accepts no ingredient with an undeclared attribute, no unknown part, and no range that's out of order or outside 0% to 100%.
 
-The proofs stop at two things that they take as given, and that are only tested:
-- **The ranges are those that the catalog stores.** It works them out from yours, by merging a part that's listed twice, narrowing each range to what can total 100%, and dropping a part that can only be 0%.
+The proofs stop at three things that they take as given, and that are only tested:
+- **The numbers, parts and conditions are those that you pass in.** The helpers that make them, such as `percent`, `Part.rest` and `more_than`, aren't proved.
+- **The mixtures and ranges are those that the catalog stores.** It works them out from yours, by merging a part that's listed twice, narrowing each range to what can total 100%, and dropping a part that can only be 0%.
 - **The stronger labels are those that the rulebook stores.** It works them out from each rule's `replaces`.
 
-These are checked on every call, so a bug in them would panic rather than give a wrong label:
-- The search for proportions that meet several conditions isn't proved. If it finds none, a proved check has to confirm that there are none. If it finds some, they're checked against the conditions.
+These are checked on every call, so a bug in them can't make a label wrongly earned or ruled out:
+- The search for proportions that meet several conditions isn't proved. If it finds none, a proved check has to confirm that there are none, or the call panics. If it finds some, they're checked against the conditions but not against the ranges, so a bug there could call a label uncertain when it's ruled out.
 - Fractions are only reduced by factors that leave no remainder, and a product comes after all that it contains.
 
 The rest is only tested. The main model is exact, and is run on three ingredients in up to three nested mixtures, with drawn attributes and weights, and four labels of up to three conditions each.
 - A label is uncertain only if it can go either way, and ranges are no wider than they have to be. The proofs of `assess` don't stop it from saying "uncertain" too often.
-- Regrouping exact ingredients never changes a label.
+- Regrouping exact ingredients never changes a label, even beside parts that are ranged.
 - `flatten`, the contributors with their shares and count, and the routes.
 - `replaced_by`, `may_be_replaced_by`, `strongest_certain`, `labels` and `outcome`.
 - The other refusals of a catalog or a rulebook, and that they accept good input.
