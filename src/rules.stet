@@ -19,6 +19,7 @@ pub fn Total.weight_of(self, attributes: Map<Text, Ratio>) -> Ratio {
 
   var sum = whole(0)
   for at, (attribute, weight) in @weights {
+    // The reduced sum is the same number as the unreduced one that the claim is about.
     invariant sum.value().is_same(@exact_weight(attributes, at))
 
     value = attributes.get(attribute) else continue

@@ -80,6 +80,7 @@ proof fn totals_mix(product: Composition, scenario: Scenario, weights: [Int], co
   claim totals[totals.size - 1] == worth(scenario.batch(), weights, count)
 
   if count == 0 {
+    // With no weights every total is 0, which mixes in any proportions.
     prove every node in 0..totals.size { totals[node] == 0 }
   } else {
     totals_mix(product, scenario, weights, count - 1)
