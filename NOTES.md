@@ -1,11 +1,7 @@
 # Notes
 
 ## Open questions about the spec
-- **Is a label earned if a stronger one might replace it?** Say that "all recycled" (95%) replaces "mostly recycled" (50%), and the share is 90% to 100%. The spec wants an earned label to hold for all proportions, and at 96% the weaker one is replaced. So both are called uncertain. The caller can still ask for the strongest labels whose thresholds are certainly met, which gives "mostly recycled".
-- **What is a replaced label?** The spec has only three answers, so it's ruled out, and its result names the labels that replace it, or that may. So "contains nuts" is ruled out for a bag of nuts if "mostly nuts" replaces it, and a caller has to read `on_its_own` to learn that there are nuts. A fourth verdict, "replaced", would be harder to misread.
-- **Which labels "may replace" another?** Here it's every stronger label whose conditions are uncertain, even one that can never be met together with the weaker. If "high" (over 60%) replaces "low" (under 30%) and the share is 20% to 80%, "low" lists "high". Listing only those that can be met together would take a search for each pair. The verdicts would be the same.
-- **What should be printed if a label is always replaced, but not always by the same one?** A yarn is 40% to 60% cotton and the rest wool, and both "mostly cotton" (at least 50%) and "mostly wool" (more than 50%) replace "blend". "Blend" is ruled out, and the other two are uncertain. `strongest_certain()` still lists "blend", since its conditions are certainly met and no stronger label's are. Otherwise an "irritant" that's certainly one of two worse things would get no warning at all.
-- **What does "contributed most" mean for a range?** Here it's the most that the ingredient can add to the total, or take from it.
+There are none.
 
 ## Rules that must always hold
 1. A label is called earned only if it holds for all proportions within the stated ranges.
@@ -15,17 +11,30 @@
 5. Regrouping exact ingredients into intermediate mixtures never changes a label.
 6. A label is never earned together with a stronger one that replaces it.
 7. Input that has no meaning, such as a misspelled name or parts that can't make up a whole, is refused and never gets a label.
+8. A rule's own verdict is earned exactly when every choice of proportions meets one of its ways, even if no single way or ingredient always does it. It's ruled out exactly when no choice meets any.
+9. A limit on any one ingredient goes by that ingredient's exact combined share, however it's split among routes or regrouped.
+10. Reordering a rule's ways, or repeating one, never changes a label.
 
 ## Other rules
+- A label that a stronger one might replace isn't earned. If "all recycled" (95%) replaces "mostly recycled" (50%) and the share is 90% to 100%, both are uncertain, and the strongest certain label is "mostly recycled".
+- A replaced label is ruled out, and its outcome names the labels that replace it, or that may. There is no fourth verdict.
+- The labels that "may replace" another are all of the stronger ones whose own verdict is uncertain, even one that can never be met together with the weaker.
+- A label that's always replaced, but not always by the same one, is ruled out. It's still among the strongest certain labels if its own verdict is earned and no stronger label's is, so that a hazard isn't left with no warning.
+- Replacing, the verdict on its own, the labels that replace or may, and the strongest certain labels all go by the whole rule, and not by any one way.
 - Replacing carries down: if gold replaces silver and silver replaces bronze, gold replaces bronze even where silver isn't met.
 - A label has one rule, and a second is refused. So are labels that replace each other, and replacing a label that has no rule.
-- A rule with no conditions is always met, which suits a default label that stronger ones replace.
-- A rule that names an attribute which the catalog doesn't declare is refused, and so is an ingredient that does.
+- A way with no conditions is always met, which suits a default label that stronger ones replace. A rule with an empty list of ways is refused, naming its label.
+- If a rule gives both `conditions` and `ways`, each way needs those conditions, and lists them before its own.
+- An outcome reports every way in order, with the verdict that it would have if it were the only one and nothing replaced the label.
+- A rule that names an attribute which the catalog doesn't declare is refused, in whichever way it does so, and so is an ingredient that does.
+- The largest single amount of a total is the most that any one basic ingredient adds to it, or 0 if none adds more than 0. Its range is exact.
+- An ingredient is over a limit on the largest single amount if its own amount meets an "at least" or "more than", or breaks an "at most" or "less than". Those that are over for all proportions and those that are over for only some are listed apart, by name and in full, however few contributors are asked for.
 - An attribute that a total lists twice counts twice.
 - A part that a mixture lists twice counts twice, as one route.
 - A part that can only be 0% isn't in the product, and has no route. It's still checked, so a mixture that lists itself at 0% is refused.
 - An attribute that's declared twice is refused as a repeated name. An attribute may have the name of an ingredient or a mixture.
 - A basic ingredient can be assessed as a product, and is 100% of itself.
-- Contributors and flattened ingredients that tie are listed by name. An ingredient whose weight is 0 isn't a contributor.
+- Contributors are ranked by the most that they can add to the total, or take from it. Contributors and flattened ingredients that tie are listed by name.
+- An ingredient whose weight is 0 isn't a contributor. For the largest single amount, only one whose weight is above 0 is a contributor, or can be over the limit.
 - Routes are listed by their greatest share.
 - Names are compared exactly, including their case.
