@@ -39,6 +39,7 @@ pub type UndeclaredAttribute = assessment.UndeclaredAttribute
 pub type Verdict = rules.Verdict
 pub type Assessment = assessment.Assessment
 pub type Outcome = assessment.Outcome
+pub type Way = assessment.Way
 pub type Finding = assessment.Finding
 pub type Contributor = contributors.Contributor
 pub type Route = routes.Route

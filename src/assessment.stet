@@ -27,16 +27,48 @@ spec fn Finding.is_true_of(self, sample: Sample) -> Bool {
   @total.has(sample.total(@condition.total)) and @verdict.admits(sample.meets(@condition))
 }
 
+// How a product stands against one of a rule's ways.
+pub data Way {
+  // What the label's verdict would be if this were its only way, and nothing could replace it.
+  verdict: Verdict,
+  // There's one for each of the way's conditions, in order.
+  findings: List<Finding>,
+}
+
+// Whether a sample agrees with the way's verdict on these conditions, and with all of its findings.
+spec fn Way.is_true_of(self, conditions: [Condition], sample: Sample) -> Bool {
+  @verdict.admits(sample.meets_all(conditions))
+    and every finding in @findings { finding.is_true_of(sample) }
+}
+
+// Whether there's a finding for each condition, and the way is earned just if all of those are.
+spec fn Way.reports_on(self, conditions: [Condition]) -> Bool {
+  @findings.map(each => each.condition) == conditions
+    and (@verdict == :earned) == @findings.all(each => each.verdict == :earned)
+}
+
 pub data Outcome {
   label: Text,
   verdict: Verdict,
   // What the verdict would be if no stronger label could replace this one.
   on_its_own: Verdict,
-  // The stronger labels whose conditions are met for all proportions, and those met for only some.
+  // The stronger labels whose rules are met for all proportions, and those met for only some.
   replaced_by: List<Text>,
   may_be_replaced_by: List<Text>,
-  // There's one for each of the rule's conditions, in order.
+  // There's one for each of the rule's ways, in order.
+  ways: List<Way>,
+  // The findings of all of the ways, one way after another.
   findings: List<Finding>,
+}
+
+// Whether it reports on each of the rule's ways, and is earned on its own if any of those is.
+spec fn Outcome.reports_on(self, rule: Rule) -> Bool {
+  @ways.size == rule.ways.size
+    and (every at, way in @ways { way.reports_on(rule.conditions + rule.ways[at]) })
+    and @findings == @ways.flat_map(way => way.findings)
+    and (if @ways.any(way => way.verdict == :earned) { @on_its_own == :earned })
+    and (@on_its_own == :ruled_out) == @ways.all(way => way.verdict == :ruled_out)
+    and (if @ways.size == 1 { @on_its_own == @ways[0].verdict })
 }
 
 // There's an outcome for each rule, in the rulebook's order.
@@ -51,7 +83,7 @@ pub fn Assessment.labels(self, verdict: Verdict) -> List<Text> {
   @outcomes.filter_map(outcome => if outcome.verdict == verdict { outcome.label } else { none })
 }
 
-// Returns the strongest labels whose conditions are met for all proportions. Those are the earned
+// Returns the strongest labels whose rules are met for all proportions. Those are the earned
 // labels, and also any that miss being earned only because a stronger one may apply. So a product
 // that's certainly either "irritant" or "corrosive" gets "irritant" here, though neither is earned.
 // A label here can even be ruled out, if one stronger label or another always applies but none of
@@ -85,17 +117,14 @@ pub fn assess(
 
   claim if succeeds { result.outcomes.size == rulebook.rules.size }
   claim if succeeds {
-    every index, outcome in result.outcomes {
-      outcome.findings.map(each => each.condition) == rulebook.rules[index].conditions
-    }
+    every index, outcome in result.outcomes { outcome.reports_on(rulebook.rules[index]) }
   }
 
-  // An earned label has earned each of its conditions, and no stronger label is earned with it.
+  // An earned label is earned on its own, and no stronger label is earned with it.
   claim if succeeds {
     every index, outcome in result.outcomes {
       if outcome.verdict == :earned {
-        outcome.findings.all(each => each.verdict == :earned)
-          and outcome.findings.map(each => each.condition) == rulebook.rules[index].conditions
+        outcome.on_its_own == :earned
           and every at in rulebook.stronger[index] { result.outcomes[at].verdict != :earned }
       }
     }
@@ -107,10 +136,13 @@ pub fn assess(
       sample = Sample { products, product: made, scenario }
       if made.allows(scenario) {
         every index, outcome in result.outcomes {
-          outcome.label == rulebook.rules[index].label
+          rule = rulebook.rules[index]
+          outcome.label == rule.label
             and outcome.verdict.admits(sample.has_label(rulebook, index))
-            and outcome.on_its_own.admits(sample.meets_rule(rulebook.rules[index]))
-            and every finding in outcome.findings { finding.is_true_of(sample) }
+            and outcome.on_its_own.admits(sample.meets_rule(rule))
+            and every at, way in outcome.ways {
+              way.is_true_of(rule.conditions + rule.ways[at], sample)
+            }
         }
       }
     }
@@ -130,7 +162,8 @@ pub fn assess(
       on_its_own: standings[index].verdict,
       replaced_by: labels_standing_at(:earned, stronger, rulebook, standings),
       may_be_replaced_by: labels_standing_at(:uncertain, stronger, rulebook, standings),
-      findings: examined[index].findings,
+      ways: examined[index].ways,
+      findings: examined[index].ways.flat_map(way => way.findings),
     }
   })
 
@@ -139,31 +172,42 @@ pub fn assess(
 
 // Returns the nodes of the ingredients whose weight isn't 0 in some condition.
 fn weighted_ingredients(products: Catalog, product: Composition, rulebook: Rulebook) -> Set<Int> {
+  conditions = rulebook.rules.flat_map(rule => rule.full_ways().flat_map(way => way))
   product.ingredients().filter(node => {
     attributes = products.ingredients[product.names[node]]
-    rulebook.rules.any(rule => {
-      rule.conditions.any(condition => condition.total.weight_of(attributes).sign() != 0)
-    })
+    conditions.any(condition => condition.total.weight_of(attributes).sign() != 0)
   })
 }
 
-data Examined { findings: List<Finding>, standing: Standing }
+data Examined { ways: List<Way>, standing: Standing }
 
 fn examine(products: Catalog, product: Composition, explainer: Explainer, rule: Rule) -> Examined {
-  claim result.findings.map(each => each.condition) == rule.conditions
-  claim (result.standing.verdict == :earned) == result.findings.all(each => each.verdict == :earned)
+  ways = rule.full_ways().map(way => examine_way(products, product, explainer, way))
+  Examined {
+    ways: ways.map(each => each.0),
+    standing: Standing.of_rule(product, ways.map(each => each.1)),
+  }
+}
+
+fn examine_way(
+  products: Catalog,
+  product: Composition,
+  explainer: Explainer,
+  conditions: [Condition],
+) -> (Way, Standing) {
+  claim result.0.reports_on(conditions) and result.0.verdict == result.1.verdict
   claim every scenario: Scenario {
     sample = Sample { products, product, scenario }
     if product.allows(scenario) {
-      result.standing.holds_in(scenario) == sample.meets_rule(rule)
-        and every finding in result.findings { finding.is_true_of(sample) }
+      result.1.holds_in(scenario) == sample.meets_all(conditions)
+        and result.0.is_true_of(conditions, sample)
     }
   }
 
   var findings = List<Finding>(), open = List<Demand>()
-  for index, condition in rule.conditions {
+  for index, condition in conditions {
     invariant findings.size == index
-      and every at in 0..index { findings[at].condition == rule.conditions[at] }
+      and every at in 0..index { findings[at].condition == conditions[at] }
     invariant every scenario: Scenario {
       if product.allows(scenario) {
         are_accounted_for(findings, open, Sample { products, product, scenario })
@@ -187,7 +231,8 @@ fn examine(products: Catalog, product: Composition, explainer: Explainer, rule: 
     }
   }
 
-  Examined { standing: Standing(product, findings.map(each => each.verdict), open), findings }
+  own = Standing.of_way(product, findings.map(each => each.verdict), open)
+  (Way { verdict: own.verdict, findings }, own)
 }
 
 fn weights_for(products: Catalog, product: Composition, total: Total) -> List<Ratio> {
@@ -234,8 +279,10 @@ fn labels_standing_at(
 // Whether the catalog declares every attribute that the rules name.
 spec fn are_declared(products: Catalog, rules: [Rule]) -> Bool {
   every rule in rules {
-    every condition in rule.conditions {
-      every weight in condition.total.weights { products.attributes.has(weight.0) }
+    every way in rule.ways {
+      every condition in rule.conditions + way {
+        every weight in condition.total.weights { products.attributes.has(weight.0) }
+      }
     }
   }
 }
@@ -244,10 +291,12 @@ fn check_attributes(products: Catalog, rulebook: Rulebook) fails UndeclaredAttri
   claim succeeds == are_declared(products, rulebook.rules)
 
   for rule in rulebook.rules {
-    for condition in rule.conditions {
-      weights = condition.total.weights
-      if weights.first_where(weight => not products.attributes.has(weight.0)) is some(weight) {
-        fail UndeclaredAttribute { label: rule.label, attribute: weight.0 }
+    for way in rule.full_ways() {
+      for condition in way {
+        weights = condition.total.weights
+        if weights.first_where(weight => not products.attributes.has(weight.0)) is some(weight) {
+          fail UndeclaredAttribute { label: rule.label, attribute: weight.0 }
+        }
       }
     }
   }

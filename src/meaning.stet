@@ -9,14 +9,18 @@ import ./rules { Condition, Rule, Rulebook, Total }
 // A product of the catalog, at one choice of proportions.
 pub spec data Sample { products: Catalog, product: Composition, scenario: Scenario }
 
-// A label holds if its conditions are met, and those of no stronger label are.
+// A label holds if its rule is met, and that of no stronger label is.
 pub spec fn Sample.has_label(self, rulebook: Rulebook, index: Int) -> Bool {
   @meets_rule(rulebook.rules[index])
     and every at in rulebook.stronger[index] { not @meets_rule(rulebook.rules[at]) }
 }
 
 pub spec fn Sample.meets_rule(self, rule: Rule) -> Bool {
-  every condition in rule.conditions { @meets(condition) }
+  any way in rule.ways { @meets_all(rule.conditions) and @meets_all(way) }
+}
+
+pub spec fn Sample.meets_all(self, conditions: [Condition]) -> Bool {
+  every condition in conditions { @meets(condition) }
 }
 
 pub spec fn Sample.meets(self, condition: Condition) -> Bool {

@@ -111,12 +111,24 @@ fn Condition.is_met_by(self, total: Ratio) -> Bool {
   }
 }
 
-// A label applies when all of its conditions are met, unless those of a stronger label are too.
-// It's stronger than the labels that it `replaces`, and than any that those replace.
-pub data Rule { label: Text, conditions: List<Condition>, replaces: List<Text> = [] }
+// A rule is met when all of the conditions of at least one of its ways are. A rule with one way can
+// give just its `conditions`. If it gives both, then every way needs those too.
+//
+// Its label applies when it's met, unless the rule of a stronger label is too. It's stronger than
+// the labels that it `replaces`, and than any that those replace.
+pub data Rule {
+  label: Text,
+  conditions: List<Condition> = [],
+  replaces: List<Text> = [],
+  ways: List<List<Condition>> = [[]],
+}
+
+// Returns all of the conditions that each way needs.
+pub fn Rule.full_ways(self) -> List<List<Condition>> { @ways.map(way => @conditions + way) }
 
 pub type RuleError =
   | repeated_label(Text)
+  | no_ways(Text)
   | unknown_label(Text, Text)  // The rule's label, and then the one that it replaces.
   | cycle(List<Text>)          // Each label replaces the next, and the last replaces the first.
 
@@ -124,6 +136,7 @@ pub RuleError is Shown {
   fn text(self) -> Text {
     match self {
       :repeated_label(label) => "{label} has two rules"
+      :no_ways(label) => "{label} has no way to be earned"
       :unknown_label(label, weaker) => "{label} replaces {weaker}, which has no rule"
       :cycle(labels) => "these labels replace themselves: {labels.join(", ")}"
     }
@@ -138,6 +151,10 @@ pub type Rulebook {
 
 pub fn Rulebook.new(rules: [Rule]) -> Rulebook fails RuleError {
   claim if succeeds { result.rules == rules }
+  claim if succeeds { rules.all(rule => not rule.ways.is_empty()) }
+
+  // Its label would be ruled out for every product, which is worst if it's a warning.
+  if rules.first_where(rule => rule.ways.is_empty()) is some(rule) { fail :no_ways(rule.label) }
 
   replaces = replacements(rules)
   weakest_first = replaces.reverse_toposort() catch cycle {

@@ -39,6 +39,19 @@ test "a label has one rule" {
   expect Rulebook([rule, rule]) fails :repeated_label("plain")
 }
 
+test "a rule needs a way, even if it has conditions" {
+  conditions: List<Condition> = if each(true, false) {
+    [Total.of("a").at_least(whole(0))]
+  } else {
+    []
+  }
+
+  expect Rulebook([
+    Rule { label: "plain" },
+    Rule { label: "never", conditions, ways: [] },
+  ]) fails :no_ways("never")
+}
+
 fn replacing(label: Str, replaces: List<Text>) -> Rule { Rule { label, conditions: [], replaces } }
 
 test "a label is stronger than all that's below it" {

@@ -1,23 +1,27 @@
 // Turns the verdicts on single conditions into a verdict on a label.
 //
-// For any one set of proportions, a label holds if its conditions are met and those of no stronger
-// label are. Its verdict says whether that's so for all of the possible proportions, or for none.
+// For any one set of proportions, a label holds if its rule is met and that of no stronger label
+// is. Its verdict says whether that's so for all of the possible proportions, or for none.
 
 import ./composition { Composition, Scenario }
 import ./joint { Demand, all_hold }
 import ./rules { Verdict }
 
-// How a label's own conditions stand, whatever may replace it. `open` has those that are uncertain
-// by themselves.
-pub data Standing { verdict: Verdict, open: List<Demand> }
-  where verdict != :earned or open.is_empty()
+// How a rule or one of its ways stands, whatever may replace it. If it's uncertain, `ways` has the
+// ways that can be met, each with just the conditions that are uncertain by themselves.
+pub data Standing { verdict: Verdict, ways: List<List<Demand>> = [] }
 
-// Whether the label's own conditions are met in a scenario.
+// Whether it's met in a scenario.
 pub spec fn Standing.holds_in(self, scenario: Scenario) -> Bool {
-  @verdict != :ruled_out and all_hold(@open, scenario)
+  match @verdict {
+    :earned => true
+    :ruled_out => false
+    :uncertain => any way in @ways { all_hold(way, scenario) }
+  }
 }
 
-pub fn Standing.new(
+// `verdicts` has one for each of the way's conditions, and `open` has those that are uncertain.
+pub fn Standing.of_way(
   product: Composition,
   verdicts: [Verdict],
   take open: List<Demand>,
@@ -25,17 +29,42 @@ pub fn Standing.new(
   claim (result.verdict == :earned) == verdicts.all(each => each == :earned)
   claim if verdicts.has(:ruled_out) { result.verdict == :ruled_out }
   claim every scenario: Scenario {
-    if product.allows(scenario) {
+    if product.allows(scenario) and result.verdict != :earned {
       result.holds_in(scenario) == (not verdicts.has(:ruled_out) and all_hold(old open, scenario))
     }
   }
 
-  if verdicts.all(each => each == :earned) { return Standing { verdict: :earned, open } }
+  if verdicts.all(each => each == :earned) { return Standing { verdict: :earned } }
 
   is_impossible =
     verdicts.has(:ruled_out) or (open.size > 1 and joint.find_batch(product, open) is none)
 
-  Standing { verdict: if is_impossible { :ruled_out } else { :uncertain }, open }
+  if is_impossible { return Standing { verdict: :ruled_out } }
+  Standing { verdict: :uncertain, ways: [open] }
+}
+
+// A rule is earned if no batch avoids all of its ways, even if each by itself can be avoided.
+pub fn Standing.of_rule(product: Composition, ways: [Standing]) -> Standing {
+  claim if ways.any(way => way.verdict == :earned) { result.verdict == :earned }
+  claim (result.verdict == :ruled_out) == ways.all(way => way.verdict == :ruled_out)
+  claim if ways.size == 1 { result.verdict == ways[0].verdict }
+  claim every scenario: Scenario {
+    if product.allows(scenario) {
+      result.holds_in(scenario) == any way in ways { way.holds_in(scenario) }
+    }
+  }
+
+  if ways.any(way => way.verdict == :earned) { return Standing { verdict: :earned } }
+  if ways.all(way => way.verdict == :ruled_out) { return Standing { verdict: :ruled_out } }
+
+  open = open_ways(ways, List.filled_by(ways.size, at => at))
+  if ways.size > 1 and not can_avoid(product, [], open) { return Standing { verdict: :earned } }
+  Standing { verdict: :uncertain, ways: open }
+}
+
+// Returns the ways of the uncertain standings at these positions.
+fn open_ways(standings: [Standing], among: [Int]) -> List<List<Demand>> {
+  among.filter(at => standings[at].verdict == :uncertain).flat_map(at => standings[at].ways)
 }
 
 // Returns the verdict on one label, given the positions of those that are stronger.
@@ -64,8 +93,14 @@ pub fn verdict(
   if own.verdict == :ruled_out or is_replaced { return :ruled_out }
   if stronger.all(at => standings[at].verdict == :ruled_out) { return own.verdict }
 
-  rivals = stronger.filter(at => standings[at].verdict == :uncertain).map(at => standings[at].open)
-  if can_avoid(product, own.open, rivals) { :uncertain } else { :ruled_out }
+  rivals = open_ways(standings, stronger)
+  can_hold = if own.verdict == :earned {
+    can_avoid(product, [], rivals)
+  } else {
+    own.ways.any(way => can_avoid(product, way, rivals))
+  }
+
+  if can_hold { :uncertain } else { :ruled_out }
 }
 
 // Returns whether some batch meets the demands while it misses a condition of each rival. A rival
