@@ -1,5 +1,7 @@
 // Compares verdicts with a model that tries proportions one at a time.
 
+import random
+
 import ./catalog { Mixture, Part }
 import ./helpers { Sketch, Small, abc, basics }
 import ./model { Case, Model, Ruling }
@@ -113,7 +115,7 @@ test "a finding has the model's total and verdict, whatever the attributes are" 
   expect report.outcomes.map(each => each.label) == plain.rules.map(each => each.label)
   for index, rule in plain.rules {
     findings = report.outcomes[index].findings
-    expect findings.map(each => each.condition) == rule.conditions
+    expect findings.map(each => each.condition) == model.conditions_of(rule)
     for finding in findings {
       expect finding.total == plain.range_of(finding.condition.total)
       expect finding.verdict == model.verdict_of(plain.meets(plain.extremes, finding.condition))
@@ -158,6 +160,7 @@ fn expect_modeled_outcomes(plain: Model) {
         on_its_own: outcome.on_its_own,
         replaced_by: outcome.replaced_by.sorted(),
         may_be_replaced_by: outcome.may_be_replaced_by.sorted(),
+        ways: outcome.ways.map(way => way.verdict),
       }
 
       expect found == expected[outcome.label]
@@ -167,6 +170,24 @@ fn expect_modeled_outcomes(plain: Model) {
 
 test "every outcome is the model's, for nested mixtures and any weights" (case: Case) {
   expect_modeled_outcomes(Model(case))
+}
+
+test "reordering a rule's ways, or repeating one, never changes a label" (case: Case, seed: u16) {
+  plain = Model(case)
+  var rng = random.new(seed)
+  shuffled = plain.rules.map(rule => {
+    var ways = model.ways_of(rule)
+    ways.push(ways[rng.below(ways.size)])
+    rng.shuffle(edit ways)
+    Rule { label: rule.label, ways, replaces: rule.replaces }
+  })
+
+  labels = [plain.rules, shuffled].map(book => {
+    outcomes = assess(plain.catalog(), "top", Rulebook(book)).outcomes
+    outcomes.map(outcome => Outcome { ..outcome, ways: [], findings: [] })
+  })
+
+  expect labels[1] == labels[0]
 }
 
 test "the strongest certain labels are all true, and lose no label that's certain" (case: Case) {

@@ -32,7 +32,13 @@ pub data ConditionSketch {
 }
 
 // `replaces` has a flag for each earlier rule.
-pub data RuleSketch { conditions: [ConditionSketch?; 3], replaces: [Bool; 3] }
+pub data RuleSketch {
+  conditions: [ConditionSketch?; 3],
+  other_ways: [OtherWay?; 2],
+  replaces: [Bool; 3],
+}
+
+pub data OtherWay { first: ConditionSketch, second: ConditionSketch? }
 
 // Nested mixtures of a, b and c, the attributes of those, and a rulebook.
 pub data Case { mixtures: Sketch, values: [[Number?; 3]; 3], rules: [RuleSketch; 4] }
@@ -62,12 +68,28 @@ pub fn Model.new(case: Case) -> Model {
 
   for index, rule in case.rules {
     conditions = rule.conditions.filter_map(slot => slot.map(each => model.condition(each)))
-    weaker = List.filled_by(index, at => at).filter(at => rule.replaces[at])
-    model.rules.push(Rule { label: "{index}", conditions, replaces: weaker.map(at => "{at}") })
+    others = rule.other_ways.filter_map(slot => slot.map(way => {
+      [way.first, way.second].filter_map(sketch => sketch.map(each => model.condition(each)))
+    }))
+
+    (label, weaker) = ("{index}", List.filled_by(index, at => at).filter(at => rule.replaces[at]))
+    replaces = weaker.map(at => "{at}")
+    model.rules.push(if others.is_empty() {
+      Rule { label, conditions, replaces }
+    } else {
+      Rule { label, ways: [conditions] + others, replaces }
+    })
   }
 
   model
 }
+
+// The model's rules give either conditions or ways, and never both.
+pub fn ways_of(rule: Rule) -> List<List<Condition>> {
+  if rule.conditions.is_empty() { rule.ways } else { [rule.conditions] }
+}
+
+pub fn conditions_of(rule: Rule) -> List<Condition> { ways_of(rule).flat_map(way => way) }
 
 pub fn makeup_of(exact: [Mixture]) -> Makeup {
   Makeup { shares: basics.map(name => helpers.plain_share(exact, "top", name)) }
@@ -129,6 +151,11 @@ pub fn Model.meets(self, makeups: [Makeup], condition: Condition) -> List<Bool> 
   })
 }
 
+fn Model.meets_way(self, makeups: [Makeup], way: [Condition]) -> List<Bool> {
+  flags = way.map(condition => @meets(makeups, condition))
+  List.filled_by(makeups.size, at => flags.all(each => each[at]))
+}
+
 pub fn verdict_of(holds: [Bool]) -> Verdict {
   if not holds.has(false) { :earned } else if not holds.has(true) { :ruled_out } else { :uncertain }
 }
@@ -140,19 +167,20 @@ pub fn Model.replaces(self, strong: Str, weak: Str) -> Bool {
   })
 }
 
-// What the spec says of a label. The lists are in order of name.
+// What the spec says of a label. The lists of labels are in order of name.
 pub data Ruling {
   verdict: Verdict,
   on_its_own: Verdict,
   replaced_by: List<Text>,
   may_be_replaced_by: List<Text>,
+  ways: List<Verdict>,
 }
 
 // Rules on each label, given makeups that stand for all of the product's.
 pub fn Model.rulings(self, makeups: [Makeup]) -> Map<Text, Ruling> {
-  met = Map.of(@rules, rule => {
-    flags = rule.conditions.map(condition => @meets(makeups, condition))
-    (rule.label, List.filled_by(makeups.size, at => flags.all(each => each[at])))
+  ways = Map.of(@rules, rule => (rule.label, ways_of(rule).map(way => @meets_way(makeups, way))))
+  met = Map.of(ways.keys(), label => {
+    (label, List.filled_by(makeups.size, at => ways[label].any(way => way[at])))
   })
 
   Map.of(met.keys(), label => {
@@ -166,6 +194,7 @@ pub fn Model.rulings(self, makeups: [Makeup]) -> Map<Text, Ruling> {
       on_its_own: verdict_of(met[label]),
       replaced_by: stronger.filter(other => verdict_of(met[other]) == :earned),
       may_be_replaced_by: stronger.filter(other => verdict_of(met[other]) == :uncertain),
+      ways: ways[label].map(way => verdict_of(way)),
     }
 
     (label, ruling)

@@ -13,7 +13,7 @@ data Piece { corners: List<Makeup> }
 // Returns a makeup from the inside of each piece.
 pub fn samples(plain: Model) -> List<Makeup> {
   var pieces: List<Piece> = [hull(plain.extremes)]
-  for condition in plain.rules.flat_map(rule => rule.conditions) {
+  for condition in plain.rules.flat_map(rule => model.conditions_of(rule)) {
     excesses = plain.weights(condition.total).map(weight => weight.sub(condition.threshold))
     pieces = pieces.flat_map(piece => piece.cut(excesses))
   }
