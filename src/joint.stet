@@ -12,9 +12,10 @@ part proofs/joint
 import big { Integer }
 
 import ./composition { Composition, Scenario }
-import ./ratio { Fraction, Ratio, whole }
+import ./ratio { Fraction, Ratio }
 import ./recipe { worth }
 import ./rules { Condition }
+import ./simplex { Basis, Column, Sum, dot }
 
 // A condition, as a test of a batch: an amount of each ingredient, in any unit. Each amount times
 // its margin has to total at least 0, or more than 0 if the demand is strict.
@@ -120,21 +121,7 @@ pub fn Demand.is_met_by(self, batch: [Integer]) -> Bool {
   if @is_strict { sign > 0 } else { sign >= 0 }
 }
 
-fn Demand.margin_of(self, batch: [Integer]) -> Integer {
-  var sum = Integer.from_int(0)
-  for index, margin in @margins { sum = sum.add(margin.mul(batch[index])) }
-  sum
-}
-
-// The simplex method's unknowns. Each demand's margin, less a surplus and plus a shortfall, has to
-// equal its goal, and the method drives the shortfalls to 0.
-type Unknown = shortfall | surplus | batch(List<Integer>)
-
-// `cells` has the unknown's value, and then its row of the basis's inverse.
-data Row { unknown: Unknown, cells: List<Ratio> }
-
-// An unknown, and what one unit of it adds to each demand's margin.
-data Column { unknown: Unknown, effects: List<Ratio> }
+fn Demand.margin_of(self, batch: [Integer]) -> Integer { dot(@margins, batch) }
 
 // Returns a batch of the product that meets all of the demands, if there is one.
 pub fn find_batch(product: Composition, wanted: [Demand]) -> List<Integer>? {
@@ -158,20 +145,13 @@ pub fn find_batch(product: Composition, wanted: [Demand]) -> List<Integer>? {
     )
   }
 
-  // A batch can be scaled up, so a margin that can be above 0 can also reach a goal of 1.
-  var rows = List.filled_by(demands.size, index => {
-    goal = whole(if demands[index].is_strict { 1 } else { 0 })
-    Row { unknown: :shortfall, cells: [goal] + unit_vector(demands.size, index) }
-  })
-
+  // Each demand's margin, less a surplus and plus a shortfall, has to equal its goal, and the
+  // method drives the shortfalls to 0. A batch can be scaled up, so a margin that can be above 0
+  // can also reach a goal of 1.
+  var basis = Basis(demands.map(demand => if demand.is_strict { 1 } else { 0 }))
   loop {
-    var lacking = List.filled(demands.size + 1, whole(0))
-    for row in rows {
-      if row.unknown is :shortfall { add_multiple(edit lacking, whole(1), row.cells) }
-    }
-
-    if lacking[0].sign() == 0 { break }
-    prices = ratio.over_one_denominator(lacking[1..]).numerators
+    Sum { value, prices } = basis.sum(unknown => unknown is :shortfall)
+    if value.is_zero() { break }
     column = helpful_column(product, demands, prices) else {
       if not rules_out(product, demands, prices) {
         panic("every batch falls short at these prices")
@@ -180,10 +160,10 @@ pub fn find_batch(product: Composition, wanted: [Demand]) -> List<Integer>? {
       return none
     }
 
-    pivot(edit rows, column)
+    basis.pivot(column)
   }
 
-  batch = blend_of(rows, product.ingredient_count)
+  batch = basis.blend(product.ingredient_count)
   if not demands.all(demand => demand.is_met_by(batch)) { panic("no shortfall is left") }
   batch
 }
@@ -192,13 +172,12 @@ pub fn find_batch(product: Composition, wanted: [Demand]) -> List<Integer>? {
 // worth. If there's none, then every batch falls short on this weighted sum of the demands.
 fn helpful_column(product: Composition, demands: [Demand], prices: [Integer]) -> Column? {
   if prices.find_where(price => price.sign() < 0) is some(index) {
-    effects = unit_vector(demands.size, index).map(cell => cell.neg())
-    return Column { unknown: :surplus, effects }
+    return Column { unknown: :surplus, effects: simplex.only_at(index, -1, demands.size) }
   }
 
   batch = product.cheapest_batch(costs_at(prices, demands, product.ingredient_count))
-  effects = demands.map(demand => as_ratio(demand.margin_of(batch)))
-  if dot(prices.map(price => as_ratio(price)), effects).sign() <= 0 { return none }
+  effects = demands.map(demand => demand.margin_of(batch))
+  if dot(prices, effects).sign() <= 0 { return none }
   Column { unknown: :batch(batch), effects }
 }
 
@@ -270,60 +249,4 @@ fn costs_at(prices: [Integer], demands: [Demand], count: Size) -> List<Integer> 
   }
 
   costs
-}
-
-fn as_ratio(number: Integer) -> Ratio { Ratio(number, Integer.from_int(1)) }
-
-// Brings a column into the basis, in place of the unknown that reaches 0 first as it grows. Ties
-// go by the rest of the row, which keeps the method from going around in circles.
-fn pivot(edit rows: List<Row>, column: Column) {
-  rates = rows.map(row => dot(row.cells[1..], column.effects))
-  var best: Int? = none
-  for index, rate in rates {
-    if rate.sign() <= 0 { continue }
-    if best is some(at) and not is_before(rows[index], rate, rows[at], rates[at]) { continue }
-    best = index
-  }
-
-  leaving = best else panic("a helpful column lessens some shortfall")
-  cells = rows[leaving].cells.map(cell => cell.div(rates[leaving]))
-  for index, rate in rates {
-    if index != leaving { add_multiple(edit rows[index].cells, rate.neg(), cells) }
-  }
-
-  rows[leaving] = Row { unknown: column.unknown, cells }
-}
-
-// Compares two rows in dictionary order, once each is divided by its rate.
-fn is_before(row: Row, rate: Ratio, other: Row, other_rate: Ratio) -> Bool {
-  for index, cell in row.cells {
-    order = cell.mul(other_rate).compare(other.cells[index].mul(rate))
-    if order != 0 { return order < 0 }
-  }
-
-  false
-}
-
-fn blend_of(rows: [Row], ingredient_count: Size) -> List<Integer> {
-  var blend = List.filled(ingredient_count, Integer.from_int(0))
-  for index, count in ratio.over_one_denominator(rows.map(row => row.cells[0])).numerators {
-    :batch(amounts) = rows[index].unknown else continue
-    for at, amount in amounts { blend[at] = blend[at].add(amount.mul(count)) }
-  }
-
-  blend
-}
-
-fn unit_vector(size: Size, index: Int) -> List<Ratio> {
-  List.filled_by(size, at => whole(if at == index { 1 } else { 0 }))
-}
-
-fn add_multiple(edit cells: List<Ratio>, factor: Ratio, others: [Ratio]) {
-  for index, other in others { cells[index] = cells[index].add(other.mul(factor)) }
-}
-
-fn dot(a: [Ratio], b: [Ratio]) -> Ratio {
-  var sum = whole(0)
-  for index, cell in a { sum = sum.add(cell.mul(b[index])) }
-  sum
 }

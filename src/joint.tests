@@ -2,7 +2,7 @@
 
 import ./catalog { Catalog, Ingredient }
 import ./helpers { Small, mix }
-import ./ratio { percent }
+import ./ratio { percent, whole }
 import ./rules { Total }
 
 type Slack = Int where 0 <= it <= 2

@@ -74,11 +74,13 @@ pub fn Model.new(case: Case) -> Model {
 
     (label, weaker) = ("{index}", List.filled_by(index, at => at).filter(at => rule.replaces[at]))
     replaces = weaker.map(at => "{at}")
-    model.rules.push(if others.is_empty() {
-      Rule { label, conditions, replaces }
-    } else {
-      Rule { label, ways: [conditions] + others, replaces }
-    })
+    model.rules.push(
+      if others.is_empty() {
+        Rule { label, conditions, replaces }
+      } else {
+        Rule { label, ways: [conditions] + others, replaces }
+      }
+    )
   }
 
   model

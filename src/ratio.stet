@@ -191,7 +191,7 @@ pub fn lcm(a: Integer, b: Integer) -> Integer {
   a.mul(divide(b, gcd(a, b)))
 }
 
-fn gcd(a: Integer, b: Integer) -> Integer { a.magnitude.gcd(b.magnitude).to_integer() }
+pub fn gcd(a: Integer, b: Integer) -> Integer { a.magnitude.gcd(b.magnitude).to_integer() }
 
 // Divides a number by one of its factors.
 pub fn divide(number: Integer, factor: Integer) -> Integer {
