@@ -134,6 +134,13 @@ pub fn Makeup.total(self, weights: [Ratio]) -> Ratio {
   sum
 }
 
+// The most that any one ingredient adds, or 0 if none adds more than 0.
+pub fn Makeup.largest(self, weights: [Ratio]) -> Ratio {
+  var most = whole(0)
+  for at, share in @shares { most = most.max(share.mul(weights[at])) }
+  most
+}
+
 pub fn Model.range_of(self, total: Total) -> Interval {
   weights = @weights(total)
   helpers.span(@extremes.map(makeup => makeup.total(weights)))

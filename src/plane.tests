@@ -21,6 +21,20 @@ pub fn samples(plain: Model) -> List<Makeup> {
   pieces.map(piece => piece.center())
 }
 
+// Returns makeups that include those where the largest single amount is least and greatest. It's
+// linear in each piece where the amounts keep their order, so its extremes are at their corners.
+pub fn turning_points(extremes: [Makeup], weights: [Ratio]) -> List<Makeup> {
+  var pieces: List<Piece> = [hull(extremes)]
+  for (first, second) in [(0, 1), (0, 2), (1, 2)] {
+    var difference = List.filled(3, whole(0))
+    difference[first] = weights[first]
+    difference[second] = weights[second].neg()
+    pieces = pieces.flat_map(piece => piece.cut(difference))
+  }
+
+  pieces.flat_map(piece => piece.corners)
+}
+
 // Returns the parts that are below, on and above the line where these weights total 0.
 fn Piece.cut(self, weights: [Ratio]) -> List<Piece> {
   heights = @corners.map(corner => corner.total(weights))
