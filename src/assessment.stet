@@ -6,9 +6,10 @@ import ./catalog { Catalog }
 import ./composition { Composition, Scenario, UnknownProduct, weighted_sum }
 import ./contributors { Contributor, Detail, Explainer }
 import ./interval { Interval }
-import ./joint { Demand, all_hold }
+import ./joint { Demand }
 import ./meaning { Sample }
 import ./ratio { Fraction, Ratio }
+import ./requirements { Requirement, all_hold }
 import ./rules { Condition, Rule, Rulebook, Total, Verdict }
 import ./standing { Standing }
 
@@ -204,7 +205,7 @@ fn examine_way(
     }
   }
 
-  var findings = List<Finding>(), open = List<Demand>()
+  var findings = List<Finding>(), open = List<Requirement>()
   for index, condition in conditions {
     invariant findings.size == index
       and every at in 0..index { findings[at].condition == conditions[at] }
@@ -217,7 +218,7 @@ fn examine_way(
     weights = weights_for(products, product, condition.total)
     finding = measure(product, explainer, condition, weights)
     spec latest = finding
-    if finding.verdict == :uncertain { open.push(Demand(condition, weights)) }
+    if finding.verdict == :uncertain { open.push(:on_total(Demand(condition, weights))) }
     findings.push(finding)
 
     prove every scenario: Scenario {

@@ -54,6 +54,11 @@ pub spec fn Scenario.total(self, weights: [Fraction]) -> Fraction {
   weighted_sum(@batch(), @unit, weights, weights.size)
 }
 
+// What one ingredient adds to a total: its share of the product times its weight.
+pub spec fn Scenario.amount(self, node: Int, weight: Fraction) -> Fraction {
+  Fraction { top: @batch().get(node) else 0, bottom: @unit }.times(weight)
+}
+
 pub spec fn weighted_sum(batch: [Int], unit: Int, weights: [Fraction], count: Int) -> Fraction {
   if count <= 0 or count > batch.size or count > weights.size {
     return Fraction { top: 0, bottom: 1 }

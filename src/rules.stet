@@ -47,6 +47,8 @@ pub spec fn Total.exact_weight(self, attributes: Map<Text, Ratio>, count: Int) -
 
 pub type Comparison = at_least | more_than | at_most | less_than
 
+pub fn Comparison.is_lower_limit(self) -> Bool { self is :at_least | :more_than }
+
 pub data Condition { total: Total, comparison: Comparison, threshold: Ratio }
 
 pub fn Total.at_least(self, threshold: Ratio) -> Condition {
@@ -101,7 +103,7 @@ pub spec fn Condition.holds_at(self, value: Fraction) -> Bool {
   }
 }
 
-fn Condition.is_met_by(self, total: Ratio) -> Bool {
+pub fn Condition.is_met_by(self, total: Ratio) -> Bool {
   order = total.compare(@threshold)
   match @comparison {
     :at_least => order >= 0

@@ -4,12 +4,12 @@
 // is. Its verdict says whether that's so for all of the possible proportions, or for none.
 
 import ./composition { Composition, Scenario }
-import ./joint { Demand, all_hold }
+import ./requirements { Requirement, all_hold }
 import ./rules { Verdict }
 
 // How a rule or one of its ways stands, whatever may replace it. If it's uncertain, `ways` has the
 // ways that can be met, each with just the conditions that are uncertain by themselves.
-pub data Standing { verdict: Verdict, ways: List<List<Demand>> = [] }
+pub data Standing { verdict: Verdict, ways: List<List<Requirement>> = [] }
 
 // Whether it's met in a scenario.
 pub spec fn Standing.holds_in(self, scenario: Scenario) -> Bool {
@@ -24,7 +24,7 @@ pub spec fn Standing.holds_in(self, scenario: Scenario) -> Bool {
 pub fn Standing.of_way(
   product: Composition,
   verdicts: [Verdict],
-  take open: List<Demand>,
+  take open: List<Requirement>,
 ) -> Standing {
   claim (result.verdict == :earned) == verdicts.all(each => each == :earned)
   claim if verdicts.has(:ruled_out) { result.verdict == :ruled_out }
@@ -37,7 +37,7 @@ pub fn Standing.of_way(
   if verdicts.all(each => each == :earned) { return Standing { verdict: :earned } }
 
   is_impossible =
-    verdicts.has(:ruled_out) or (open.size > 1 and joint.find_batch(product, open) is none)
+    verdicts.has(:ruled_out) or (open.size > 1 and requirements.find_batch(product, open) is none)
 
   if is_impossible { return Standing { verdict: :ruled_out } }
   Standing { verdict: :uncertain, ways: [open] }
@@ -63,7 +63,7 @@ pub fn Standing.of_rule(product: Composition, ways: [Standing]) -> Standing {
 }
 
 // Returns the ways of the uncertain standings at these positions.
-fn open_ways(standings: [Standing], among: [Int]) -> List<List<Demand>> {
+fn open_ways(standings: [Standing], among: [Int]) -> List<List<Requirement>> {
   among.filter(at => standings[at].verdict == :uncertain).flat_map(at => standings[at].ways)
 }
 
@@ -103,46 +103,48 @@ pub fn verdict(
   if can_hold { :uncertain } else { :ruled_out }
 }
 
-// Returns whether some batch meets the demands while it misses a condition of each rival. A rival
-// only adds a demand once a batch has met it, which keeps the search small.
-fn can_avoid(product: Composition, demands: [Demand], rivals: [List<Demand>]) -> Bool {
+// Returns whether some batch meets the requirements while it misses a condition of each rival. A
+// rival only adds a requirement once a batch has met it, which keeps the search small.
+fn can_avoid(product: Composition, wanted: [Requirement], rivals: [List<Requirement>]) -> Bool {
   claim every scenario: Scenario {
-    if product.allows(scenario) and all_hold(demands, scenario) and not result {
+    if product.allows(scenario) and all_hold(wanted, scenario) and not result {
       any rival in rivals { all_hold(rival, scenario) }
     }
   }
 
-  batch = joint.find_batch(product, demands) else return false
-  rival = rivals.first_where(each => each.all(demand => demand.is_met_by(batch))) else return true
+  batch = requirements.find_batch(product, wanted) else return false
+  rival = rivals.first_where(each => each.all(requirement => requirement.is_met_by(batch)))
+    else return true
 
-  // Each branch takes the batches that first miss the rival at one demand, so that no batch is
+  // Each branch takes the batches that first miss the rival at one requirement, so that no batch is
   // searched twice. `left` stands for those that haven't missed it yet.
-  var left = copy demands
-  for index, demand in rival {
+  var left = copy wanted
+  for index, requirement in rival {
     invariant every scenario: Scenario {
-      if product.allows(scenario) and all_hold(demands, scenario) {
+      if product.allows(scenario) and all_hold(wanted, scenario) {
         (all_hold(rival[..index], scenario) and all_hold(left, scenario))
           or any other in rivals { all_hold(other, scenario) }
       }
     }
 
     // allow(may-not-terminate): no later batch meets this rival, so each level has one fewer left.
-    if can_avoid(product, tightened(product, left, demand.opposite()), rivals) { return true }
-    left = tightened(product, left, demand)
+    if can_avoid(product, tightened(product, left, requirement.opposite()), rivals) { return true }
+    left = tightened(product, left, requirement)
   }
 
   false
 }
 
-// Adds a demand, and keeps only the tighter of two limits on the same side of a total. Otherwise a
-// scale of grades would pile up a demand for each, and a search's time grows steeply with those.
-fn tightened(product: Composition, demands: [Demand], added: Demand) -> List<Demand> {
+// Adds a requirement, and keeps only the tighter of two limits on the same side of a total.
+// Otherwise a scale of grades would pile up a requirement for each, and a search's time grows
+// steeply with those.
+fn tightened(product: Composition, wanted: [Requirement], added: Requirement) -> List<Requirement> {
   claim every scenario: Scenario {
     if product.allows(scenario) {
-      all_hold(result, scenario) == (all_hold(demands, scenario) and added.holds_in(scenario))
+      all_hold(result, scenario) == (all_hold(wanted, scenario) and added.holds_in(scenario))
     }
   }
 
-  if demands.any(each => each.implies(added, product)) { return demands }
-  demands.filter(each => not added.implies(each, product)) + [added]
+  if wanted.any(each => each.implies(added, product)) { return wanted }
+  wanted.filter(each => not added.implies(each, product)) + [added]
 }

@@ -40,8 +40,9 @@ proof fn same_answers(sample: Sample, condition: Condition, weights: [Ratio], ra
   same_total(sample.scenario, weights, exact, exact.size)
 }
 
-// Whether the findings are true of a sample, and the open demands stand for the uncertain ones.
-spec fn are_accounted_for(findings: [Finding], open: [Demand], sample: Sample) -> Bool {
+// Whether the findings are true of a sample, and the open requirements stand for the uncertain
+// ones.
+spec fn are_accounted_for(findings: [Finding], open: [Requirement], sample: Sample) -> Bool {
   (every finding in findings { finding.is_true_of(sample) })
     and all_hold(open, sample.scenario) == every finding in findings {
       finding.verdict != :uncertain or sample.meets(finding.condition)
