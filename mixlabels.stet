@@ -28,6 +28,7 @@ pub type UnknownProduct = composition.UnknownProduct
 
 // When labels apply.
 pub type Total = rules.Total
+pub type Measure = rules.Measure
 pub type Comparison = rules.Comparison
 pub type Condition = rules.Condition
 pub type Rule = rules.Rule

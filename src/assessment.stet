@@ -7,20 +7,27 @@ import ./composition { Composition, Scenario, UnknownProduct, weighted_sum }
 import ./contributors { Contributor, Detail, Explainer }
 import ./interval { Interval }
 import ./joint { Demand }
+import ./largest { Amounts }
 import ./meaning { Sample }
 import ./ratio { Fraction, Ratio }
-import ./requirements { Requirement, all_hold }
+import ./requirements { Limit, Requirement, all_hold }
 import ./rules { Condition, Rule, Rulebook, Total, Verdict }
 import ./standing { Standing }
 
 // How a product stands against one condition, taken by itself.
 pub data Finding {
   condition: Condition,
+  // The range of what the condition judges, which is the total or its largest single amount.
   total: Interval,
   verdict: Verdict,
   // The ingredients that can move the total most, and how many move it at all.
   contributors: List<Contributor>,
   contributor_count: Size,
+  // For a largest single amount, all of the ingredients that are over the limit for all
+  // proportions, and all that are over it for only some, by name. For a plain total these are
+  // empty.
+  always_over: List<Text> = [],
+  sometimes_over: List<Text> = [],
 }
 
 // Whether a sample's total is in the finding's range, and agrees with its verdict.
@@ -151,8 +158,11 @@ pub fn assess(
 
   check_attributes(products, rulebook)
   nested = Composition(products, product)
-  explainer = Explainer(nested, weighted_ingredients(products, nested, rulebook), detail)
-  examined = rulebook.rules.map(rule => examine(products, nested, explainer, rule))
+  totals =
+    rulebook.rules.flat_map(rule => rule.full_ways().flat_map(way => way)).map(each => each.total)
+  explainer = Explainer(nested, weighted_ingredients(products, nested, totals), detail)
+  known = largest_amounts(products, nested, totals)
+  examined = rulebook.rules.map(rule => examine(products, nested, explainer, known, rule))
   standings = examined.map(each => each.standing)
 
   outcomes = List.filled_by(rulebook.rules.size, index => {
@@ -171,19 +181,37 @@ pub fn assess(
   Assessment { outcomes }
 }
 
-// Returns the nodes of the ingredients whose weight isn't 0 in some condition.
-fn weighted_ingredients(products: Catalog, product: Composition, rulebook: Rulebook) -> Set<Int> {
-  conditions = rulebook.rules.flat_map(rule => rule.full_ways().flat_map(way => way))
+// Returns the nodes of the ingredients that contribute to any of the totals.
+fn weighted_ingredients(products: Catalog, product: Composition, totals: [Total]) -> Set<Int> {
   product.ingredients().filter(node => {
     attributes = products.ingredients[product.names[node]]
-    conditions.any(condition => condition.total.weight_of(attributes).sign() != 0)
+    totals.any(total => total.counted_weight(attributes).sign() != 0)
   })
+}
+
+data Known { total: Total, amounts: Amounts }
+
+// The range of a largest single amount is slow to find, so each is only worked out once.
+fn largest_amounts(products: Catalog, product: Composition, totals: [Total]) -> List<Known> {
+  var known = List<Known>()
+  for total in totals {
+    if total.measure == :sum or known.any(each => each.total == total) { continue }
+    known.push(Known { total, amounts: Amounts(product, weights_for(products, product, total)) })
+  }
+
+  known
 }
 
 data Examined { ways: List<Way>, standing: Standing }
 
-fn examine(products: Catalog, product: Composition, explainer: Explainer, rule: Rule) -> Examined {
-  ways = rule.full_ways().map(way => examine_way(products, product, explainer, way))
+fn examine(
+  products: Catalog,
+  product: Composition,
+  explainer: Explainer,
+  known: [Known],
+  rule: Rule,
+) -> Examined {
+  ways = rule.full_ways().map(way => examine_way(products, product, explainer, known, way))
   Examined {
     ways: ways.map(each => each.0),
     standing: Standing.of_rule(product, ways.map(each => each.1)),
@@ -194,6 +222,7 @@ fn examine_way(
   products: Catalog,
   product: Composition,
   explainer: Explainer,
+  known: [Known],
   conditions: [Condition],
 ) -> (Way, Standing) {
   claim result.0.reports_on(conditions) and result.0.verdict == result.1.verdict
@@ -215,50 +244,97 @@ fn examine_way(
       }
     }
 
-    weights = weights_for(products, product, condition.total)
-    finding = measure(product, explainer, condition, weights)
-    spec latest = finding
-    if finding.verdict == :uncertain { open.push(:on_total(Demand(condition, weights))) }
-    findings.push(finding)
-
-    prove every scenario: Scenario {
-      if product.allows(scenario) {
-        are_accounted_for(findings, open, Sample { products, product, scenario })
-      }
-    } by {
-      sample = Sample { products, product, scenario }
-      composition.nothing_is_lost(product, scenario)
-      same_answers(sample, condition, weights, latest.total)
+    (finding, requirement) = match condition.total.measure {
+      :sum => judge_sum(products, product, explainer, condition)
+      :largest_single => judge_largest(products, product, explainer, known, condition)
     }
+
+    if requirement is some(needed) { open.push(needed) }
+    findings.push(finding)
   }
 
   own = Standing.of_way(product, findings.map(each => each.verdict), open)
   (Way { verdict: own.verdict, findings }, own)
 }
 
-fn weights_for(products: Catalog, product: Composition, total: Total) -> List<Ratio> {
-  claim are_same(result, meaning.exact_weights(products, product, total))
-
-  product.names[..product.ingredient_count].map(name => total.weight_of(products.ingredients[name]))
+// Returns the finding on a plain total, and what a batch needs if that's uncertain.
+fn judge_sum(
+  products: Catalog,
+  product: Composition,
+  explainer: Explainer,
+  condition: Condition,
+) -> (Finding, Requirement?) {
+  weights = weights_for(products, product, condition.total)
+  finding = finding_for(product, explainer, condition, weights, product.total(weights))
+  if finding.verdict != :uncertain { return (finding, none) }
+  (finding, Requirement.on_total(Demand(condition, weights)))
 }
 
-fn measure(
+// Does the same for a largest single amount.
+fn judge_largest(
+  products: Catalog,
+  product: Composition,
+  explainer: Explainer,
+  known: [Known],
+  condition: Condition,
+) -> (Finding, Requirement?) {
+  Known { amounts, .. } = known.first_where(each => each.total == condition.total)
+    else panic("every largest amount has been worked out")
+
+  (weights, over) = (weights_for(products, product, condition.total), condition.over())
+  finding = Finding {
+    ..finding_for(product, explainer, condition, weights, amounts.largest),
+    always_over: names_standing_at(:earned, over, product, weights, amounts),
+    sometimes_over: names_standing_at(:uncertain, over, product, weights, amounts),
+  }
+
+  if finding.verdict != :uncertain { return (finding, none) }
+  is_exceeded = condition.comparison.is_lower_limit()
+  (finding, Requirement.on_largest(Limit { weights, over, is_exceeded }))
+}
+
+// Returns the ingredients that have a weight, and whose own amounts get this verdict.
+fn names_standing_at(
+  verdict: Verdict,
+  condition: Condition,
+  product: Composition,
+  weights: [Ratio],
+  amounts: Amounts,
+) -> List<Text> {
+  var names = List<Text>()
+  for node, amount in amounts.each {
+    if weights[node].sign() > 0 and condition.verdict(amount) == verdict {
+      names.push(product.names[node])
+    }
+  }
+
+  names.sorted()
+}
+
+fn weights_for(products: Catalog, product: Composition, total: Total) -> List<Ratio> {
+  claim if total.measure == :sum {
+    are_same(result, meaning.exact_weights(products, product, total))
+  }
+
+  product.names[..product.ingredient_count].map(
+    name => total.counted_weight(products.ingredients[name])
+  )
+}
+
+fn finding_for(
   product: Composition,
   explainer: Explainer,
   condition: Condition,
   weights: [Ratio],
+  total: Interval,
 ) -> Finding {
-  // No proportions within the ranges contradict the range, or a verdict of earned or ruled out.
-  claim every scenario: Scenario {
-    value = scenario.total(ratio.values_of(weights))
-    if product.allows(scenario) {
-      result.total.has(value) and result.verdict.admits(condition.holds_at(value))
-    }
+  claim result.condition == condition and result.total == total
+
+  // No value in the range contradicts a verdict of earned or ruled out.
+  claim every value: Fraction {
+    if total.has(value) { result.verdict.admits(condition.holds_at(value)) }
   }
 
-  claim result.condition == condition
-
-  total = product.total(weights)
   Finding {
     condition,
     total,

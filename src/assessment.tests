@@ -138,9 +138,9 @@ fn modeled_contributors(plain: Model, total: Total) -> List<(Text, Interval, Int
   found
 }
 
-type Limit = Int where 0 <= it <= 3
+type Listed = Int where 0 <= it <= 3
 
-test "a finding lists and counts the model's contributors" (case: Case, limit: Limit) {
+test "a finding lists and counts the model's contributors" (case: Case, limit: Listed) {
   plain = Model(case)
   report = assess(plain.catalog(), "top", Rulebook(plain.rules), Detail { contributors: limit })
   for finding in report.outcomes.flat_map(outcome => outcome.findings) {

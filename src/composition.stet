@@ -59,6 +59,13 @@ pub spec fn Scenario.amount(self, node: Int, weight: Fraction) -> Fraction {
   Fraction { top: @batch().get(node) else 0, bottom: @unit }.times(weight)
 }
 
+// The most that any one of the first `count` ingredients adds, or 0 if none adds more than 0.
+pub spec fn Scenario.largest(self, weights: [Fraction], count: Int) -> Fraction {
+  if count <= 0 or count > weights.size { return Fraction { top: 0, bottom: 1 } }
+  (before, last) = (@largest(weights, count - 1), @amount(count - 1, weights[count - 1]))
+  if last.is_at_most(before) { before } else { last }
+}
+
 pub spec fn weighted_sum(batch: [Int], unit: Int, weights: [Fraction], count: Int) -> Fraction {
   if count <= 0 or count > batch.size or count > weights.size {
     return Fraction { top: 0, bottom: 1 }

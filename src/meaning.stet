@@ -28,7 +28,11 @@ pub spec fn Sample.meets(self, condition: Condition) -> Bool {
 }
 
 pub spec fn Sample.total(self, total: Total) -> Fraction {
-  @scenario.total(exact_weights(@products, @product, total))
+  weights = exact_weights(@products, @product, total)
+  match total.measure {
+    :sum => @scenario.total(weights)
+    :largest_single => @scenario.largest(weights, weights.size)
+  }
 }
 
 // What each of the product's ingredients would total by itself.

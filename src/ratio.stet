@@ -32,6 +32,10 @@ pub spec fn Fraction.is_same(self, other: Fraction) -> Bool {
   @bottom > 0 and other.bottom > 0 and @top * other.bottom == other.top * @bottom
 }
 
+pub spec fn Fraction.is_at_most(self, other: Fraction) -> Bool {
+  @top * other.bottom <= other.top * @bottom
+}
+
 pub spec fn Ratio.value(self) -> Fraction {
   Fraction { top: @numerator.value(), bottom: @denominator.value() }
 }

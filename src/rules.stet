@@ -7,13 +7,25 @@ import ./ratio { Fraction, Ratio, whole }
 
 // A weighted sum over a product's basic ingredients. Each adds its share of the product, times
 // each of these attributes of it, times that attribute's weight.
-pub data Total { weights: List<(Text, Ratio)> }
+pub data Total { weights: List<(Text, Ratio)>, measure: Measure = :sum }
+
+// What a condition judges: all that the ingredients add, or the most that any one of them does.
+pub type Measure = sum | largest_single
 
 pub fn Total.of(attribute: Str) -> Total { Total { weights: [(attribute, whole(1))] } }
 
 pub fn Total.weighted(weights: [(Text, Ratio)]) -> Total { Total { weights } }
 
-// Returns what a product that's nothing but this ingredient would total.
+// Stands for the most that any one basic ingredient adds to this total, or 0 if none adds more.
+pub fn Total.largest_single(self) -> Total { Total { ..self, measure: :largest_single } }
+
+// Returns an ingredient's weight, or 0 if it has no part in what's measured.
+pub fn Total.counted_weight(self, attributes: Map<Text, Ratio>) -> Ratio {
+  weight = @weight_of(attributes)
+  if @measure == :largest_single and weight.sign() < 0 { whole(0) } else { weight }
+}
+
+// Returns what the sum would be for a product that's nothing but this ingredient.
 pub fn Total.weight_of(self, attributes: Map<Text, Ratio>) -> Ratio {
   claim result.value().is_same(@exact_weight(attributes, @weights.size))
 
@@ -90,6 +102,20 @@ pub fn Condition.verdict(self, total: Interval) -> Verdict {
     (true, true) => :earned
     (false, false) => :ruled_out
     else => :uncertain
+  }
+}
+
+// Returns the condition that an amount meets if it's over this one's threshold, which is to say
+// that it meets a lower limit or breaks an upper one.
+pub fn Condition.over(self) -> Condition {
+  claim result.comparison.is_lower_limit()
+  claim every value: Fraction {
+    result.holds_at(value) == (@holds_at(value) == @comparison.is_lower_limit())
+  }
+
+  match @comparison {
+    :at_least | :less_than => Condition { ..self, comparison: :at_least }
+    :more_than | :at_most => Condition { ..self, comparison: :more_than }
   }
 }
 
