@@ -118,7 +118,8 @@ test "a finding has the model's total and verdict, whatever the attributes are" 
     expect findings.map(each => each.condition) == model.conditions_of(rule)
     for finding in findings {
       expect finding.total == plain.range_of(finding.condition.total)
-      expect finding.verdict == model.verdict_of(plain.meets(plain.extremes, finding.condition))
+      makeups = plane.turning_points(plain.extremes, plain.weights(finding.condition.total))
+      expect finding.verdict == model.verdict_of(plain.meets(makeups, finding.condition))
     }
   }
 }
@@ -127,6 +128,7 @@ test "a finding has the model's total and verdict, whatever the attributes are" 
 fn modeled_contributors(plain: Model, total: Total) -> List<(Text, Interval, Interval)> {
   var found = List<(Text, Interval, Interval)>()
   for at, weight in plain.weights(total) {
+    if total.measure == :largest_single and weight.sign() <= 0 { continue }
     shares = plain.extremes.map(makeup => makeup.shares[at])
     amounts = shares.map(share => share.mul(weight))
     if amounts.any(amount => amount.sign() != 0) {
@@ -148,6 +150,32 @@ test "a finding lists and counts the model's contributors" (case: Case, limit: L
     expect finding.contributor_count == expected.size
     expect finding.contributors.map(each => (each.ingredient, each.share, each.amount))
       == expected.first_items(limit)
+  }
+}
+
+test "a finding names the model's ingredients that are over its limit" (case: Case, limit: Listed) {
+  plain = Model(case)
+  report = assess(plain.catalog(), "top", Rulebook(plain.rules), Detail { contributors: limit })
+  for finding in report.outcomes.flat_map(outcome => outcome.findings) {
+    condition = finding.condition
+    var always = List<Text>(), sometimes = List<Text>()
+    for at, weight in plain.weights(condition.total) {
+      shares = plain.extremes.map(makeup => makeup.shares[at])
+      is_in_product = shares.any(share => share.sign() > 0)
+      if condition.total.measure == :sum or weight.sign() <= 0 or not is_in_product { continue }
+      is_over = shares.map(share => match condition.comparison {
+        :at_least | :more_than => model.passes(share.mul(weight), condition)
+        :at_most | :less_than => not model.passes(share.mul(weight), condition)
+      })
+
+      if not is_over.has(false) {
+        always.push(basics[at])
+      } else if is_over.has(true) {
+        sometimes.push(basics[at])
+      }
+    }
+
+    expect (finding.always_over, finding.sometimes_over) == (always, sometimes)
   }
 }
 
@@ -252,7 +280,8 @@ test "regrouping never changes a total or a label, whatever the attributes are" 
   for report in reports {
     expect report.outcomes.map(each => each.verdict) == expected.values().map(each => each.verdict)
     for finding in report.outcomes.flat_map(outcome => outcome.findings) {
-      expect finding.total == Interval.exactly(makeup.total(plain.weights(finding.condition.total)))
+      total = finding.condition.total
+      expect finding.total == Interval.exactly(makeup.measured(total.measure, plain.weights(total)))
     }
   }
 }

@@ -3,8 +3,9 @@
 import ./catalog { Catalog, Ingredient, Mixture }
 import ./helpers { Sketch, basics }
 import ./interval { Interval }
+import ./plane
 import ./ratio { Ratio, fraction, whole }
-import ./rules { Comparison, Condition, Rule, Total, Verdict }
+import ./rules { Comparison, Condition, Measure, Rule, Total, Verdict }
 
 // An attribute's value, or its weight in a total.
 pub table Number | top: Int | bottom: Int {
@@ -29,6 +30,7 @@ pub data ConditionSketch {
   others: [(Attribute, Number)?; 2],
   comparison: Comparison,
   position: Position,
+  measure: Measure,
 }
 
 // `replaces` has a flag for each earlier rule.
@@ -99,7 +101,8 @@ pub fn makeup_of(exact: [Mixture]) -> Makeup {
 
 fn Model.condition(self, sketch: ConditionSketch) -> Condition {
   terms = [sketch.first] + sketch.others.filter_map(term => term)
-  total = Total { weights: terms.map(((name, weight)) => (Text(name.name), weight.ratio())) }
+  weights = terms.map(((name, weight)) => (Text(name.name), weight.ratio()))
+  total = Total { weights, measure: sketch.measure }
   Interval { low, high } = @range_of(total)
   threshold = match sketch.position {
     -1 => low.sub(fraction(1, 1000))
@@ -141,23 +144,33 @@ pub fn Makeup.largest(self, weights: [Ratio]) -> Ratio {
   most
 }
 
+pub fn Makeup.measured(self, measure: Measure, weights: [Ratio]) -> Ratio {
+  match measure {
+    :sum => @total(weights)
+    :largest_single => @largest(weights)
+  }
+}
+
 pub fn Model.range_of(self, total: Total) -> Interval {
   weights = @weights(total)
-  helpers.span(@extremes.map(makeup => makeup.total(weights)))
+  makeups = if total.measure == :sum { @extremes } else { plane.turning_points(@extremes, weights) }
+  helpers.span(makeups.map(makeup => makeup.measured(total.measure, weights)))
 }
 
 // Says whether each makeup meets the condition.
 pub fn Model.meets(self, makeups: [Makeup], condition: Condition) -> List<Bool> {
   weights = @weights(condition.total)
-  makeups.map(makeup => {
-    excess = makeup.total(weights).sub(condition.threshold).sign()
-    match condition.comparison {
-      :at_least => excess != -1
-      :more_than => excess == 1
-      :at_most => excess != 1
-      :less_than => excess == -1
-    }
-  })
+  makeups.map(makeup => passes(makeup.measured(condition.total.measure, weights), condition))
+}
+
+pub fn passes(value: Ratio, condition: Condition) -> Bool {
+  excess = value.sub(condition.threshold).sign()
+  match condition.comparison {
+    :at_least => excess != -1
+    :more_than => excess == 1
+    :at_most => excess != 1
+    :less_than => excess == -1
+  }
 }
 
 fn Model.meets_way(self, makeups: [Makeup], way: [Condition]) -> List<Bool> {

@@ -1,7 +1,7 @@
 // Finds a few makeups that stand for all of a product's, so that a model can be exact about labels.
 //
 // Three shares that add up to 1 are a point in a plane. A product's makeups fill a convex polygon
-// there, and each threshold is a line across it. Those cut it into areas, edges and corners, and no
+// there, and each threshold is a line across it, or three lines if it limits any one ingredient. Those cut it into areas, edges and corners, and no
 // condition changes inside any of those pieces.
 
 import ./model { Makeup, Model }
@@ -14,8 +14,18 @@ data Piece { corners: List<Makeup> }
 pub fn samples(plain: Model) -> List<Makeup> {
   var pieces: List<Piece> = [hull(plain.extremes)]
   for condition in plain.rules.flat_map(rule => model.conditions_of(rule)) {
-    excesses = plain.weights(condition.total).map(weight => weight.sub(condition.threshold))
-    pieces = pieces.flat_map(piece => piece.cut(excesses))
+    weights = plain.weights(condition.total)
+    lines: List<List<Ratio>> = match condition.total.measure {
+      :sum => [weights]
+      :largest_single => List.filled_by(3, one => {
+        List.filled_by(3, at => if at == one { weights[at] } else { whole(0) })
+      })
+    }
+
+    for line in lines {
+      excesses = line.map(weight => weight.sub(condition.threshold))
+      pieces = pieces.flat_map(piece => piece.cut(excesses))
+    }
   }
 
   pieces.map(piece => piece.center())
