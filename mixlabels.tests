@@ -623,16 +623,35 @@ test "the largest single amount is weighted, and leaves out what takes from the 
     == "ruled_out, 0 to 0 per mille, [], []"
 }
 
-test "all of the ingredients that may be over are named, even if no contributors are asked for" {
-  names = List.filled_by(30, at => "sensitizer {at}")
-  ingredients = names.map(name => Ingredient { name, attributes: [("sensitizer", whole(1))] })
+const sensitizers: List<Text> = List.filled_by(30, at => "sensitizer {at}")
+
+// A soap that's 3% perfume, of which each sensitizer is up to a tenth.
+fn soap_of_thirty() -> Catalog {
+  ingredients = sensitizers.map(name => Ingredient { name, attributes: [("sensitizer", whole(1))] })
   mixtures = [
-    mix("perfume", names.map(name => (name[..], 0, 10))),
+    mix("perfume", sensitizers.map(name => (name[..], 0, 10))),
     mix("top", [("perfume", 3, 3), ("base", 0, 100)]),
   ]
 
-  soap = Catalog(["sensitizer"], ingredients + [Ingredient { name: "base" }], mixtures)
-  finding = finding_on(soap, any_one.at_least(per_mille(1)), Detail { contributors: 0 })
-  expect summary(finding) == "earned, 1 to 3 per mille, [], [{names.sorted().join(" ")}]"
+  Catalog(["sensitizer"], ingredients + [Ingredient { name: "base" }], mixtures)
+}
+
+test "all of the ingredients that may be over are named, even if no contributors are asked for" {
+  finding = finding_on(soap_of_thirty(), any_one.at_least(per_mille(1)), Detail { contributors: 0 })
+  expect summary(finding) == "earned, 1 to 3 per mille, [], [{sensitizers.sorted().join(" ")}]"
   expect finding.contributors.is_empty() and finding.contributor_count == 30
+}
+
+// A search that chose an ingredient for each grade in turn couldn't finish this.
+test "a scale of grades on the largest of 30 amounts is decided promptly" {
+  set_time_limit(120s)
+  gap = each(5, 11)
+  grades = List.filled_by(11, at => {
+    (from, to) = (fraction(5 + at, 5000), fraction(6 + at, 5000))
+    start = if at == gap { any_one.more_than(from) } else { any_one.at_least(from) }
+    Rule { label: "grade {at}", conditions: [start, any_one.less_than(to)], replaces: ["ungraded"] }
+  })
+
+  report = assess(soap_of_thirty(), "top", Rulebook([Rule { label: "ungraded" }] + grades))
+  expect report.outcomes[0].verdict == if gap == 11 { :ruled_out } else { :uncertain }
 }

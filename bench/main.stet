@@ -12,7 +12,10 @@ import random
 // - tiers: a small product, and `size` uncertain labels that each replace the one before.
 // - conditions: a small product, and a label with `size` uncertain conditions.
 // - grades: a small product, and `size` bands of one total that each replace a default label.
-type Shape = wide | deep | shared | tiers | conditions | grades
+// - soap: 170 plain ingredients and `size` sensitizers, which enter by several oils. Ten warnings
+//   each replace the one before, and limit any one sensitizer or any one strong sensitizer.
+// - single: the wide product, and a limit on any one of its ingredients.
+type Shape = wide | deep | shared | tiers | conditions | grades | soap | single
 
 const attribute_count = 40
 
@@ -53,9 +56,33 @@ fn shared(width: Size) -> List<Mixture> {
   mixtures
 }
 
+// The perfume is all sensitizers, and no one of them has to be the largest, which is the slow case.
+fn soap(sensitizer_count: Size) -> Catalog {
+  var rng = random.new(3)
+  (sensitizers, plain, oils) = (layer(0, sensitizer_count), layer(1, 170), layer(2, 10))
+  var mixtures = List.filled_by(10, oil => {
+    own = sensitizers[oil * sensitizer_count / 10..(oil + 1) * sensitizer_count / 10]
+    loose_mixture(oils[oil], own + List.filled_by(5, _ => sensitizers[rng.below(sensitizer_count)]))
+  })
+
+  parts: List<Part> = [Part.between("perfume", percent(2), percent(3)), Part.rest("base")]
+  mixtures += [
+    loose_mixture("perfume", oils),
+    loose_mixture("base", plain),
+    Mixture { name: "top", parts },
+  ]
+  hazards = List.filled_by(sensitizer_count, at => Ingredient {
+    name: sensitizers[at],
+    attributes: [("sensitizer", whole(1)), ("strong", whole(if at % 3 == 0 { 1 } else { 0 }))],
+  })
+
+  Catalog(["sensitizer", "strong"], hazards + plain.map(name => Ingredient { name }), mixtures)
+}
+
 fn catalog_for(shape: Shape, size: Size) -> Catalog {
   (count, mixtures) = match shape {
-    :wide => (size, List.filled(1, loose_mixture("top", layer(0, size))))
+    :soap => return soap(size)
+    :wide | :single => (size, List.filled(1, loose_mixture("top", layer(0, size))))
     :deep => (size, deep(size))
     :shared => (size / 10, shared(size / 10))
     :tiers | :conditions | :grades => (100, List.filled(1, loose_mixture("top", layer(0, 100))))
@@ -85,6 +112,17 @@ fn rules_for(shape: Shape, size: Size) -> List<Rule> {
       conditions: List<Condition> = [first.at_least(from), first.less_than(to)]
       Rule { label: "{index}", conditions, replaces: ["ungraded"] }
     })
+    :soap => List.filled_by(10, index => Rule {
+      label: "{index}",
+      ways: [
+        [Total.of("sensitizer").largest_single().at_least(fraction(3 + index, 100 * size))],
+        [Total.of("strong").largest_single().at_least(fraction(2 + index, 100 * size))],
+      ],
+      replaces: if index == 0 { [] } else { ["{index - 1}"] },
+    })
+    :single => [
+      Rule { label: "one", conditions: [first.largest_single().at_least(fraction(1, size))] },
+    ]
     :wide | :deep | :shared => [
       Rule { label: "some", conditions: [first.more_than(whole(0))] },
       Rule { label: "pure", conditions: [first.at_least(whole(1))] },
@@ -106,6 +144,7 @@ fn main() -> u8 {
     return 0
   }
 
-  Log.line("usage: bench wide|deep|shared|tiers|conditions|grades SIZE, with a size of 20 or more")
+  shapes = Shape.all.map(shape => shape.name).join("|")
+  Log.line("usage: bench {shapes} SIZE, with a size of 20 or more")
   2
 }

@@ -1,8 +1,8 @@
 // Finds a few makeups that stand for all of a product's, so that a model can be exact about labels.
 //
 // Three shares that add up to 1 are a point in a plane. A product's makeups fill a convex polygon
-// there, and each threshold is a line across it, or three lines if it limits any one ingredient. Those cut it into areas, edges and corners, and no
-// condition changes inside any of those pieces.
+// there, and each threshold is a line across it, or three lines if it limits any one ingredient.
+// Those cut it into areas, edges and corners, and no condition changes inside any of those pieces.
 
 import ./model { Makeup, Model }
 import ./ratio { Ratio, fraction, whole }

@@ -17,7 +17,7 @@ import ./rules { Condition }
 pub type Requirement = on_total(Demand) | on_largest(Limit)
 
 // An ingredient is over if it has a weight, and what it adds meets `over`. Either some ingredient
-// has to be, or none may be.
+// has to be, or none may be, and then the limit is called a cap.
 pub data Limit { weights: List<Ratio>, over: Condition, is_exceeded: Bool }
   where weights.all(weight => weight.sign() >= 0) and over.comparison.is_lower_limit()
 
@@ -82,9 +82,17 @@ pub fn Requirement.is_met_by(self, batch: [Integer]) -> Bool {
 }
 
 fn Limit.nodes_over(self, batch: [Integer]) -> List<Int> {
+  amounts = @amounts_in(batch)
+  @nodes().filter(node => @over.is_met_by(amounts[node]))
+}
+
+fn Limit.amounts_in(self, batch: [Integer]) -> List<Ratio> {
   var size = Integer.from_int(0)
   for amount in batch { size = size.add(amount) }
-  @nodes().filter(node => @over.is_met_by(Ratio(batch[node], size).mul(@weights[node])))
+
+  var amounts = copy @weights
+  for node in @nodes() { amounts[node] = amounts[node].mul(Ratio(batch[node], size)) }
+  amounts
 }
 
 // The ingredients that have a weight.
@@ -93,7 +101,7 @@ fn Limit.nodes(self) -> List<Int> {
 }
 
 // Returns the demand that this ingredient is over the limit.
-fn Limit.is_over(self, node: Size) -> Demand { Demand(@over, largest.only(@weights, node)) }
+fn Limit.demand_over(self, node: Size) -> Demand { Demand(@over, largest.only(@weights, node)) }
 
 // Returns a batch of the product that meets all of the requirements, if there is one.
 pub fn find_batch(product: Composition, wanted: [Requirement]) -> List<Integer>? {
@@ -114,7 +122,18 @@ pub fn find_batch(product: Composition, wanted: [Requirement]) -> List<Integer>?
     }
   }
 
+  // This is quick, and spares a search among the choices for all of the other limits.
+  if exceeded.any(limit => is_out_of_reach(product, demands, caps, limit)) { return none }
   exceed_all(product, demands, caps, exceeded)
+}
+
+// Returns true if no ingredient can be over the limit, even when only its own caps are heeded.
+fn is_out_of_reach(product: Composition, demands: [Demand], caps: [Limit], limit: Limit) -> Bool {
+  for node in limit.nodes() {
+    if joint.find_batch(product, put_over(demands, caps, limit, node)) is not none { return false }
+  }
+
+  true
 }
 
 // Returns a batch that meets the demands and the caps, and has an ingredient over each other limit.
@@ -127,11 +146,12 @@ fn exceed_all(
   batch = try stay_under(product, demands, caps)
   limit = exceeded.first_where(each => each.nodes_over(batch).is_empty()) else return batch
 
-  for node in limit.nodes() {
-    // An ingredient's own caps are the likeliest to stop it, so they're there from the start.
-    own_caps =
-      caps.filter(cap => cap.weights[node].sign() > 0).map(cap => cap.is_over(node).opposite())
-    chosen = demands + own_caps + [limit.is_over(node)]
+  // The ingredients that are nearest to being over are tried first.
+  amounts = limit.amounts_in(batch)
+  var nodes = limit.nodes()
+  nodes.sort_with((a, b) => amounts[a].compare(amounts[b]) > 0)
+  for node in nodes {
+    chosen = put_over(demands, caps, limit, node)
 
     // allow(may-not-terminate): every later batch exceeds this limit, so each level has one fewer.
     if exceed_all(product, chosen, caps, exceeded) is some(found) { return found }
@@ -140,16 +160,42 @@ fn exceed_all(
   none
 }
 
+// Adds the demands that put an ingredient over a limit, and keep it under its caps.
+fn put_over(demands: [Demand], caps: [Limit], limit: Limit, node: Size) -> List<Demand> {
+  var chosen = demands + [limit.demand_over(node)]
+  if tightest_cap(caps, node) is some(cap) { chosen.push(cap) }
+  chosen
+}
+
+// Returns the demand that keeps an ingredient under all of the caps, if any of them weighs it.
+fn tightest_cap(caps: [Limit], node: Size) -> Demand? {
+  var tightest: Int? = none
+  for index, cap in caps {
+    if cap.weights[node].sign() == 0 { continue }
+    if tightest is some(at) and is_as_high(cap.over_share(node), caps[at].over_share(node)) {
+      continue
+    }
+
+    tightest = index
+  }
+
+  caps[try tightest].demand_over(node).opposite()
+}
+
+// Returns what an ingredient's share has to meet for it to be over.
+fn Limit.over_share(self, node: Size) -> Condition {
+  Condition { ..@over, threshold: @over.threshold.div(@weights[node]) }
+}
+
 // Returns a batch that meets the demands, and has no ingredient over any of the caps.
 fn stay_under(product: Composition, wanted: [Demand], caps: [Limit]) -> List<Integer>? {
   var demands = copy wanted
 
-  // allow(may-not-terminate): no later batch breaks a demand that's been added, and there's only
-  // one to add for each cap and ingredient.
+  // allow(may-not-terminate): each pass caps another ingredient, which no later batch has over.
   loop {
     batch = try joint.find_batch(product, demands)
-    broken = caps.flat_map(cap => cap.nodes_over(batch).map(node => cap.is_over(node).opposite()))
-    if broken.is_empty() { return batch }
-    demands += broken
+    over = Set.of(caps.flat_map(cap => cap.nodes_over(batch)))
+    if over.is_empty() { return batch }
+    demands += over.keys().filter_map(node => tightest_cap(caps, node))
   }
 }

@@ -18,3 +18,5 @@ check shared 1000 "1 earned, 1 ruled_out, 2 uncertain"
 check tiers 300 "0 earned, 0 ruled_out, 300 uncertain"
 check conditions 30 "0 earned, 0 ruled_out, 1 uncertain"
 check grades 300 "0 earned, 1 ruled_out, 300 uncertain"
+check soap 30 "0 earned, 0 ruled_out, 10 uncertain"
+check single 500 "0 earned, 0 ruled_out, 1 uncertain"
