@@ -69,14 +69,19 @@ pub data Outcome {
   findings: List<Finding>,
 }
 
-// Whether it reports on each of the rule's ways, and is earned on its own if any of those is.
+// Whether it reports on each of the rule's ways, and its own verdict follows from theirs.
 spec fn Outcome.reports_on(self, rule: Rule) -> Bool {
   @ways.size == rule.ways.size
     and (every at, way in @ways { way.reports_on(rule.conditions + rule.ways[at]) })
     and @findings == @ways.flat_map(way => way.findings)
-    and (if @ways.any(way => way.verdict == :earned) { @on_its_own == :earned })
-    and (@on_its_own == :ruled_out) == @ways.all(way => way.verdict == :ruled_out)
-    and (if @ways.size == 1 { @on_its_own == @ways[0].verdict })
+    and follows_from(@on_its_own, @ways)
+}
+
+// A rule is earned if any way is, ruled out just if all are, and the same as its way if it has one.
+spec fn follows_from(verdict: Verdict, ways: [Way]) -> Bool {
+  (if ways.any(way => way.verdict == :earned) { verdict == :earned })
+    and (verdict == :ruled_out) == ways.all(way => way.verdict == :ruled_out)
+    and (if ways.size == 1 { verdict == ways[0].verdict })
 }
 
 // There's an outcome for each rule, in the rulebook's order.
@@ -189,14 +194,19 @@ fn weighted_ingredients(products: Catalog, product: Composition, totals: [Total]
   })
 }
 
-data Known { total: Total, amounts: Amounts }
+data Known { total: Total, weights: List<Ratio>, amounts: Amounts }
 
 // The range of a largest single amount is slow to find, so each is only worked out once.
 fn largest_amounts(products: Catalog, product: Composition, totals: [Total]) -> List<Known> {
+  claim are_right(result, products, product)
+
   var known = List<Known>()
   for total in totals {
+    invariant are_right(known, products, product)
+
     if total.measure == :sum or known.any(each => each.total == total) { continue }
-    known.push(Known { total, amounts: Amounts(product, weights_for(products, product, total)) })
+    weights = weights_for(products, product, total)
+    known.push(Known { total, amounts: Amounts(product, weights), weights })
   }
 
   known
@@ -211,6 +221,19 @@ fn examine(
   known: [Known],
   rule: Rule,
 ) -> Examined {
+  proved require are_right(known, products, product)
+
+  claim result.ways.size == rule.ways.size
+  claim every at, way in result.ways { way.reports_on(rule.conditions + rule.ways[at]) }
+  claim follows_from(result.standing.verdict, result.ways)
+  claim every scenario: Scenario {
+    sample = Sample { products, product, scenario }
+    if product.allows(scenario) {
+      result.standing.holds_in(scenario) == sample.meets_rule(rule)
+        and every at, way in result.ways { way.is_true_of(rule.conditions + rule.ways[at], sample) }
+    }
+  }
+
   ways = rule.full_ways().map(way => examine_way(products, product, explainer, known, way))
   Examined {
     ways: ways.map(each => each.0),
@@ -225,6 +248,8 @@ fn examine_way(
   known: [Known],
   conditions: [Condition],
 ) -> (Way, Standing) {
+  proved require are_right(known, products, product)
+
   claim result.0.reports_on(conditions) and result.0.verdict == result.1.verdict
   claim every scenario: Scenario {
     sample = Sample { products, product, scenario }
@@ -264,8 +289,37 @@ fn judge_sum(
   explainer: Explainer,
   condition: Condition,
 ) -> (Finding, Requirement?) {
+  proved require condition.total.measure == :sum
+
+  claim result.0.condition == condition
+  claim every scenario: Scenario {
+    if product.allows(scenario) {
+      stands_for(result.0, result.1, Sample { products, product, scenario })
+    }
+  }
+
   weights = weights_for(products, product, condition.total)
   finding = finding_for(product, explainer, condition, weights, product.total(weights))
+
+  prove every scenario: Scenario {
+    sample = Sample { products, product, scenario }
+    if product.allows(scenario) {
+      scenario.is_whole(weights.size)
+        and finding.is_true_of(sample)
+        and condition.holds_at(scenario.total(ratio.values_of(weights))) == sample.meets(condition)
+    }
+  } by {
+    exact = meaning.exact_weights(products, product, condition.total)
+    composition.nothing_is_lost(product, scenario)
+    same_total(scenario, weights, exact, exact.size)
+    same_answers(
+      scenario.total(ratio.values_of(weights)),
+      scenario.total(exact),
+      condition,
+      finding.total,
+    )
+  }
+
   if finding.verdict != :uncertain { return (finding, none) }
   (finding, Requirement.on_total(Demand(condition, weights)))
 }
@@ -278,19 +332,55 @@ fn judge_largest(
   known: [Known],
   condition: Condition,
 ) -> (Finding, Requirement?) {
-  Known { amounts, .. } = known.first_where(each => each.total == condition.total)
+  proved require condition.total.measure == :largest_single, are_right(known, products, product)
+
+  claim result.0.condition == condition
+  claim every scenario: Scenario {
+    if product.allows(scenario) {
+      stands_for(result.0, result.1, Sample { products, product, scenario })
+    }
+  }
+
+  Known { weights, amounts, .. } = known.first_where(each => each.total == condition.total)
     else panic("every largest amount has been worked out")
 
-  (weights, over) = (weights_for(products, product, condition.total), condition.over())
+  over = condition.over()
   finding = Finding {
     ..finding_for(product, explainer, condition, weights, amounts.largest),
     always_over: names_standing_at(:earned, over, product, weights, amounts),
     sometimes_over: names_standing_at(:uncertain, over, product, weights, amounts),
   }
 
+  prove every scenario: Scenario {
+    sample = Sample { products, product, scenario }
+    most = scenario.largest(ratio.values_of(weights), weights.size)
+    if product.allows(scenario) {
+      finding.is_true_of(sample) and condition.holds_at(most) == sample.meets(condition)
+    }
+  } by {
+    exact = meaning.exact_weights(products, product, condition.total)
+    composition.no_share_is_negative(product, scenario)
+    same_largest(scenario, weights, exact, exact.size)
+    most = scenario.largest(ratio.values_of(weights), weights.size)
+    same_answers(most, scenario.largest(exact, exact.size), condition, finding.total)
+  }
+
   if finding.verdict != :uncertain { return (finding, none) }
-  is_exceeded = condition.comparison.is_lower_limit()
-  (finding, Requirement.on_largest(Limit { weights, over, is_exceeded }))
+  limit = Limit { weights, over, is_exceeded: condition.comparison.is_lower_limit() }
+
+  prove every scenario: Scenario {
+    most = scenario.largest(ratio.values_of(weights), weights.size)
+    if product.allows(scenario) { limit.holds_in(scenario) == condition.holds_at(most) }
+  } by {
+    zero_is_not_over(
+      condition,
+      amounts.largest,
+      scenario.largest(ratio.values_of(weights), weights.size),
+    )
+    requirements.follows_largest(limit, scenario)
+  }
+
+  (finding, Requirement.on_largest(limit))
 }
 
 // Returns the ingredients that have a weight, and whose own amounts get this verdict.
@@ -312,9 +402,8 @@ fn names_standing_at(
 }
 
 fn weights_for(products: Catalog, product: Composition, total: Total) -> List<Ratio> {
-  claim if total.measure == :sum {
-    are_same(result, meaning.exact_weights(products, product, total))
-  }
+  spec exact = meaning.exact_weights(products, product, total)
+  claim if total.measure == :sum { are_same(result, exact) } else { are_counted(result, exact) }
 
   product.names[..product.ingredient_count].map(
     name => total.counted_weight(products.ingredients[name])
@@ -329,6 +418,7 @@ fn finding_for(
   total: Interval,
 ) -> Finding {
   claim result.condition == condition and result.total == total
+  claim result.verdict == condition.verdict(total)
 
   // No value in the range contradicts a verdict of earned or ruled out.
   claim every value: Fraction {

@@ -5,12 +5,14 @@
 // is a choice among such demands. Either would make for a large search, so an ingredient only gets
 // a demand once a batch has shown the need for it.
 
+part proofs/requirements
+
 import big { Integer }
 
 import ./composition { Composition, Scenario }
 import ./joint { Demand }
 import ./largest
-import ./ratio { Ratio }
+import ./ratio { Fraction, Ratio }
 import ./rules { Condition }
 
 // An uncertain condition, as a test of a batch.
@@ -33,7 +35,11 @@ pub spec fn all_hold(requirements: [Requirement], scenario: Scenario) -> Bool {
 }
 
 pub spec fn Limit.holds_in(self, scenario: Scenario) -> Bool {
-  @is_exceeded == any node in 0..@weights.size { @is_over_in(scenario, node) }
+  @is_exceeded == @is_exceeded_in(scenario)
+}
+
+pub spec fn Limit.is_exceeded_in(self, scenario: Scenario) -> Bool {
+  any node in 0..@weights.size { @is_over_in(scenario, node) }
 }
 
 pub spec fn Limit.is_over_in(self, scenario: Scenario, node: Int) -> Bool {
@@ -64,12 +70,38 @@ pub fn Requirement.implies(self, other: Requirement, product: Composition) -> Bo
 }
 
 fn Limit.implies(self, other: Limit) -> Bool {
-  if @is_exceeded != other.is_exceeded or @weights != other.weights { return false }
-  if @is_exceeded { is_as_high(@over, other.over) } else { is_as_high(other.over, @over) }
+  claim every scenario: Scenario {
+    if result and scenario.unit > 0 and @holds_in(scenario) { other.holds_in(scenario) }
+  }
+
+  if @is_exceeded != other.is_exceeded { return false }
+  if @is_exceeded { @is_no_lower_than(other) } else { other.is_no_lower_than(self) }
 }
 
-// Whether an amount that's over the first limit is always over the second.
+fn Limit.is_no_lower_than(self, other: Limit) -> Bool {
+  claim every scenario: Scenario {
+    if result and scenario.unit > 0 and @is_exceeded_in(scenario) { other.is_exceeded_in(scenario) }
+  }
+
+  if @weights != other.weights or not is_as_high(@over, other.over) { return false }
+
+  prove every scenario: Scenario {
+    every node in 0..@weights.size {
+      if scenario.unit > 0 and @is_over_in(scenario, node) { other.is_over_in(scenario, node) }
+    }
+  }
+
+  true
+}
+
+// Whether an amount that meets the first lower limit always meets the second.
 fn is_as_high(first: Condition, second: Condition) -> Bool {
+  require first.comparison.is_lower_limit(), second.comparison.is_lower_limit()
+
+  claim every value: Fraction {
+    if result and value.bottom > 0 and first.holds_at(value) { second.holds_at(value) }
+  }
+
   order = first.threshold.compare(second.threshold)
   order > 0 or (order == 0 and (first.comparison == :more_than or second.comparison == :at_least))
 }
@@ -97,11 +129,65 @@ fn Limit.amounts_in(self, batch: [Integer]) -> List<Ratio> {
 
 // The ingredients that have a weight.
 fn Limit.nodes(self) -> List<Int> {
+  claim every node in 0..@weights.size {
+    if @weights[node].sign() > 0 { result.has(node) }
+  }
+
   List.filled_by(@weights.size, node => node).filter(node => @weights[node].sign() > 0)
 }
 
 // Returns the demand that this ingredient is over the limit.
-fn Limit.demand_over(self, node: Size) -> Demand { Demand(@over, largest.only(@weights, node)) }
+fn Limit.demand_over(self, node: Size) -> Demand {
+  require @weights[node].sign() > 0
+
+  claim every scenario: Scenario {
+    if scenario.is_whole(@weights.size) { result.holds_in(scenario) == @is_over_in(scenario, node) }
+  }
+
+  alone = largest.only(@weights, node)
+
+  prove every scenario: Scenario {
+    if scenario.is_whole(@weights.size) {
+      @over.holds_at(scenario.total(ratio.values_of(alone))) == @is_over_in(scenario, node)
+    }
+  } by {
+    (total, amount) =
+      (scenario.total(ratio.values_of(alone)), scenario.amount(node, @weights[node].value()))
+    stays_over(@over, total, amount)
+    stays_over(@over, amount, total)
+  }
+
+  Demand(@over, alone)
+}
+
+// Returns the demand that the whole total is over the limit, as it is if any one ingredient is.
+// That can rule out every choice of ingredient at once.
+fn Limit.demand_on_total(self, product: Composition) -> Demand {
+  require @weights.size == product.ingredient_count
+
+  claim every scenario: Scenario {
+    if product.allows(scenario) and @is_exceeded_in(scenario) { result.holds_in(scenario) }
+  }
+
+  prove every scenario: Scenario {
+    exact = ratio.values_of(@weights)
+    if product.allows(scenario) and @is_exceeded_in(scenario) {
+      scenario.is_whole(exact.size) and @over.holds_at(scenario.total(exact))
+    }
+  } by {
+    weights = ratio.values_of(@weights)
+    composition.nothing_is_lost(product, scenario)
+    composition.no_share_is_negative(product, scenario)
+    total_is_no_less(scenario, weights, weights.size)
+    prove every node in 0..weights.size {
+      if @is_over_in(scenario, node) { @over.holds_at(scenario.total(weights)) }
+    } by {
+      stays_over(@over, scenario.amount(node, weights[node]), scenario.total(weights))
+    }
+  }
+
+  Demand(@over, @weights)
+}
 
 // Returns a batch of the product that meets all of the requirements, if there is one.
 pub fn find_batch(product: Composition, wanted: [Requirement]) -> List<Integer>? {
@@ -111,14 +197,31 @@ pub fn find_batch(product: Composition, wanted: [Requirement]) -> List<Integer>?
 
   var demands = List<Demand>(), caps = List<Limit>(), exceeded = List<Limit>()
   for requirement in wanted {
+    invariant every scenario: Scenario {
+      if product.allows(scenario) and all_hold(wanted, scenario) {
+        joint.all_hold(demands, scenario)
+          and stays_under(caps, scenario)
+          and exceeds(exceeded, scenario)
+      }
+    }
+
+    prove every scenario: Scenario {
+      if product.allows(scenario) { scenario.is_whole(product.ingredient_count) }
+    } by {
+      composition.nothing_is_lost(product, scenario)
+    }
+
     match requirement {
       :on_total(demand) => demands.push(demand)
-      :on_largest(limit) if limit.is_exceeded => {
-        // If one ingredient is over, so is the whole total. That can rule out every choice at once.
-        demands.push(Demand(limit.over, limit.weights))
-        exceeded.push(limit)
+      :on_largest(limit) => {
+        if limit.weights.size != product.ingredient_count { panic("each ingredient has a weight") }
+        if limit.is_exceeded {
+          demands.push(limit.demand_on_total(product))
+          exceeded.push(limit)
+        } else {
+          caps.push(limit)
+        }
       }
-      :on_largest(limit) => caps.push(limit)
     }
   }
 
@@ -129,6 +232,16 @@ pub fn find_batch(product: Composition, wanted: [Requirement]) -> List<Integer>?
 
 // Returns true if no ingredient can be over the limit, even when only its own caps are heeded.
 fn is_out_of_reach(product: Composition, demands: [Demand], caps: [Limit], limit: Limit) -> Bool {
+  claim every scenario: Scenario {
+    if result
+        and product.allows(scenario)
+        and scenario.is_whole(limit.weights.size)
+        and joint.all_hold(demands, scenario)
+        and stays_under(caps, scenario) {
+      not limit.is_exceeded_in(scenario)
+    }
+  }
+
   for node in limit.nodes() {
     if joint.find_batch(product, put_over(demands, caps, limit, node)) is not none { return false }
   }
@@ -143,14 +256,29 @@ fn exceed_all(
   caps: [Limit],
   exceeded: [Limit],
 ) -> List<Integer>? {
+  claim every scenario: Scenario {
+    if product.allows(scenario)
+        and joint.all_hold(demands, scenario)
+        and stays_under(caps, scenario)
+        and exceeds(exceeded, scenario) {
+      result is not none
+    }
+  }
+
   batch = try stay_under(product, demands, caps)
   limit = exceeded.first_where(each => each.nodes_over(batch).is_empty()) else return batch
 
-  // The ingredients that are nearest to being over are tried first.
-  amounts = limit.amounts_in(batch)
-  var nodes = limit.nodes()
-  nodes.sort_with((a, b) => amounts[a].compare(amounts[b]) > 0)
-  for node in nodes {
+  nodes = limit.nearest_first(batch)
+  for index, node in nodes {
+    invariant every scenario: Scenario {
+      if product.allows(scenario)
+          and joint.all_hold(demands, scenario)
+          and stays_under(caps, scenario)
+          and exceeds(exceeded, scenario) {
+        every at in 0..index { not limit.is_over_in(scenario, nodes[at]) }
+      }
+    }
+
     chosen = put_over(demands, caps, limit, node)
 
     // allow(may-not-terminate): every later batch exceeds this limit, so each level has one fewer.
@@ -160,8 +288,31 @@ fn exceed_all(
   none
 }
 
+// Returns the ingredients that have a weight, starting with those that add most in this batch.
+fn Limit.nearest_first(self, batch: [Integer]) -> List<Int> {
+  claim every node in 0..@weights.size {
+    if @weights[node].sign() > 0 { result.has(node) }
+  }
+
+  claim every node in result { 0 <= node < @weights.size }
+
+  amounts = @amounts_in(batch)
+  var nodes = @nodes()
+  nodes.sort_with((a, b) => amounts[a].compare(amounts[b]) > 0)
+  nodes
+}
+
 // Adds the demands that put an ingredient over a limit, and keep it under its caps.
 fn put_over(demands: [Demand], caps: [Limit], limit: Limit, node: Size) -> List<Demand> {
+  claim every scenario: Scenario {
+    if scenario.is_whole(limit.weights.size)
+        and joint.all_hold(demands, scenario)
+        and stays_under(caps, scenario)
+        and limit.is_over_in(scenario, node) {
+      joint.all_hold(result, scenario)
+    }
+  }
+
   var chosen = demands + [limit.demand_over(node)]
   if tightest_cap(caps, node) is some(cap) { chosen.push(cap) }
   chosen
@@ -169,6 +320,10 @@ fn put_over(demands: [Demand], caps: [Limit], limit: Limit, node: Size) -> List<
 
 // Returns the demand that keeps an ingredient under all of the caps, if any of them weighs it.
 fn tightest_cap(caps: [Limit], node: Size) -> Demand? {
+  claim every scenario: Scenario {
+    if stays_under(caps, scenario) and result is some(demand) { demand.holds_in(scenario) }
+  }
+
   var tightest: Int? = none
   for index, cap in caps {
     if cap.weights[node].sign() == 0 { continue }
@@ -189,10 +344,24 @@ fn Limit.over_share(self, node: Size) -> Condition {
 
 // Returns a batch that meets the demands, and has no ingredient over any of the caps.
 fn stay_under(product: Composition, wanted: [Demand], caps: [Limit]) -> List<Integer>? {
+  claim every scenario: Scenario {
+    if product.allows(scenario)
+        and joint.all_hold(wanted, scenario)
+        and stays_under(caps, scenario) {
+      result is not none
+    }
+  }
+
   var demands = copy wanted
 
   // allow(may-not-terminate): each pass caps another ingredient, which no later batch has over.
   loop {
+    invariant every scenario: Scenario {
+      if joint.all_hold(wanted, scenario) and stays_under(caps, scenario) {
+        joint.all_hold(demands, scenario)
+      }
+    }
+
     batch = try joint.find_batch(product, demands)
     over = Set.of(caps.flat_map(cap => cap.nodes_over(batch)))
     if over.is_empty() { return batch }

@@ -21,6 +21,13 @@ pub fn Total.largest_single(self) -> Total { Total { ..self, measure: :largest_s
 
 // Returns an ingredient's weight, or 0 if it has no part in what's measured.
 pub fn Total.counted_weight(self, attributes: Map<Text, Ratio>) -> Ratio {
+  spec exact = @exact_weight(attributes, @weights.size)
+  claim if @measure == :largest_single and exact.top < 0 {
+    result.value().top == 0
+  } else {
+    result.value().is_same(exact)
+  }
+
   weight = @weight_of(attributes)
   if @measure == :largest_single and weight.sign() < 0 { whole(0) } else { weight }
 }

@@ -27,17 +27,77 @@ proof fn same_total(scenario: Scenario, weights: [Ratio], exact: [Fraction], cou
   }
 }
 
-proof fn same_answers(sample: Sample, condition: Condition, weights: [Ratio], range: Interval) {
-  spec exact = meaning.exact_weights(sample.products, sample.product, condition.total)
+// Whether the weights are the same, but for those below 0, which are taken as 0.
+spec fn are_counted(weights: [Ratio], exact: [Fraction]) -> Bool {
+  weights.size == exact.size and every at in 0..exact.size {
+    exact[at].bottom > 0
+      and if exact[at].top < 0 {
+        weights[at].value().top == 0
+      } else {
+        weights[at].value().is_same(exact[at])
+      }
+  }
+}
 
-  require sample.product.allows(sample.scenario), are_same(weights, exact)
+// No share is negative, so an ingredient whose weight is below 0 never adds more than 0.
+proof fn same_largest(scenario: Scenario, weights: [Ratio], exact: [Fraction], count: Int) {
+  require scenario.unit > 0, are_counted(weights, exact), 0 <= count <= exact.size
+  require every share in scenario.batch() { share >= 0 }
+  decreases count
 
-  spec (reduced, meant) =
-    (sample.scenario.total(ratio.values_of(weights)), sample.total(condition.total))
-  claim condition.holds_at(reduced) == sample.meets(condition)
+  spec reduced = ratio.values_of(weights)
+  claim scenario.largest(reduced, count).is_same(scenario.largest(exact, count))
+
+  if count > 0 {
+    at = count - 1
+    same_largest(scenario, weights, exact, at)
+    largest.is_largest(scenario, exact, at)
+    (own, meant) = (scenario.amount(at, reduced[at]), scenario.amount(at, exact[at]))
+    (own_before, meant_before) = (scenario.largest(reduced, at), scenario.largest(exact, at))
+    if exact[at].top < 0 {
+      prove own.top == 0 and meant.top <= 0 and own.bottom > 0 and meant.bottom > 0
+      prove own.is_at_most(own_before) and meant.is_at_most(meant_before)
+    } else {
+      ratio.same_order(own, meant, own_before, meant_before)
+    }
+  }
+}
+
+proof fn same_answers(reduced: Fraction, meant: Fraction, condition: Condition, range: Interval) {
+  require reduced.is_same(meant)
+
+  claim condition.holds_at(reduced) == condition.holds_at(meant)
   claim range.has(reduced) == range.has(meant)
+}
 
-  same_total(sample.scenario, weights, exact, exact.size)
+// A threshold that a largest amount may or may not be over is one that 0 isn't over.
+proof fn zero_is_not_over(condition: Condition, range: Interval, value: Fraction) {
+  require range.low.value().top >= 0, range.has(value), condition.verdict(range) == :uncertain
+
+  claim condition.holds_at(Fraction { top: 0, bottom: 1 }) != condition.comparison.is_lower_limit()
+
+  ratio.order_is_transitive(range.low.value(), value, range.high.value())
+}
+
+// Whether each has the weights of its total, and ranges that contain the amounts in any scenario.
+spec fn are_right(known: [Known], products: Catalog, product: Composition) -> Bool {
+  every each in known {
+    are_counted(each.weights, meaning.exact_weights(products, product, each.total))
+      and each.amounts.largest.low.value().top >= 0
+      and every scenario: Scenario {
+        if product.allows(scenario) { each.amounts.has(scenario, ratio.values_of(each.weights)) }
+      }
+  }
+}
+
+// Whether a finding is true of a sample, and has a requirement that stands for it if it's
+// uncertain.
+spec fn stands_for(finding: Finding, requirement: Requirement?, sample: Sample) -> Bool {
+  finding.is_true_of(sample) and match requirement {
+    some(needed) => finding.verdict == :uncertain
+      and needed.holds_in(sample.scenario) == sample.meets(finding.condition)
+    none => finding.verdict != :uncertain
+  }
 }
 
 // Whether the findings are true of a sample, and the open requirements stand for the uncertain

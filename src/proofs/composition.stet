@@ -161,6 +161,37 @@ proof fn level_is_even(product: Composition, pours: [Pour], levels: [Int], level
   }
 }
 
+// In any scenario, no ingredient has less than none of the product.
+pub proof fn no_share_is_negative(product: Composition, scenario: Scenario) {
+  require product.allows(scenario)
+
+  claim every share in scenario.batch() { share >= 0 }
+
+  prove every node in 0..product.ingredient_count { scenario.batch()[node] >= 0 } by {
+    no_level_is_negative(product, scenario.pours, scenario.shares[node], product.names.size - 1)
+  }
+}
+
+proof fn no_level_is_negative(product: Composition, pours: [Pour], levels: [Int], node: Int) {
+  require product.mixes(pours, levels), 0 <= node < levels.size
+  require every at in 0..pours.size { product.blends[at].allows(pours[at]) }
+  require every at in 0..product.ingredient_count { levels[at] >= 0 }
+  decreases node
+
+  claim levels[node] >= 0
+
+  if node >= product.ingredient_count {
+    at = node - product.ingredient_count
+    blend = product.blends[at]
+    prove every inner in 0..node { levels[inner] >= 0 } by {
+      no_level_is_negative(product, pours, levels, inner)
+    }
+
+    parts = blend.part_levels(levels)
+    worth_grows(pours[at].amounts, parts, 0, parts, 1, blend.links.size)
+  }
+}
+
 // A sum of fractions can be worked out in whole numbers, once its weights have one denominator.
 pub proof fn sum_is_worth(
   batch: [Int],
