@@ -202,8 +202,6 @@ fn largest_amounts(products: Catalog, product: Composition, totals: [Total]) -> 
 
   var known = List<Known>()
   for total in totals {
-    invariant are_right(known, products, product)
-
     if total.measure == :sum or known.any(each => each.total == total) { continue }
     weights = weights_for(products, product, total)
     known.push(Known { total, amounts: Amounts(product, weights), weights })

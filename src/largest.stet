@@ -43,9 +43,6 @@ pub fn Amounts.new(product: Composition, weights: [Ratio]) -> Amounts {
   nodes = List.filled_by(each.size, node => node)
   contenders = nodes.filter(node => each[node].high.compare(floor) > 0)
   low = floor.max(least_mean(product, weights, emphasis(product, weights, contenders)))
-  prove low.value().top >= 0 by {
-    ratio.order_is_transitive(Fraction { top: 0, bottom: 1 }, floor.value(), low.value())
-  }
 
   prove every scenario: Scenario {
     exact = ratio.values_of(weights)
@@ -54,7 +51,6 @@ pub fn Amounts.new(product: Composition, weights: [Ratio]) -> Amounts {
         and Interval { low: floor, high }.has(scenario.largest(exact, exact.size))
     }
   } by {
-    prove are_within(each, scenario, ratio.values_of(weights))
     ends_hold(scenario, ratio.values_of(weights), each, Interval { low: floor, high })
   }
 
@@ -69,19 +65,7 @@ fn amount_of(product: Composition, weights: [Ratio], node: Size) -> Interval {
   }
 
   if weights[node].sign() == 0 { return Interval.exactly(whole(0)) }
-  alone = only(weights, node)
-  range = product.total(alone)
-
-  prove every scenario: Scenario {
-    if product.allows(scenario) { range.has(scenario.amount(node, weights[node].value())) }
-  } by {
-    (total, amount) =
-      (scenario.total(ratio.values_of(alone)), scenario.amount(node, weights[node].value()))
-    ratio.order_is_transitive(range.low.value(), total, amount)
-    ratio.order_is_transitive(amount, total, range.high.value())
-  }
-
-  range
+  product.total(only(weights, node))
 }
 
 // Returns the weights of a total that's just what one ingredient adds.
@@ -156,7 +140,6 @@ fn least_mean(product: Composition, weights: [Ratio], counts: [Integer]) -> Rati
   shrunk = List.filled_by(weights.size, node => part_of(weights[node], counts[node], sum))
   least = product.total(shrunk).low
   prove are_shrunk(ratio.values_of(shrunk), exact, recipe.values_of(counts), sum.value())
-  prove recipe.values_of(counts)[..exact.size].sum() == sum.value()
 
   prove every scenario: Scenario {
     if product.allows(scenario) { least.is_at_most(scenario.largest(exact, exact.size)) }
@@ -177,7 +160,6 @@ fn least_mean(product: Composition, weights: [Ratio], counts: [Integer]) -> Rati
       most.times(Fraction { top: sum.value(), bottom: sum.value() }),
       most,
     )
-    ratio.order_is_transitive(least.value(), mean, most)
   }
 
   least

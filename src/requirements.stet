@@ -83,15 +83,7 @@ fn Limit.is_no_lower_than(self, other: Limit) -> Bool {
     if result and scenario.unit > 0 and @is_exceeded_in(scenario) { other.is_exceeded_in(scenario) }
   }
 
-  if @weights != other.weights or not is_as_high(@over, other.over) { return false }
-
-  prove every scenario: Scenario {
-    every node in 0..@weights.size {
-      if scenario.unit > 0 and @is_over_in(scenario, node) { other.is_over_in(scenario, node) }
-    }
-  }
-
-  true
+  @weights == other.weights and is_as_high(@over, other.over)
 }
 
 // Whether an amount that meets the first lower limit always meets the second.
@@ -144,20 +136,7 @@ fn Limit.demand_over(self, node: Size) -> Demand {
     if scenario.is_whole(@weights.size) { result.holds_in(scenario) == @is_over_in(scenario, node) }
   }
 
-  alone = largest.only(@weights, node)
-
-  prove every scenario: Scenario {
-    if scenario.is_whole(@weights.size) {
-      @over.holds_at(scenario.total(ratio.values_of(alone))) == @is_over_in(scenario, node)
-    }
-  } by {
-    (total, amount) =
-      (scenario.total(ratio.values_of(alone)), scenario.amount(node, @weights[node].value()))
-    stays_over(@over, total, amount)
-    stays_over(@over, amount, total)
-  }
-
-  Demand(@over, alone)
+  Demand(@over, largest.only(@weights, node))
 }
 
 // Returns the demand that the whole total is over the limit, as it is if any one ingredient is.

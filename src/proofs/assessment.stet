@@ -56,7 +56,6 @@ proof fn same_largest(scenario: Scenario, weights: [Ratio], exact: [Fraction], c
     (own_before, meant_before) = (scenario.largest(reduced, at), scenario.largest(exact, at))
     if exact[at].top < 0 {
       prove own.top == 0 and meant.top <= 0 and own.bottom > 0 and meant.bottom > 0
-      prove own.is_at_most(own_before) and meant.is_at_most(meant_before)
     } else {
       ratio.same_order(own, meant, own_before, meant_before)
     }

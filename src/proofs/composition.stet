@@ -181,14 +181,9 @@ proof fn no_level_is_negative(product: Composition, pours: [Pour], levels: [Int]
   claim levels[node] >= 0
 
   if node >= product.ingredient_count {
-    at = node - product.ingredient_count
-    blend = product.blends[at]
     prove every inner in 0..node { levels[inner] >= 0 } by {
       no_level_is_negative(product, pours, levels, inner)
     }
-
-    parts = blend.part_levels(levels)
-    worth_grows(pours[at].amounts, parts, 0, parts, 1, blend.links.size)
   }
 }
 

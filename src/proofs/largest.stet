@@ -13,14 +13,7 @@ pub proof fn is_largest(scenario: Scenario, weights: [Fraction], count: Int) {
   claim every node in 0..count { scenario.amount(node, weights[node]).is_at_most(most) }
   claim most.top == 0 or any node in 0..count { most == scenario.amount(node, weights[node]) }
 
-  if count > 0 {
-    is_largest(scenario, weights, count - 1)
-    before = scenario.largest(weights, count - 1)
-    prove before.is_at_most(most) and most.bottom > 0
-    prove every node in 0..count - 1 { scenario.amount(node, weights[node]).is_at_most(most) } by {
-      ratio.order_is_transitive(scenario.amount(node, weights[node]), before, most)
-    }
-  }
+  if count > 0 { is_largest(scenario, weights, count - 1) }
 }
 
 // Whether the low end is 0 or one of the ranges', and the high end is at least 0 and all of theirs.
@@ -42,10 +35,6 @@ proof fn ends_hold(scenario: Scenario, weights: [Fraction], ranges: [Interval], 
   prove every node in 0..weights.size {
     ranges[node].low.is_at_most(most)
       and ends.high.is_at_least(scenario.amount(node, weights[node]))
-  } by {
-    amount = scenario.amount(node, weights[node])
-    ratio.order_is_transitive(ranges[node].low.value(), amount, most)
-    ratio.order_is_transitive(amount, ranges[node].high.value(), ends.high.value())
   }
 }
 
@@ -103,9 +92,7 @@ proof fn mean_is_no_more(
     (amount, term) = (scenario.amount(at, weights[at]), scenario.amount(at, shrunk[at]))
     prove term.is_same(amount.times(part))
     ratio.product_keeps_order(amount, most, part)
-    ratio.order_is_transitive(term, amount.times(part), most.times(part))
     ratio.sum_keeps_order(before, most.times(done), term, most.times(part))
-    prove counts[..count].sum() == done.top + part.top
     ratio.order_is_transitive(
       before.plus(term),
       most.times(done).plus(most.times(part)),

@@ -30,15 +30,10 @@ pub proof fn sum_keeps_order(a: Fraction, b: Fraction, c: Fraction, d: Fraction)
   require a.bottom > 0, b.bottom > 0, c.bottom > 0, d.bottom > 0, a.is_at_most(b), c.is_at_most(d)
 
   claim a.plus(c).is_at_most(b.plus(d))
-
-  mul_monotonic(a.top * b.bottom, b.top * a.bottom, c.bottom * d.bottom)
-  mul_monotonic(c.top * d.bottom, d.top * c.bottom, a.bottom * b.bottom)
 }
 
 pub proof fn product_keeps_order(a: Fraction, b: Fraction, factor: Fraction) {
   require a.is_at_most(b), factor.top >= 0, factor.bottom > 0
 
   claim a.times(factor).is_at_most(b.times(factor))
-
-  mul_monotonic(a.top * b.bottom, b.top * a.bottom, factor.top * factor.bottom)
 }

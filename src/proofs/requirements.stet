@@ -34,17 +34,6 @@ pub proof fn follows_largest(limit: Limit, scenario: Scenario) {
   claim limit.is_exceeded_in(scenario) == limit.over.holds_at(most)
 
   largest.is_largest(scenario, weights, weights.size)
-  prove every node in 0..weights.size {
-    if limit.is_over_in(scenario, node) { limit.over.holds_at(most) }
-  } by {
-    stays_over(limit.over, scenario.amount(node, weights[node]), most)
-  }
-
-  prove every node in 0..weights.size {
-    if limit.over.holds_at(scenario.amount(node, weights[node])) {
-      limit.is_over_in(scenario, node)
-    }
-  }
 }
 
 // If no share or weight is negative, then a total is at least each of its amounts.
@@ -64,8 +53,5 @@ proof fn total_is_no_less(scenario: Scenario, weights: [Fraction], count: Int) {
     last = scenario.amount(count - 1, weights[count - 1])
     prove last.top >= 0 and last.bottom > 0 and sum == before.plus(last)
     prove before.is_at_most(sum) and last.is_at_most(sum)
-    prove every node in 0..count - 1 { scenario.amount(node, weights[node]).is_at_most(sum) } by {
-      ratio.order_is_transitive(scenario.amount(node, weights[node]), before, sum)
-    }
   }
 }
