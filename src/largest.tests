@@ -1,8 +1,12 @@
+import random
+
 import ./catalog { Catalog, Ingredient, Mixture, Part }
 import ./helpers { Sketch, abc, mix, percents }
 import ./model { Makeup }
 import ./plane
 import ./ratio { fraction }
+import ./requirements { Limit }
+import ./rules { Total }
 
 type Weight = Int where 0 <= it <= 4
 
@@ -65,4 +69,24 @@ test "the least of the largest amount is the lowest level that a whole fits unde
 
     expect (fits and most.compare(whole(1)) >= 0) == (level == least)
   }
+}
+
+// It's proved that no batch is below the least. This finds one that's at it, by another search.
+test "some batch reaches the least of the largest amount, when mixtures share their parts" (
+  seed: u16,
+) {
+  var rng = random.new(seed), mixtures = List<Mixture>()
+  var names = List.filled_by(7, at => "{at}")
+  ingredients = names.map(name => Ingredient { name })
+  for name in ["first", "second", "third", "top"] {
+    picks = [names.size - 1] + List.filled_by(3, _ => rng.below(names.size))
+    mixtures.push(mix(name, picks.map(at => (names[at][..], rng.below(20), 25 + rng.below(50)))))
+    names.push(name)
+  }
+
+  product = Composition(Catalog([], ingredients, mixtures), "top")
+  weights = List.filled_by(product.ingredient_count, _ => fraction(rng.below(5), 1 + rng.below(3)))
+  over = Total.weighted([]).more_than(Amounts(product, weights).largest.low)
+  cap = Limit { weights, over, is_exceeded: false }
+  expect requirements.find_batch(product, [:on_largest(cap)]) is not none
 }

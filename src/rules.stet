@@ -20,7 +20,7 @@ pub fn Total.weighted(weights: [(Text, Ratio)]) -> Total { Total { weights } }
 pub fn Total.largest_single(self) -> Total { Total { ..self, measure: :largest_single } }
 
 // Returns an ingredient's weight, or 0 if it has no part in what's measured.
-pub fn Total.counted_weight(self, attributes: Map<Text, Ratio>) -> Ratio {
+internal fn Total.counted_weight(self, attributes: Map<Text, Ratio>) -> Ratio {
   spec exact = @exact_weight(attributes, @weights.size)
   claim if @measure == :largest_single and exact.top < 0 {
     result.value().top == 0
@@ -66,7 +66,7 @@ pub spec fn Total.exact_weight(self, attributes: Map<Text, Ratio>, count: Int) -
 
 pub type Comparison = at_least | more_than | at_most | less_than
 
-pub fn Comparison.is_lower_limit(self) -> Bool { self is :at_least | :more_than }
+internal fn Comparison.is_lower_limit(self) -> Bool { self is :at_least | :more_than }
 
 pub data Condition { total: Total, comparison: Comparison, threshold: Ratio }
 
@@ -114,7 +114,7 @@ pub fn Condition.verdict(self, total: Interval) -> Verdict {
 
 // Returns the condition that an amount meets if it's over this one's threshold, which is to say
 // that it meets a lower limit or breaks an upper one.
-pub fn Condition.over(self) -> Condition {
+internal fn Condition.over(self) -> Condition {
   claim result.comparison.is_lower_limit()
   claim every value: Fraction {
     result.holds_at(value) == (@holds_at(value) == @comparison.is_lower_limit())
@@ -136,7 +136,7 @@ pub spec fn Condition.holds_at(self, value: Fraction) -> Bool {
   }
 }
 
-pub fn Condition.is_met_by(self, total: Ratio) -> Bool {
+internal fn Condition.is_met_by(self, total: Ratio) -> Bool {
   order = total.compare(@threshold)
   match @comparison {
     :at_least => order >= 0

@@ -1,6 +1,6 @@
 // The bookkeeping of the simplex method: a solution to some equations, and how to improve on it.
 //
-// All of its numbers share one denominator. Reducing each fraction by itself would take over ten
+// All of its numbers share one denominator. Reducing each fraction by itself would take several
 // times as long.
 
 import big { Integer }
