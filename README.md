@@ -42,14 +42,58 @@ bottle > body > flake: 27/50 to 18/25
 ```
 demo/main.stet is a longer example, which `stet run demo/main.stet` runs.
 
+## Several ways, and limits on any one ingredient
+A soap needs a warning if any one sensitizer is 1% of it, or any one strong sensitizer is 0.1%. Here neither limonene nor linalool is sure to reach 1%, but one of them always does.
+
+```stet
+import local/mixlabels {
+  Catalog, Ingredient, Mixture, Part, Rule, Rulebook, Total, fraction, percent, whole,
+}
+
+fn main() {
+  ingredients = [
+    Ingredient { name: "limonene", attributes: [("sensitizer", whole(1))] },
+    Ingredient { name: "linalool", attributes: [("sensitizer", whole(1))] },
+    Ingredient { name: "base" },
+  ]
+
+  perfume = Mixture {
+    name: "perfume",
+    parts: [Part.between("limonene", percent(30), percent(70)), Part.rest("linalool")],
+  }
+  soap = Mixture { name: "soap", parts: [Part.exactly("perfume", percent(2)), Part.rest("base")] }
+  catalog = Catalog(["sensitizer", "strong"], ingredients, [perfume, soap])
+
+  warning = Rule {
+    label: "sensitizing",
+    ways: [
+      [Total.of("sensitizer").largest_single().at_least(percent(1))],
+      [Total.of("strong").largest_single().at_least(fraction(1, 1000))],
+    ],
+  }
+
+  outcome = mixlabels.assess(catalog, "soap", Rulebook([warning])).outcomes[0]
+  Console.print("{outcome.label}: {outcome.verdict.name}")
+  for way in outcome.ways { Console.print("{way.verdict.name}, at {way.findings[0].total}") }
+  Console.print("may be over: {outcome.ways[0].findings[0].sometimes_over.join(", ")}")
+}
+```
+```text
+sensitizing: earned
+earned, at 1/100 to 7/500
+ruled_out, at 0
+may be over: limonene, linalool
+```
+
 ## What you give it
 - **Numbers** are `Ratio`s: `percent(40)`, `whole(3)`, `fraction(1, 3)` or `Ratio.parse("12.5%")`, and can have any number of digits. `to_fixed` shows one as a decimal.
 - **A `Catalog`** declares the attributes, and holds the ingredients and mixtures. A mixture's parts always total 100%. An attribute is any number, and is 0 where it's left out. The catalog refuses a name that's unknown or repeated, a mixture that contains itself (even at 0%), and parts that can't total 100%.
 - **A `Total`** adds up each ingredient's share times an attribute. `Total.weighted([("toxic", whole(10)), ("harmful", whole(1))])` weighs several. `at_least`, `more_than`, `at_most` and `less_than` make it a condition.
-- **A `Rule`** gives a label that needs all of its conditions, and may name weaker labels that it `replaces`.
+- **`total.largest_single()`** stands for the most that any one basic ingredient adds to that total, or 0 if none adds more than 0. It takes the same four comparisons, so `less_than(percent(1))` means that every ingredient adds less than 1%.
+- **A `Rule`** gives a label that needs all of its `conditions`, and may name weaker labels that it `replaces`. For "or", give it `ways`, each a list of conditions, and it's met when all of those of some way are. If it has both, every way needs the `conditions` too. An empty list of ways is refused.
 
 ## What you get
-For any one choice of proportions, a label holds if its conditions are met and those of no stronger label are. `assess` returns an `Outcome` for each rule, whose `verdict` is:
+For any one choice of proportions, a label holds if its rule is met and that of no stronger label is. `assess` returns an `Outcome` for each rule, whose `verdict` is:
 
 | Verdict | The label holds for |
 |-|-|
@@ -59,9 +103,11 @@ For any one choice of proportions, a label holds if its conditions are met and t
 
 - `report.labels(:earned)` lists the labels with a verdict, and `report.outcome(label)` finds one.
 - **A label that may be replaced is uncertain.** So a product that's certainly either "irritant" or "corrosive" earns neither. To choose what to print, use `report.strongest_certain()`, which gives "irritant", and for warnings look at the uncertain labels too. An outcome's `on_its_own`, `replaced_by` and `may_be_replaced_by` say more.
-- **A label that's replaced is ruled out, even though its conditions are met.** If "mostly nuts" replaces "contains nuts", then a bag of nuts has "contains nuts" ruled out. To ask whether there may be nuts, read `on_its_own`.
+- **A label that's replaced is ruled out, even though its rule is met.** If "mostly nuts" replaces "contains nuts", then a bag of nuts has "contains nuts" ruled out. To ask whether there may be nuts, read `on_its_own`.
 - **`strongest_certain()` can list a label that's ruled out.** Say that "mostly cotton" and "mostly wool" both replace "blend", and that a yarn is always one or the other, but neither is certain. "Blend" never holds, yet it's the most that's certain. Its `replaced_by` is empty, and `may_be_replaced_by` has both. If you mustn't print such a label, check its `verdict`.
-- An outcome has a `Finding` for each condition, with the range of its `total` and its `contributors`. Each of those has its `share`, the `amount` that it adds, and its `routes`.
+- An outcome's `ways` has each way in order, with its `findings` and the `verdict` that it would have if it were the only one and nothing replaced the label. **A label can be earned when no one way is,** since different proportions may meet different ways. The outcome's own `findings` has those of all of its ways, one way after another.
+- A `Finding` is about one condition, and has the range of its `total` and its `contributors`. Each of those has its `share`, the `amount` that it adds, and its `routes`.
+- For a largest single amount, `total` is that amount's range, and the contributors are the ingredients whose weight is above 0. `always_over` names those that are over the limit for all proportions, and `sometimes_over` those that are for only some. **A warning can be earned while `always_over` is empty,** as the soap's is, so print both. They're in order of name, and `Detail` never shortens them.
 - Five contributors are listed, with three routes each, and `contributor_count` and `route_count` say how many there are. To change that, pass `assess` a `Detail { contributors: 20, routes: 10 }`.
 - `mixlabels.flatten(catalog, "bottle")` lists every basic ingredient with its combined share.
 
@@ -69,23 +115,27 @@ Each range is as narrow as it can be. The ends of different ranges may not be re
 
 ## What's proved
 The proofs are about calls that return, at any depth and however the mixtures are shared. src/meaning.stet says what it means for a label to hold.
-- **A label that's called earned holds for all proportions within the ranges, and one that's called ruled out holds for none.** That covers labels with several conditions, and those that stronger ones may replace. The same goes for `on_its_own`, and for the verdict on each condition.
+- **A label that's called earned holds for all proportions within the ranges, and one that's called ruled out holds for none.** That covers labels with several conditions or ways, limits on any one ingredient, and labels that stronger ones may replace. The same goes for `on_its_own`, and for the verdict on each way and each condition.
+- An outcome has every way in order, with a finding for each condition. A rule is earned on its own if any of its ways is, and ruled out on its own just if all of them are.
 - A label is never earned together with a stronger one.
-- A finding's range contains its total for all of those proportions. That total counts each ingredient at its exact combined share, with the attributes that the catalog was given, and nothing is rounded.
+- A finding's range contains its total, or its largest single amount, for all of those proportions. That counts each ingredient at its exact combined share, with the attributes that the catalog was given, and nothing is rounded.
 - `assess` refuses a product that isn't in the catalog, or an undeclared attribute anywhere in the rules, and it refuses nothing else.
+- A rulebook accepts no rule with an empty list of ways.
 - The catalog accepts no ingredient with an undeclared attribute, no unknown part, and no range that's out of order or outside 0% to 100%.
 
 The proofs stop at three things that they take as given, and that are only tested:
-- **The numbers, parts and conditions are those that you pass in.** The helpers that make them, such as `percent`, `Part.rest` and `more_than`, aren't proved.
+- **The numbers, parts and conditions are those that you pass in.** The helpers that make them, such as `percent`, `Part.rest`, `largest_single` and `more_than`, aren't proved.
 - **The mixtures and ranges are those that the catalog stores.** It works them out from yours, by merging a part that's listed twice, narrowing each range to what can total 100%, and dropping a part that can only be 0%.
 - **The stronger labels are those that the rulebook stores.** It works them out from each rule's `replaces`.
 
 These are checked on every call, so a bug in them can't make a label wrongly earned or ruled out:
-- The search for proportions that meet several conditions isn't proved. If it finds none, a proved check has to confirm that there are none, or the call panics. If it finds some, they're checked against the conditions but not against the ranges, so a bug there could call a label uncertain when it's ruled out.
+- The search for proportions that meet several conditions isn't proved. If it finds none, a proved check has to confirm that there are none, or the call panics. If it finds some, they're checked against the conditions but not against the ranges, so a bug there could call a label uncertain when it's earned or ruled out.
 - Fractions are only reduced by factors that leave no remainder, and a product comes after all that it contains.
 
-The rest is only tested. The main model is exact, and is run on three ingredients in up to three nested mixtures, with drawn attributes and weights, and four labels of up to three conditions each.
-- A label is uncertain only if it can go either way, and ranges are no wider than they have to be. The proofs of `assess` don't stop it from saying "uncertain" too often.
+The rest is only tested. The main model is exact, and is run on three ingredients in up to three nested mixtures, with drawn attributes and weights, and four labels of up to three ways each, whose conditions are on totals and on largest single amounts.
+- A label is uncertain only if it can go either way, and ranges are no wider than they have to be. The proofs of `assess` don't stop it from saying "uncertain" too often. That includes a label that's earned though no one way is, and the least that a largest amount can be.
+- Reordering or repeating a rule's ways never changes a label.
+- `always_over` and `sometimes_over`.
 - Regrouping exact ingredients never changes a label, even beside parts that are ranged.
 - `flatten`, the contributors with their shares and count, and the routes.
 - `replaced_by`, `may_be_replaced_by`, `strongest_certain`, `labels` and `outcome`.
@@ -101,9 +151,18 @@ There are no limits on depth or size. These are the times of bench/main.stet, wh
 | Mixtures nested 3,000 deep, and 10,000 deep | 0.7 s, and 7 s in 0.9 GB |
 | 1,000 and 10,000 ranged mixtures, each of ten parts that others share | 0.3 s and 48 s |
 | 1,000 uncertain labels that each replace the last | 1.7 s |
-| A label with 40 uncertain conditions | 1.1 s |
+| A label with 40 uncertain conditions | 0.3 s |
 | 1,000 uncertain bands of one total, which all replace one label | 6 s |
+| 200 ranged ingredients, 30 of them sensitizers, and ten labels of two ways that limit any one | 0.5 s |
+| The same with 60 sensitizers, and with 80 | 7 s, and 40 s |
+| A limit on any one of 500 ranged parts that all have a weight, and of 1,000 | 0.6 s, and 35 s |
 
 With shared mixtures, nearly all of that time goes to ranking the contributors, since every ingredient there has a weight. Ingredients that no rule weighs cost little, and `Detail { contributors: 0 }` gets the same verdicts without ranking any.
 
-One case can take exponential time: a label that many stronger ones may replace, when each of those has several uncertain conditions and they use many different totals. A hundred overlapping rules on eight totals can take more than half a minute. If strangers write the rules, give the call a CPU limit with `tasks.isolated`.
+**The exact range of a largest single amount is slow when many ingredients could each be the largest.** Its time grows at least as the fourth power of their number, and hundreds that all have to share out one mixture are out of reach. It's worked out once for each different total, however many conditions use it. So if the ten labels above weigh their sensitizers in twenty different ways, they take 2 to 7 s. Each ingredient that has a weight also costs a pass over the product, even if its share is exact.
+
+Two cases can take exponential time:
+- A label that many stronger ones may replace, or that has many ways, when each of those has several uncertain conditions and they use many different totals. A hundred overlapping rules on eight totals can take more than half a minute.
+- A label that needs some ingredient to be over each of many different limits at once, when the product barely has room for that. Avoiding a stronger label's "at most" or "less than" counts as such a need.
+
+If strangers write the rules, give the call a CPU limit with `tasks.isolated`.
