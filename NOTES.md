@@ -1,7 +1,7 @@
 # Notes
 
 ## Open questions about the spec
-There are none.
+1. **What if a total may leave out all of the product?** Brine has no figure that leaves out water and salt, since that's 0 divided by 0. Nor does a drink that's 0% to 2% lemon and the rest water, when the lemon is at 0%. The ticket doesn't say whether a condition is met there. For now `assess` refuses such a product, naming the label (rule 7), so it gets none of that rulebook's other labels either. The alternatives are to call the condition unmet there, or the figure 0. They agree on "at least 95% organic", but not on "at most 0% nuts".
 
 ## Rules that must always hold
 1. A label is called earned only if it holds for all proportions within the stated ranges.
@@ -14,6 +14,8 @@ There are none.
 8. A rule's own verdict is earned exactly when every choice of proportions meets one of its ways, even if no single way or ingredient always does it. It's ruled out exactly when no choice meets any.
 9. A limit on any one ingredient goes by that ingredient's exact combined share, however it's split among routes or regrouped.
 10. Reordering a rule's ways, or repeating one, never changes a label.
+11. Diluting a product with a fixed share of water never changes a figure that leaves out water.
+12. A total that leaves nothing out keeps its answers and its speed, whatever other totals leave out.
 
 ## Other rules
 - A label that a stronger one might replace isn't earned. If "all recycled" (95%) replaces "mostly recycled" (50%) and the share is 90% to 100%, both are uncertain, and the strongest certain label is "mostly recycled".
@@ -23,12 +25,16 @@ There are none.
 - Replacing, the verdict on its own, the labels that replace or may, and the strongest certain labels all go by the whole rule, and not by any one way.
 - Replacing carries down: if gold replaces silver and silver replaces bronze, gold replaces bronze even where silver isn't met.
 - A label has one rule, and a second is refused. So are labels that replace each other, and replacing a label that has no rule.
-- A way with no conditions is always met, which suits a default label that stronger ones replace. A rule with an empty list of ways is refused, naming its label.
+- A way with no conditions is always met, and so is a rule that gives neither conditions nor ways, which suits a default label that stronger ones replace. A rule with an empty list of ways is refused, naming its label.
 - If a rule gives both `conditions` and `ways`, each way needs those conditions, and lists them before its own.
 - An outcome reports every way in order, with the verdict that it would have if it were the only one and nothing replaced the label.
 - A rule that names an attribute which the catalog doesn't declare is refused, in whichever way it does so, and so is an ingredient that does.
 - The largest single amount of a total is the most that any one basic ingredient adds to it, or 0 if none adds more than 0. Its range is exact.
 - An ingredient is over a limit on the largest single amount if its own amount meets an "at least" or "more than", or breaks an "at most" or "less than". Those that are over for all proportions and those that are over for only some are listed apart, by name and in full, however few contributors are asked for.
+- A total may leave out basic ingredients. Its figure is what all the others add, divided by their combined share of the product, and its range is exact.
+- An ingredient that's left out adds nothing, whatever its attributes and wherever it enters, and isn't listed or counted as a contributor. The other contributors' shares, amounts, order and routes are of the whole product.
+- Leaving out an ingredient twice is the same as once, and leaving out one that's in the catalog but not in the product changes nothing. Any other name, even a mixture's, is refused, with the label and the name.
+- A largest single amount that leaves anything out is refused, naming its label.
 - An attribute that a total lists twice counts twice.
 - A part that a mixture lists twice counts twice, as one route.
 - A part that can only be 0% isn't in the product, and has no route. It's still checked, so a mixture that lists itself at 0% is refused.
