@@ -1,6 +1,6 @@
 import random
 
-import ./src/helpers { Sketch, abc, mix }
+import ./src/helpers { Sketch, abc, mix, percents }
 
 test "flattening lists each ingredient once, largest first" {
   inner = mix("inner", [("c", 50, 50), ("b", 50, 50)])
@@ -341,6 +341,8 @@ test "a refusal says what's wrong" {
   expect "{UnknownProduct { name: "bar" }}" == "bar isn't in the catalog"
   expect "{UndeclaredAttribute { label: "nut free", attribute: "nut" }}"
     == "nut free depends on nut, which the catalog doesn't declare"
+  expect "{NothingLeft { label: "organic" }}"
+    == "organic leaves out ingredients that may be all of the product"
   expect "{RuleError.unknown_label("gold", "sliver")}" == "gold replaces sliver, which has no rule"
   expect "{RuleError.repeated_label("gold")}" == "gold has two rules"
   expect "{RuleError.no_ways("gold")}" == "gold has no way to be earned"
@@ -654,4 +656,146 @@ test "a scale of grades on the largest of 30 amounts is decided promptly" {
 
   report = assess(soap_of_thirty(), "top", Rulebook([Rule { label: "ungraded" }] + grades))
   expect report.outcomes[0].verdict == if gap == 11 { :ruled_out } else { :uncertain }
+}
+
+// Flour is organic, and salt is too if the caller says so.
+fn bakery(mixtures: [Mixture], organic_salt: Ratio = whole(0)) -> Catalog {
+  ingredients = [
+    Ingredient { name: "flour", attributes: [("organic", whole(1))] },
+    Ingredient { name: "salt", attributes: [("organic", organic_salt)] },
+    Ingredient { name: "yeast" },
+    Ingredient { name: "water" },
+    Ingredient { name: "vinegar" },
+  ]
+
+  Catalog(["organic"], ingredients, mixtures)
+}
+
+const organic = Total.of("organic")
+const organic_figure = organic.leaving_out(["water", "salt"])
+
+fn bread(name: Str = "top") -> Mixture {
+  mix(name, [("flour", 57, 57), ("yeast", 3, 3), ("water", 38, 38), ("salt", 2, 2)])
+}
+
+fn sourdough() -> Catalog {
+  dough: List<Part> = [
+    Part.exactly("flour", fraction(5875, 10_000)),
+    Part.exactly("yeast", fraction(375, 10_000)),
+    Part.exactly("water", percent(35)),
+    Part.exactly("salt", per_mille(25)),
+  ]
+
+  bakery([
+    Mixture { name: "dough", parts: dough },
+    mix("starter", [("flour", 50, 50), ("water", 50, 50)]),
+    mix("top", [("dough", 80, 80), ("starter", 20, 20)]),
+  ])
+}
+
+fn bread_verdict(comparison: Comparison) -> Verdict {
+  condition = Condition { total: organic_figure, comparison, threshold: percent(95) }
+  finding_on(bakery([bread()]), condition).verdict
+}
+
+test bread_verdict {
+  :at_least  => :earned
+  :at_most   => :earned
+  :more_than => :ruled_out
+  :less_than => :ruled_out
+}
+
+test "a figure leaves out water and salt, while contributors are of the whole product" {
+  finding = finding_on(bakery([bread()]), organic_figure.at_least(percent(95)))
+  expect finding.total == percents(95, 95) and finding.contributor_count == 1
+  expect finding.contributors.map(each => (each.ingredient, each.share, each.amount))
+    == [("flour", percents(57, 57), percents(57, 57))]
+  expect finding_on(bakery([bread()]), organic.at_least(percent(95))).total == percents(57, 57)
+}
+
+test "each total has its own list of what it leaves out" {
+  salted = organic.leaving_out(["water"]).at_least(percent(95))
+  rule = Rule { label: "organic", ways: [[salted], [organic_figure.at_least(percent(95))]] }
+  outcome = assess(bakery([bread()]), "top", Rulebook([rule])).outcomes[0]
+  expect outcome.verdict == :earned
+  expect outcome.ways.map(way => "{way.verdict.name} {way.findings[0].total}")
+    == ["ruled_out 57/62", "earned 19/20"]
+}
+
+test "an ingredient is left out wherever it enters" {
+  finding = finding_on(sourdough(), organic_figure.at_least(percent(95)))
+  expect finding.total == percents(95, 95)
+  expect finding.contributors[0].routes.map(route => (route.path.join(" "), route.share))
+    == [("top dough flour", percents(47, 47)), ("top starter flour", percents(10, 10))]
+}
+
+test "labels on a ranged figure replace one another" {
+  parts: List<Part> = [
+    Part.exactly("water", percent(38)),
+    Part.exactly("salt", percent(2)),
+    Part.between("flour", percent(54), per_mille(588)),
+    Part.rest("yeast"),
+  ]
+
+  rulebook = Rulebook([
+    Rule {
+      label: "organic",
+      conditions: [organic_figure.at_least(percent(95))],
+      replaces: ["made with organic"],
+    },
+    Rule { label: "made with organic", conditions: [organic_figure.at_least(percent(70))] },
+  ])
+
+  report = assess(bakery([Mixture { name: "top", parts }]), "top", rulebook)
+  expect report.outcomes[0].findings[0].total == percents(90, 98)
+  expect report.labels(:uncertain) == ["organic", "made with organic"]
+  expect report.strongest_certain() == ["made with organic"]
+}
+
+test "an ingredient that's left out adds nothing and isn't a contributor, whatever it has" {
+  conditions = [organic, organic_figure].map(total => total.at_least(percent(95)))
+  rulebook = Rulebook([Rule { label: "organic", conditions }])
+  findings = assess(bakery([bread()], whole(1)), "top", rulebook).outcomes[0].findings
+  expect findings.map(each => each.total) == [percents(59, 59), percents(95, 95)]
+  expect findings.map(each => each.contributor_count) == [2, 1]
+  expect findings.map(finding => finding.contributors.map(each => each.ingredient).join(" "))
+    == ["flour salt", "flour"]
+}
+
+test "water, a repeated name and an ingredient that isn't there all leave a figure as it is" {
+  batter = bakery([bread("bread"), mix("top", [("bread", 50, 50), ("water", 50, 50)])])
+  expect finding_on(batter, organic.at_least(percent(95))).total == Interval.exactly(per_mille(285))
+
+  total = each(
+    organic_figure,
+    organic.leaving_out(["water", "water", "salt", "vinegar"]),
+    organic.leaving_out(["water"]).leaving_out(["salt"]),
+  )
+
+  expect finding_on(batter, total.at_least(percent(95))).total == percents(95, 95)
+}
+
+test "a product that may be nothing but what's left out is refused" {
+  top = each(
+    mix("top", [("water", 97, 97), ("salt", 3, 3)]),
+    mix("top", [("flour", 0, 2), ("water", 0, 100)]),
+  )
+
+  comparison = each(Comparison.all)
+  condition = Condition { total: organic_figure, comparison, threshold: whole(0) }
+  rulebook = Rulebook([Rule { label: "plain" }, Rule { label: "organic", ways: [[], [condition]] }])
+  expect assess(bakery([top]), "top", rulebook) fails NothingLeft { label: "organic" }
+  expect assess(bakery([]), "salt", rulebook) fails NothingLeft { label: "organic" }
+}
+
+test "any trace of something else is enough for a figure, even if no one ingredient is certain" {
+  hair = fraction(1, Int.max_value()).mul(fraction(1, Int.max_value()))
+  parts: List<Part> = [
+    Part.between("water", whole(0), whole(1).sub(hair)),
+    Part.rest("flour"),
+    Part.rest("yeast"),
+  ]
+
+  products = bakery([Mixture { name: "top", parts }])
+  expect finding_on(products, organic_figure.at_least(percent(95))).total == percents(0, 100)
 }

@@ -5,6 +5,7 @@ part proofs/assessment
 import ./catalog { Catalog }
 import ./composition { Composition, Scenario, UnknownProduct, weighted_sum }
 import ./contributors { Contributor, Detail, Explainer }
+import ./figure { Figure }
 import ./interval { Interval }
 import ./joint { Demand }
 import ./largest { Amounts }
@@ -17,7 +18,8 @@ import ./standing { Standing }
 // How a product stands against one condition, taken by itself.
 pub data Finding {
   condition: Condition,
-  // The range of what the condition judges, which is the total or its largest single amount.
+  // The range of what the condition judges, which is the total, its figure if it leaves ingredients
+  // out, or its largest single amount.
   total: Interval,
   verdict: Verdict,
   // The ingredients that can move the total most, and how many move it at all.
@@ -119,12 +121,21 @@ pub UndeclaredAttribute is Shown {
   }
 }
 
+// The label depends on a total that may leave out all of the product, and would then be 0 over 0.
+pub data NothingLeft { label: Text }
+
+pub NothingLeft is Shown {
+  fn text(self) -> Text {
+    "{@label} leaves out ingredients that may be all of the product"
+  }
+}
+
 pub fn assess(
   products: Catalog,
   product: Str,
   rulebook: Rulebook,
   detail: Detail = Detail {},
-) -> Assessment fails UnknownProduct | UndeclaredAttribute {
+) -> Assessment fails UnknownProduct | UndeclaredAttribute | NothingLeft {
   // An unknown product or attribute is refused, and nothing else is.
   claim succeeds == (products.has(product) and are_declared(products, rulebook.rules))
 
@@ -163,6 +174,7 @@ pub fn assess(
 
   check_attributes(products, rulebook)
   nested = Composition(products, product)
+  check_figures(nested, rulebook)
   totals =
     rulebook.rules.flat_map(rule => rule.full_ways().flat_map(way => way)).map(each => each.total)
   explainer = Explainer(nested, weighted_ingredients(products, nested, totals), detail)
@@ -189,8 +201,9 @@ pub fn assess(
 // Returns the nodes of the ingredients that contribute to any of the totals.
 fn weighted_ingredients(products: Catalog, product: Composition, totals: [Total]) -> Set<Int> {
   product.ingredients().filter(node => {
-    attributes = products.ingredients[product.names[node]]
-    totals.any(total => total.counted_weight(attributes).sign() != 0)
+    name = product.names[node]
+    attributes = products.ingredients[name]
+    totals.any(total => total.counted_weight(name, attributes).sign() != 0)
   })
 }
 
@@ -268,7 +281,9 @@ fn examine_way(
     }
 
     (finding, requirement) = match condition.total.measure {
-      :sum => judge_sum(products, product, explainer, condition)
+      :sum if condition.total.left_out.is_empty() =>
+        judge_sum(products, product, explainer, condition)
+      :sum => judge_figure(products, product, explainer, condition)
       :largest_single => judge_largest(products, product, explainer, known, condition)
     }
 
@@ -320,6 +335,21 @@ fn judge_sum(
 
   if finding.verdict != :uncertain { return (finding, none) }
   (finding, Requirement.on_total(Demand(condition, weights)))
+}
+
+// Does the same for a total that leaves ingredients out.
+fn judge_figure(
+  products: Catalog,
+  product: Composition,
+  explainer: Explainer,
+  condition: Condition,
+) -> (Finding, Requirement?) {
+  weights = weights_for(products, product, condition.total)
+  judged = Figure { weights, is_kept: kept_by(condition.total, product) }
+  finding = finding_for(product, explainer, condition, weights, judged.range(product))
+
+  if finding.verdict != :uncertain { return (finding, none) }
+  (finding, Requirement.on_total(Demand(condition, judged.weights_at(condition.threshold))))
 }
 
 // Does the same for a largest single amount.
@@ -404,8 +434,13 @@ fn weights_for(products: Catalog, product: Composition, total: Total) -> List<Ra
   claim if total.measure == :sum { are_same(result, exact) } else { are_counted(result, exact) }
 
   product.names[..product.ingredient_count].map(
-    name => total.counted_weight(products.ingredients[name])
+    name => total.counted_weight(name, products.ingredients[name])
   )
+}
+
+// Says whether the total keeps each of the product's ingredients, by its node.
+fn kept_by(total: Total, product: Composition) -> List<Bool> {
+  product.names[..product.ingredient_count].map(name => not total.left_out.has(name))
 }
 
 fn finding_for(
@@ -465,4 +500,19 @@ fn check_attributes(products: Catalog, rulebook: Rulebook) fails UndeclaredAttri
       }
     }
   }
+}
+
+// Where nothing is left there's no figure, so no verdict could be true of all proportions.
+fn check_figures(product: Composition, rulebook: Rulebook) fails NothingLeft {
+  for rule in rulebook.rules {
+    for way in rule.full_ways() {
+      if not way.all(condition => has_figure(condition.total, product)) {
+        fail NothingLeft { label: rule.label }
+      }
+    }
+  }
+}
+
+fn has_figure(total: Total, product: Composition) -> Bool {
+  total.left_out.is_empty() or figure.always_keeps_some(product, kept_by(total, product))
 }

@@ -6,8 +6,13 @@ import ./interval { Interval }
 import ./ratio { Fraction, Ratio, whole }
 
 // A weighted sum over a product's basic ingredients. Each adds its share of the product, times
-// each of these attributes of it, times that attribute's weight.
-pub data Total { weights: List<(Text, Ratio)>, measure: Measure = :sum }
+// each of these attributes of it, times that attribute's weight. If some ingredients are left out,
+// they add nothing, and the sum is divided by the combined share of the others.
+pub data Total {
+  weights: List<(Text, Ratio)>,
+  measure: Measure = :sum,
+  left_out: Set<Text> = Set(),
+}
 
 // What a condition judges: all that the ingredients add, or the most that any one of them does.
 pub type Measure = sum | largest_single
@@ -19,15 +24,21 @@ pub fn Total.weighted(weights: [(Text, Ratio)]) -> Total { Total { weights } }
 // Stands for the most that any one basic ingredient adds to this total, or 0 if none adds more.
 pub fn Total.largest_single(self) -> Total { Total { ..self, measure: :largest_single } }
 
+// Leaves these basic ingredients out of the total, as well as any that it leaves out already.
+pub fn Total.leaving_out(self, ingredients: [Text]) -> Total {
+  Total { ..self, left_out: @left_out.union(Set.of(ingredients)) }
+}
+
 // Returns an ingredient's weight, or 0 if it has no part in what's measured.
-internal fn Total.counted_weight(self, attributes: Map<Text, Ratio>) -> Ratio {
+internal fn Total.counted_weight(self, name: Str, attributes: Map<Text, Ratio>) -> Ratio {
   spec exact = @exact_weight(attributes, @weights.size)
-  claim if @measure == :largest_single and exact.top < 0 {
+  claim if @left_out.has(name) or (@measure == :largest_single and exact.top < 0) {
     result.value().top == 0
   } else {
     result.value().is_same(exact)
   }
 
+  if @left_out.has(name) { return whole(0) }
   weight = @weight_of(attributes)
   if @measure == :largest_single and weight.sign() < 0 { whole(0) } else { weight }
 }
