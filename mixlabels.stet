@@ -35,6 +35,7 @@ pub type Rule = rules.Rule
 pub type Rulebook = rules.Rulebook
 pub type RuleError = rules.RuleError
 pub type UndeclaredAttribute = assessment.UndeclaredAttribute
+pub type NotAnIngredient = assessment.NotAnIngredient
 pub type NothingLeft = assessment.NothingLeft
 
 // The answers.
@@ -53,7 +54,7 @@ pub fn assess(
   product: Str,
   rulebook: Rulebook,
   detail: Detail = Detail {},
-) -> Assessment fails UnknownProduct | UndeclaredAttribute | NothingLeft {
+) -> Assessment fails UnknownProduct | UndeclaredAttribute | NotAnIngredient | NothingLeft {
   // Callers get the answer that the claims in src/assessment.stet are about, and it's unchanged.
   claim succeeds == (assessment.assess(products, product, rulebook, detail) returns _)
   claim if succeeds and assessment.assess(products, product, rulebook, detail) returns proved {

@@ -341,6 +341,10 @@ test "a refusal says what's wrong" {
   expect "{UnknownProduct { name: "bar" }}" == "bar isn't in the catalog"
   expect "{UndeclaredAttribute { label: "nut free", attribute: "nut" }}"
     == "nut free depends on nut, which the catalog doesn't declare"
+  expect "{NotAnIngredient { label: "organic", name: "watr" }}"
+    == "organic leaves out watr, which isn't one of the catalog's basic ingredients"
+  expect "{RuleError.largest_leaves_out("mild")}"
+    == "mild leaves ingredients out of a largest single amount"
   expect "{NothingLeft { label: "organic" }}"
     == "organic leaves out ingredients that may be all of the product"
   expect "{RuleError.unknown_label("gold", "sliver")}" == "gold replaces sliver, which has no rule"
@@ -798,4 +802,43 @@ test "any trace of something else is enough for a figure, even if no one ingredi
 
   products = bakery([Mixture { name: "top", parts }])
   expect finding_on(products, organic_figure.at_least(percent(95))).total == percents(0, 100)
+}
+
+// Puts the condition in one of the places that a rulebook has for it.
+fn rules_with(condition: Condition, is_in_way: Bool) -> List<Rule> {
+  conditions: List<Condition> = [organic_figure.at_least(percent(95)), condition]
+  label: Text = "organic"
+  [
+    Rule { label: "plain" },
+    if is_in_way { Rule { label, ways: [[], conditions] } } else { Rule { label, conditions } },
+  ]
+}
+
+test "only a basic ingredient of the catalog can be left out" {
+  name: Text = each("watr", "starter", "top", "organic", "Water", "")
+  condition = organic.leaving_out(["salt", name, "water"]).at_least(percent(95))
+  rulebook = Rulebook(rules_with(condition, each(true, false)))
+  _ = assess(sourdough(), "top", rulebook) catch NotAnIngredient(refusal) {
+    expect refusal == NotAnIngredient { label: "organic", name }
+    return
+  }
+
+  panic("the name was accepted")
+}
+
+test "a largest single amount can't leave anything out" {
+  total = each(
+    organic.largest_single().leaving_out(["water"]),
+    organic.leaving_out(["water"]).largest_single(),
+    organic.leaving_out(["vinegar"]).largest_single(),
+  )
+
+  rules = rules_with(total.at_least(percent(95)), each(true, false))
+  expect Rulebook(rules) fails :largest_leaves_out("organic")
+}
+
+test "an empty list leaves nothing out" {
+  total = each(organic, organic.largest_single())
+  expect finding_on(sourdough(), total.leaving_out([]).at_least(percent(95)))
+    == finding_on(sourdough(), total.at_least(percent(95)))
 }

@@ -121,6 +121,15 @@ pub UndeclaredAttribute is Shown {
   }
 }
 
+// The label leaves out this name, which is a mixture's or isn't in the catalog.
+pub data NotAnIngredient { label: Text, name: Text }
+
+pub NotAnIngredient is Shown {
+  fn text(self) -> Text {
+    "{@label} leaves out {@name}, which isn't one of the catalog's basic ingredients"
+  }
+}
+
 // The label depends on a total that may leave out all of the product, and would then be 0 over 0.
 pub data NothingLeft { label: Text }
 
@@ -135,7 +144,7 @@ pub fn assess(
   product: Str,
   rulebook: Rulebook,
   detail: Detail = Detail {},
-) -> Assessment fails UnknownProduct | UndeclaredAttribute | NothingLeft {
+) -> Assessment fails UnknownProduct | UndeclaredAttribute | NotAnIngredient | NothingLeft {
   // An unknown product or attribute is refused, and nothing else is.
   claim succeeds == (products.has(product) and are_declared(products, rulebook.rules))
 
@@ -173,10 +182,10 @@ pub fn assess(
   }
 
   check_attributes(products, rulebook)
+  check_left_out(products, rulebook)
   nested = Composition(products, product)
   check_figures(nested, rulebook)
-  totals =
-    rulebook.rules.flat_map(rule => rule.full_ways().flat_map(way => way)).map(each => each.total)
+  totals = rulebook.rules.flat_map(rule => rule.totals())
   explainer = Explainer(nested, weighted_ingredients(products, nested, totals), detail)
   known = largest_amounts(products, nested, totals)
   examined = rulebook.rules.map(rule => examine(products, nested, explainer, known, rule))
@@ -502,13 +511,21 @@ fn check_attributes(products: Catalog, rulebook: Rulebook) fails UndeclaredAttri
   }
 }
 
+fn check_left_out(products: Catalog, rulebook: Rulebook) fails NotAnIngredient {
+  for rule in rulebook.rules {
+    for total in rule.totals() {
+      for name in total.left_out {
+        if not products.ingredients.has(name) { fail NotAnIngredient { label: rule.label, name } }
+      }
+    }
+  }
+}
+
 // Where nothing is left there's no figure, so no verdict could be true of all proportions.
 fn check_figures(product: Composition, rulebook: Rulebook) fails NothingLeft {
   for rule in rulebook.rules {
-    for way in rule.full_ways() {
-      if not way.all(condition => has_figure(condition.total, product)) {
-        fail NothingLeft { label: rule.label }
-      }
+    if not rule.totals().all(total => has_figure(total, product)) {
+      fail NothingLeft { label: rule.label }
     }
   }
 }

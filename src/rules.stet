@@ -24,7 +24,8 @@ pub fn Total.weighted(weights: [(Text, Ratio)]) -> Total { Total { weights } }
 // Stands for the most that any one basic ingredient adds to this total, or 0 if none adds more.
 pub fn Total.largest_single(self) -> Total { Total { ..self, measure: :largest_single } }
 
-// Leaves these basic ingredients out of the total, as well as any that it leaves out already.
+// Leaves these basic ingredients out of the total, as well as any that it leaves out already. A
+// rulebook refuses a largest single amount that leaves any out.
 pub fn Total.leaving_out(self, ingredients: [Text]) -> Total {
   Total { ..self, left_out: @left_out.union(Set.of(ingredients)) }
 }
@@ -172,9 +173,19 @@ pub data Rule {
 // Returns all of the conditions that each way needs.
 pub fn Rule.full_ways(self) -> List<List<Condition>> { @ways.map(way => @conditions + way) }
 
+// Returns the total of each condition of each way.
+internal fn Rule.totals(self) -> List<Total> {
+  @full_ways().flat_map(way => way).map(condition => condition.total)
+}
+
+fn Rule.leaves_out_of_largest(self) -> Bool {
+  @totals().any(total => total.measure == :largest_single and not total.left_out.is_empty())
+}
+
 pub type RuleError =
   | repeated_label(Text)
   | no_ways(Text)
+  | largest_leaves_out(Text)
   | unknown_label(Text, Text)  // The rule's label, and then the one that it replaces.
   | cycle(List<Text>)          // Each label replaces the next, and the last replaces the first.
 
@@ -183,6 +194,7 @@ pub RuleError is Shown {
     match self {
       :repeated_label(label) => "{label} has two rules"
       :no_ways(label) => "{label} has no way to be earned"
+      :largest_leaves_out(label) => "{label} leaves ingredients out of a largest single amount"
       :unknown_label(label, weaker) => "{label} replaces {weaker}, which has no rule"
       :cycle(labels) => "these labels replace themselves: {labels.join(", ")}"
     }
@@ -201,6 +213,9 @@ pub fn Rulebook.new(rules: [Rule]) -> Rulebook fails RuleError {
 
   // Its label would be ruled out for every product, which is worst if it's a warning.
   if rules.first_where(rule => rule.ways.is_empty()) is some(rule) { fail :no_ways(rule.label) }
+  if rules.first_where(rule => rule.leaves_out_of_largest()) is some(rule) {
+    fail :largest_leaves_out(rule.label)
+  }
 
   replaces = replacements(rules)
   weakest_first = replaces.reverse_toposort() catch cycle {
