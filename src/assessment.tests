@@ -2,7 +2,7 @@
 
 import random
 
-import ./catalog { Mixture, Part }
+import ./catalog { Ingredient, Mixture, Part }
 import ./helpers { Sketch, Small, abc, basics }
 import ./model { Case, Model, Ruling }
 import ./plane
@@ -129,6 +129,7 @@ fn modeled_contributors(plain: Model, total: Total) -> List<(Text, Interval, Int
   var found = List<(Text, Interval, Interval)>()
   for at, weight in plain.weights(total) {
     if total.measure == :largest_single and weight.sign() <= 0 { continue }
+    if total.left_out.has(basics[at]) { continue }
     shares = plain.extremes.map(makeup => makeup.shares[at])
     amounts = shares.map(share => share.mul(weight))
     if amounts.any(amount => amount.sign() != 0) {
@@ -281,7 +282,7 @@ test "regrouping never changes a total or a label, whatever the attributes are" 
     expect report.outcomes.map(each => each.verdict) == expected.values().map(each => each.verdict)
     for finding in report.outcomes.flat_map(outcome => outcome.findings) {
       total = finding.condition.total
-      expect finding.total == Interval.exactly(makeup.measured(total.measure, plain.weights(total)))
+      expect finding.total == Interval.exactly(makeup.measured(total, plain.weights(total)))
     }
   }
 }
@@ -306,4 +307,63 @@ test "regrouping exact ingredients changes nothing when other parts are ranged" 
   (products, detail) = (Model { ..plain, mixtures }.catalog(), Detail { contributors: 0 })
   expect assess(products, "after", Rulebook(plain.rules), detail)
     == assess(products, "before", Rulebook(plain.rules), detail)
+}
+
+test "a product is refused just if a total may leave out all of it" (case: Case, flags: [Bool; 3]) {
+  plain = Model(case)
+  total = Total { weights: [("nuts", whole(1))], left_out: model.names_flagged(flags) }
+  rulebook = Rulebook(plain.rules + [Rule { label: "last", conditions: [total.at_most(whole(0))] }])
+  if plain.always_keeps_some(total.left_out) {
+    finding = assess(plain.catalog(), "top", rulebook).outcomes[4].findings[0]
+    expect finding.total == plain.range_of(total)
+  } else {
+    expect assess(plain.catalog(), "top", rulebook) fails NothingLeft { label: "last" }
+  }
+}
+
+// Has each plain total leave out water too, and keeps the conditions that then leave out `solvent`.
+fn leaving_out(solvent: Str, rules: [Rule]) -> List<Rule> {
+  rules.map(rule => {
+    ways = model.ways_of(rule).map(way => {
+      sums = way.filter(each => each.total.measure == :sum)
+      dry = sums.map(each => Condition { ..each, total: each.total.leaving_out(["water"]) })
+      dry.filter(each => each.total.left_out.has(solvent))
+    })
+
+    Rule { label: rule.label, ways, replaces: rule.replaces }
+  })
+}
+
+// The solvent is either new to the product, or one of its own ingredients.
+test "diluting never changes a figure that leaves out the solvent, or a label on those" (
+  case: Case,
+  fifths: Quarters,
+  is_new: Bool,
+) {
+  plain = Model(case)
+  solvent = if is_new { "water" } else { "c" }
+  water = Ingredient { name: "water", attributes: [("sodium", whole(5))] }
+  parts: List<Part> = [Part.exactly(solvent, fraction(fifths, 5)), Part.rest("top")]
+  products = Model {
+    ..plain,
+    ingredients: plain.ingredients + [water],
+    mixtures: plain.mixtures + [Mixture { name: "diluted", parts }],
+  }.catalog()
+
+  // The contributors are left out, since their shares are of the whole product.
+  (rulebook, detail) = (Rulebook(leaving_out(solvent, plain.rules)), Detail { contributors: 0 })
+  expect assess(products, "diluted", rulebook, detail) == assess(products, "top", rulebook, detail)
+}
+
+test "leaving out an ingredient that isn't in the product changes nothing" (case: Case) {
+  plain = Model(case)
+  products =
+    Model { ..plain, ingredients: plain.ingredients + [Ingredient { name: "water" }] }.catalog()
+  for condition in plain.rules.flat_map(rule => model.conditions_of(rule)) {
+    if condition.total.measure != :sum { continue }
+    dry = Condition { ..condition, total: condition.total.leaving_out(["water"]) }
+    rule = Rule { label: "label", conditions: [condition, dry] }
+    findings = assess(products, "top", Rulebook([rule])).outcomes[0].findings
+    expect Finding { ..findings[1], condition } == findings[0]
+  }
 }

@@ -31,6 +31,8 @@ pub data ConditionSketch {
   comparison: Comparison,
   position: Position,
   measure: Measure,
+  // A flag for each of a, b and c.
+  left_out: [Bool; 3]?,
 }
 
 // `replaces` has a flag for each earlier rule.
@@ -102,7 +104,16 @@ pub fn makeup_of(exact: [Mixture]) -> Makeup {
 fn Model.condition(self, sketch: ConditionSketch) -> Condition {
   terms = [sketch.first] + sketch.others.filter_map(term => term)
   weights = terms.map(((name, weight)) => (Text(name.name), weight.ratio()))
-  total = Total { weights, measure: sketch.measure }
+  left_out = names_flagged(sketch.left_out else [false; 3])
+
+  // Any other list is refused, which has tests of its own.
+  is_accepted = sketch.measure == :sum and @always_keeps_some(left_out)
+  total = Total {
+    weights,
+    measure: sketch.measure,
+    left_out: if is_accepted { left_out } else { Set() },
+  }
+
   Interval { low, high } = @range_of(total)
   threshold = match sketch.position {
     -1 => low.sub(fraction(1, 1000))
@@ -111,6 +122,14 @@ fn Model.condition(self, sketch: ConditionSketch) -> Condition {
   }
 
   Condition { total, comparison: sketch.comparison, threshold }
+}
+
+pub fn names_flagged(flags: [Bool; 3]) -> Set<Text> {
+  Set.of([0, 1, 2].filter(at => flags[at]).map(at => basics[at]))
+}
+
+pub fn Model.always_keeps_some(self, left_out: Set<Text>) -> Bool {
+  @extremes.all(makeup => makeup.kept_share(left_out).sign() > 0)
 }
 
 pub fn Model.catalog(self) -> Catalog {
@@ -144,9 +163,25 @@ pub fn Makeup.largest(self, weights: [Ratio]) -> Ratio {
   most
 }
 
-pub fn Makeup.measured(self, measure: Measure, weights: [Ratio]) -> Ratio {
-  match measure {
-    :sum => @total(weights)
+// The combined share of the ingredients that aren't left out.
+fn Makeup.kept_share(self, left_out: Set<Text>) -> Ratio {
+  @total(basics.map(name => whole(if left_out.has(name) { 0 } else { 1 })))
+}
+
+// What the ingredients that aren't left out add, divided by their combined share.
+fn Makeup.figure(self, weights: [Ratio], left_out: Set<Text>) -> Ratio {
+  @total(without(left_out, weights)).div(@kept_share(left_out))
+}
+
+// Puts 0 in place of the number for each ingredient that's left out.
+pub fn without(left_out: Set<Text>, numbers: [Ratio]) -> List<Ratio> {
+  List.filled_by(3, at => if left_out.has(basics[at]) { whole(0) } else { numbers[at] })
+}
+
+pub fn Makeup.measured(self, total: Total, weights: [Ratio]) -> Ratio {
+  match total.measure {
+    :sum if total.left_out.is_empty() => @total(weights)
+    :sum => @figure(weights, total.left_out)
     :largest_single => @largest(weights)
   }
 }
@@ -154,13 +189,13 @@ pub fn Makeup.measured(self, measure: Measure, weights: [Ratio]) -> Ratio {
 pub fn Model.range_of(self, total: Total) -> Interval {
   weights = @weights(total)
   makeups = if total.measure == :sum { @extremes } else { plane.turning_points(@extremes, weights) }
-  helpers.span(makeups.map(makeup => makeup.measured(total.measure, weights)))
+  helpers.span(makeups.map(makeup => makeup.measured(total, weights)))
 }
 
 // Says whether each makeup meets the condition.
 pub fn Model.meets(self, makeups: [Makeup], condition: Condition) -> List<Bool> {
   weights = @weights(condition.total)
-  makeups.map(makeup => passes(makeup.measured(condition.total.measure, weights), condition))
+  makeups.map(makeup => passes(makeup.measured(condition.total, weights), condition))
 }
 
 pub fn passes(value: Ratio, condition: Condition) -> Bool {

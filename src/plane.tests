@@ -23,7 +23,8 @@ pub fn samples(plain: Model) -> List<Makeup> {
     }
 
     for line in lines {
-      excesses = line.map(weight => weight.sub(condition.threshold))
+      excesses =
+        model.without(condition.total.left_out, line.map(weight => weight.sub(condition.threshold)))
       pieces = pieces.flat_map(piece => piece.cut(excesses))
     }
   }
