@@ -108,9 +108,16 @@ pub fn Demand.implies(self, other: Demand, product: Composition) -> Bool {
   }
 
   // The margins of two such limits rise and fall together, which is quicker to test than to search.
-  for at in 1..@margins.size {
-    step = @margins[at].compare(@margins[at - 1])
-    if other.margins[at].compare(other.margins[at - 1]) != step { return false }
+  // An ingredient that a figure leaves out has a margin of 0 at any threshold, so it's passed over.
+  var before: Size? = none
+  for at, margin in @margins {
+    if margin.is_zero() and other.margins[at].is_zero() { continue }
+    if before is some(last)
+        and margin.compare(@margins[last]) != other.margins[at].compare(other.margins[last]) {
+      return false
+    }
+
+    before = at
   }
 
   find_batch(product, [self, other.opposite()]) is none

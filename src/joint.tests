@@ -1,6 +1,7 @@
 // The model of whole assessments has three ingredients. These cases have more.
 
 import ./catalog { Catalog, Ingredient }
+import ./figure { Figure }
 import ./helpers { Small, mix }
 import ./ratio { percent, whole }
 import ./rules { Total }
@@ -54,4 +55,20 @@ test "a batch is found if there is one, and it's within the ranges" (
 
     expect excess.sign() >= if each.is_strict and each.slack > 0 { 1 } else { 0 }
   }
+}
+
+test "a limit on a figure implies a looser one, wherever the ingredient that's left out is" {
+  top = mix("top", [("0", 10, 70), ("1", 10, 70), ("2", 10, 70), ("3", 10, 70)])
+  product =
+    Composition(Catalog([], top.parts.map(part => Ingredient { name: part.name }), [top]), "top")
+
+  left_out = each(0..4)
+  var weights: List<Ratio> = [percent(0), percent(50), percent(100)]
+  weights.insert(left_out, whole(0))
+  judged = Figure { weights, is_kept: List.filled_by(4, node => node != left_out) }
+  [loose, tight] = [percent(40), percent(60)].map(threshold => {
+    Demand(Total.weighted([]).at_least(threshold), judged.weights_at(threshold))
+  }) else panic("there are two")
+
+  expect tight.implies(loose, product) and not loose.implies(tight, product)
 }
