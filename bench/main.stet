@@ -1,4 +1,5 @@
-// Assesses a large product of a given shape and size, and prints its verdicts.
+// Assesses a large product of a given shape and size, and prints its verdicts. With the word
+// "figures" after those, each plain total leaves out every tenth ingredient.
 
 import mixlabels {
   Catalog, Condition, Ingredient, Mixture, Part, Ratio, Rule, Rulebook, Total, fraction, percent,
@@ -132,19 +133,36 @@ fn rules_for(shape: Shape, size: Size) -> List<Rule> {
   }
 }
 
+fn leaving_out(names: [Text], rule: Rule) -> Rule {
+  conditions = rule.conditions.map(each => match each.total.measure {
+    :sum => Condition { ..each, total: each.total.leaving_out(names) }
+    :largest_single => each
+  })
+
+  Rule { ..rule, conditions }
+}
+
 fn main() -> u8 {
   words = Env.args().map(word => word.utf8_lossy())
-  if words is [name, digits]
+  has_figures = words.last() == "figures"
+  if words.first_items(if has_figures { words.size - 1 } else { words.size }) is [name, digits]
       and Shape.from_name(name) is some(shape)
       and digits.to_int() is some(size)
       and size >= 20 {
-    report = mixlabels.assess(catalog_for(shape, size), "top", Rulebook(rules_for(shape, size)))
+    products = catalog_for(shape, size)
+    var rules = rules_for(shape, size)
+    if has_figures {
+      left_out = products.ingredients.keys().filter(each => each.ends_with("5"))
+      rules = rules.map(rule => leaving_out(left_out, rule))
+    }
+
+    report = mixlabels.assess(products, "top", Rulebook(rules))
     counts = mixlabels.Verdict.all.map(verdict => "{report.labels(verdict).size} {verdict.name}")
     Console.print(counts.join(", "))
     return 0
   }
 
   shapes = Shape.all.map(shape => shape.name).join("|")
-  Log.line("usage: bench {shapes} SIZE, with a size of 20 or more")
+  Log.line("usage: bench {shapes} SIZE [figures], with a size of 20 or more")
   2
 }
