@@ -145,8 +145,14 @@ pub fn assess(
   rulebook: Rulebook,
   detail: Detail = Detail {},
 ) -> Assessment fails UnknownProduct | UndeclaredAttribute | NotAnIngredient | NothingLeft {
-  // An unknown product or attribute is refused, and nothing else is.
-  claim succeeds == (products.has(product) and are_declared(products, rulebook.rules))
+  // An unknown product, attribute or ingredient is refused, and so is a total that may have no
+  // figure. Nothing else is.
+  claim succeeds
+    == (products.has(product)
+      and are_declared(products, rulebook.rules)
+      and leave_out_ingredients(products, rulebook.rules)
+      and Composition(products, product) returns made
+      and have_figures(made, rulebook.rules))
 
   claim if succeeds { result.outcomes.size == rulebook.rules.size }
   claim if succeeds {
@@ -282,7 +288,7 @@ fn examine_way(
   var findings = List<Finding>(), open = List<Requirement>()
   for index, condition in conditions {
     invariant findings.size == index
-      and every at in 0..index { findings[at].condition == conditions[at] }
+      and every at in 0..index { identical(findings[at].condition, conditions[at]) }
     invariant every scenario: Scenario {
       if product.allows(scenario) {
         are_accounted_for(findings, open, Sample { products, product, scenario })
@@ -311,9 +317,9 @@ fn judge_sum(
   explainer: Explainer,
   condition: Condition,
 ) -> (Finding, Requirement?) {
-  proved require condition.total.measure == :sum
+  proved require condition.total.measure == :sum, condition.total.left_out.is_empty()
 
-  claim result.0.condition == condition
+  claim identical(result.0.condition, condition)
   claim every scenario: Scenario {
     if product.allows(scenario) {
       stands_for(result.0, result.1, Sample { products, product, scenario })
@@ -353,9 +359,37 @@ fn judge_figure(
   explainer: Explainer,
   condition: Condition,
 ) -> (Finding, Requirement?) {
+  proved require condition.total.measure == :sum, not condition.total.left_out.is_empty()
+
+  claim identical(result.0.condition, condition)
+  claim every scenario: Scenario {
+    if product.allows(scenario) {
+      stands_for(result.0, result.1, Sample { products, product, scenario })
+    }
+  }
+
   weights = weights_for(products, product, condition.total)
   judged = Figure { weights, is_kept: kept_by(condition.total, product) }
   finding = finding_for(product, explainer, condition, weights, judged.range(product))
+
+  prove every scenario: Scenario {
+    sample = Sample { products, product, scenario }
+    if product.allows(scenario) {
+      scenario.is_whole(weights.size)
+        and finding.is_true_of(sample)
+        and condition.holds_at(judged.value_in(scenario)) == sample.meets(condition)
+    }
+  } by {
+    exact = meaning.exact_weights(products, product, condition.total)
+    composition.nothing_is_lost(product, scenario)
+    same_figure(scenario, weights, exact, judged.is_kept)
+    same_answers(
+      judged.value_in(scenario),
+      scenario.figure(exact, judged.is_kept),
+      condition,
+      finding.total,
+    )
+  }
 
   if finding.verdict != :uncertain { return (finding, none) }
   (finding, Requirement.on_total(Demand(condition, judged.weights_at(condition.threshold))))
@@ -371,15 +405,16 @@ fn judge_largest(
 ) -> (Finding, Requirement?) {
   proved require condition.total.measure == :largest_single, are_right(known, products, product)
 
-  claim result.0.condition == condition
+  claim identical(result.0.condition, condition)
   claim every scenario: Scenario {
     if product.allows(scenario) {
       stands_for(result.0, result.1, Sample { products, product, scenario })
     }
   }
 
-  Known { weights, amounts, .. } = known.first_where(each => each.total == condition.total)
+  Known { total, weights, amounts } = known.first_where(each => each.total == condition.total)
     else panic("every largest amount has been worked out")
+  proof same_weights(products, product, total, condition.total)
 
   over = condition.over()
   finding = Finding {
@@ -449,6 +484,8 @@ fn weights_for(products: Catalog, product: Composition, total: Total) -> List<Ra
 
 // Says whether the total keeps each of the product's ingredients, by its node.
 fn kept_by(total: Total, product: Composition) -> List<Bool> {
+  claim result == meaning.kept(product, total)
+
   product.names[..product.ingredient_count].map(name => not total.left_out.has(name))
 }
 
@@ -459,7 +496,7 @@ fn finding_for(
   weights: [Ratio],
   total: Interval,
 ) -> Finding {
-  claim result.condition == condition and result.total == total
+  claim identical(result.condition, condition) and result.total == total
   claim result.verdict == condition.verdict(total)
 
   // No value in the range contradicts a verdict of earned or ruled out.
@@ -511,11 +548,37 @@ fn check_attributes(products: Catalog, rulebook: Rulebook) fails UndeclaredAttri
   }
 }
 
+// Whether every name that the rules leave out is that of a basic ingredient.
+spec fn leave_out_ingredients(products: Catalog, rules: [Rule]) -> Bool {
+  every rule in rules {
+    every way in rule.ways {
+      every condition in rule.conditions + way {
+        condition.total.left_out.keys().all(name => products.ingredients.has(name))
+      }
+    }
+  }
+}
+
 fn check_left_out(products: Catalog, rulebook: Rulebook) fails NotAnIngredient {
+  claim succeeds == leave_out_ingredients(products, rulebook.rules)
+
   for rule in rulebook.rules {
     for total in rule.totals() {
-      for name in total.left_out {
-        if not products.ingredients.has(name) { fail NotAnIngredient { label: rule.label, name } }
+      names = total.left_out.keys()
+      if names.first_where(name => not products.ingredients.has(name)) is some(name) {
+        fail NotAnIngredient { label: rule.label, name }
+      }
+    }
+  }
+}
+
+// Whether each total either leaves nothing out, or is found to keep some of the product.
+spec fn have_figures(product: Composition, rules: [Rule]) -> Bool {
+  every rule in rules {
+    every way in rule.ways {
+      every condition in rule.conditions + way {
+        condition.total.left_out.is_empty()
+          or figure.always_keeps_some(product, kept_by(condition.total, product))
       }
     }
   }
@@ -523,6 +586,8 @@ fn check_left_out(products: Catalog, rulebook: Rulebook) fails NotAnIngredient {
 
 // Where nothing is left there's no figure, so no verdict could be true of all proportions.
 fn check_figures(product: Composition, rulebook: Rulebook) fails NothingLeft {
+  claim succeeds == have_figures(product, rulebook.rules)
+
   for rule in rulebook.rules {
     if not rule.totals().all(total => has_figure(total, product)) {
       fail NothingLeft { label: rule.label }

@@ -54,6 +54,17 @@ pub spec fn Scenario.total(self, weights: [Fraction]) -> Fraction {
   weighted_sum(@batch(), @unit, weights, weights.size)
 }
 
+// The combined amount of the ingredients that are kept, in `unit` of the product.
+pub spec fn Scenario.kept_amount(self, is_kept: [Bool]) -> Int {
+  worth(@batch(), is_kept.map(flag => if flag { 1 } else { 0 }), is_kept.size)
+}
+
+// A total divided by the combined share of the ingredients that are kept. It has no meaning if
+// there's none of those.
+pub spec fn Scenario.figure(self, weights: [Fraction], is_kept: [Bool]) -> Fraction {
+  @total(weights).times(Fraction { top: @unit, bottom: @kept_amount(is_kept) })
+}
+
 // What one ingredient adds to a total: its share of the product times its weight.
 pub spec fn Scenario.amount(self, node: Int, weight: Fraction) -> Fraction {
   Fraction { top: @batch().get(node) else 0, bottom: @unit }.times(weight)

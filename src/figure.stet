@@ -5,11 +5,14 @@
 // on the same side of t as the plain total in which each ingredient that's left out has the weight
 // t. That turns each question about a figure into one about a plain total.
 
+part proofs/figure
+
 import big { Integer }
 
-import ./composition { Composition }
+import ./composition { Composition, Scenario, weighted_sum }
 import ./interval { Interval }
-import ./ratio { Ratio, whole }
+import ./ratio { Fraction, Ratio, whole }
+import ./recipe { worth }
 import ./simplex { dot }
 
 // Each ingredient's weight and whether it's kept, by its node. One that's left out weighs 0.
@@ -17,8 +20,16 @@ pub data Figure { weights: List<Ratio>, is_kept: List<Bool> }
   where weights.size == is_kept.size
     and every node in 0..weights.size { is_kept[node] or weights[node].sign() == 0 }
 
+pub spec fn Figure.value_in(self, scenario: Scenario) -> Fraction {
+  scenario.figure(ratio.values_of(@weights), @is_kept)
+}
+
 // Whether all proportions have some of the ingredients that are kept, and so have a figure.
 pub fn always_keeps_some(product: Composition, is_kept: [Bool]) -> Bool {
+  claim every scenario: Scenario {
+    if result and product.allows(scenario) { scenario.kept_amount(is_kept) > 0 }
+  }
+
   product.least_worth(ones_where(is_kept)).sign() > 0
 }
 
@@ -28,7 +39,31 @@ fn ones_where(flags: [Bool]) -> List<Integer> {
 
 // Returns the weights of a plain total that's on the same side of `level` as the figure is.
 pub fn Figure.weights_at(self, level: Ratio) -> List<Ratio> {
-  List.filled_by(@weights.size, node => if @is_kept[node] { @weights[node] } else { level })
+  claim result.size == @weights.size
+  claim every scenario: Scenario {
+    if scenario.is_whole(@weights.size) and scenario.kept_amount(@is_kept) > 0 {
+      are_on_same_side(@value_in(scenario), scenario.total(ratio.values_of(result)), level.value())
+    }
+  }
+
+  weights =
+    List.filled_by(@weights.size, node => if @is_kept[node] { @weights[node] } else { level })
+
+  prove every scenario: Scenario {
+    if scenario.is_whole(@weights.size) and scenario.kept_amount(@is_kept) > 0 {
+      are_on_same_side(@value_in(scenario), scenario.total(ratio.values_of(weights)), level.value())
+    }
+  } by {
+    keeps_side(
+      scenario,
+      ratio.values_of(@weights),
+      @is_kept,
+      level.value(),
+      ratio.values_of(weights),
+    )
+  }
+
+  weights
 }
 
 // Returns the least and the most that the figure can be. Some proportions reach each end. Dividing
@@ -36,8 +71,27 @@ pub fn Figure.weights_at(self, level: Ratio) -> List<Ratio> {
 pub fn Figure.range(self, product: Composition) -> Interval {
   require @weights.size == product.ingredient_count, always_keeps_some(product, @is_kept)
 
+  claim every scenario: Scenario {
+    if product.allows(scenario) {
+      scenario.kept_amount(@is_kept) > 0 and result.has(@value_in(scenario))
+    }
+  }
+
   negated = Figure { ..self, weights: @weights.map(weight => weight.neg()) }
-  Interval { low: @least(product), high: negated.least(product).neg() }
+  (low, high) = (@least(product), negated.least(product).neg())
+
+  // The search isn't proved, so each end has to pass this check, which is.
+  if product.total(@weights_at(low)).low != low or product.total(@weights_at(high)).high != high {
+    panic("no batch's figure is past the ends that were found")
+  }
+
+  prove every scenario: Scenario {
+    if product.allows(scenario) { scenario.is_whole(@weights.size) }
+  } by {
+    composition.nothing_is_lost(product, scenario)
+  }
+
+  Interval { low, high }
 }
 
 // This is Dinkelbach's method. If any batch's figure is below a level, then so is that of the batch

@@ -30,15 +30,22 @@ pub spec fn Sample.meets(self, condition: Condition) -> Bool {
 pub spec fn Sample.total(self, total: Total) -> Fraction {
   weights = exact_weights(@products, @product, total)
   match total.measure {
-    :sum => @scenario.total(weights)
+    :sum if total.left_out.is_empty() => @scenario.total(weights)
+    :sum => @scenario.figure(weights, kept(@product, total))
     :largest_single => @scenario.largest(weights, weights.size)
   }
 }
 
-// What each of the product's ingredients would total by itself.
+// Whether the total keeps each of the product's ingredients.
+pub spec fn kept(product: Composition, total: Total) -> [Bool] {
+  product.names[..product.ingredient_count].map(name => not total.left_out.has(name))
+}
+
+// What each of the product's ingredients would total by itself. One that's left out adds nothing.
 pub spec fn exact_weights(products: Catalog, product: Composition, total: Total) -> [Fraction] {
   product.names[..product.ingredient_count].map(name => match products.ingredients.get(name) {
-    some(attributes) => total.exact_weight(attributes, total.weights.size)
-    none => Fraction { top: 0, bottom: 1 }
+    some(attributes) if not total.left_out.has(name) =>
+      total.exact_weight(attributes, total.weights.size)
+    else => Fraction { top: 0, bottom: 1 }
   })
 }

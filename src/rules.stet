@@ -210,6 +210,15 @@ pub type Rulebook {
 pub fn Rulebook.new(rules: [Rule]) -> Rulebook fails RuleError {
   claim if succeeds { result.rules == rules }
   claim if succeeds { rules.all(rule => not rule.ways.is_empty()) }
+  claim if succeeds {
+    every rule in rules {
+      every way in rule.ways {
+        every condition in rule.conditions + way {
+          condition.total.measure == :sum or condition.total.left_out.is_empty()
+        }
+      }
+    }
+  }
 
   // Its label would be ruled out for every product, which is worst if it's a warning.
   if rules.first_where(rule => rule.ways.is_empty()) is some(rule) { fail :no_ways(rule.label) }

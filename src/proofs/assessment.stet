@@ -27,6 +27,14 @@ proof fn same_total(scenario: Scenario, weights: [Ratio], exact: [Fraction], cou
   }
 }
 
+proof fn same_figure(scenario: Scenario, weights: [Ratio], exact: [Fraction], is_kept: [Bool]) {
+  require scenario.is_whole(exact.size), are_same(weights, exact), scenario.kept_amount(is_kept) > 0
+
+  claim scenario.figure(ratio.values_of(weights), is_kept).is_same(scenario.figure(exact, is_kept))
+
+  same_total(scenario, weights, exact, exact.size)
+}
+
 // Whether the weights are the same, but for those below 0, which are taken as 0.
 spec fn are_counted(weights: [Ratio], exact: [Fraction]) -> Bool {
   weights.size == exact.size and every at in 0..exact.size {
@@ -76,6 +84,31 @@ proof fn zero_is_not_over(condition: Condition, range: Interval, value: Fraction
   claim condition.holds_at(Fraction { top: 0, bottom: 1 }) != condition.comparison.is_lower_limit()
 
   ratio.order_is_transitive(range.low.value(), value, range.high.value())
+}
+
+// Equal totals may list what they leave out in different orders.
+proof fn same_weights(products: Catalog, product: Composition, first: Total, second: Total) {
+  require first == second
+
+  claim meaning.exact_weights(products, product, first)
+    == meaning.exact_weights(products, product, second)
+
+  prove every name: Text { first.left_out.has(name) == second.left_out.has(name) }
+  prove every attributes: Map<Text, Ratio> {
+    first.exact_weight(attributes, first.weights.size)
+      == second.exact_weight(attributes, first.weights.size)
+  } by {
+    same_weight(first, second, attributes, first.weights.size)
+  }
+}
+
+proof fn same_weight(first: Total, second: Total, attributes: Map<Text, Ratio>, count: Int) {
+  require first.weights == second.weights, count >= 0
+  decreases count
+
+  claim first.exact_weight(attributes, count) == second.exact_weight(attributes, count)
+
+  if count > 0 { same_weight(first, second, attributes, count - 1) }
 }
 
 // Whether each has the weights of its total, and ranges that contain the amounts in any scenario.

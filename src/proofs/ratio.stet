@@ -14,6 +14,12 @@ pub proof fn same_sum(a: Fraction, b: Fraction, c: Fraction, d: Fraction) {
   claim a.plus(c).is_same(b.plus(d))
 }
 
+pub proof fn sum_regroups(a: Fraction, b: Fraction, c: Fraction, d: Fraction) {
+  require a.bottom > 0, b.bottom > 0, c.bottom > 0, d.bottom > 0
+
+  claim a.plus(b).plus(c.plus(d)).is_same(a.plus(c).plus(b.plus(d)))
+}
+
 pub proof fn same_order(a: Fraction, b: Fraction, c: Fraction, d: Fraction) {
   require a.is_same(b), c.is_same(d)
 
