@@ -92,23 +92,6 @@ proof fn same_weights(products: Catalog, product: Composition, first: Total, sec
 
   claim meaning.exact_weights(products, product, first)
     == meaning.exact_weights(products, product, second)
-
-  prove every name: Text { first.left_out.has(name) == second.left_out.has(name) }
-  prove every attributes: Map<Text, Ratio> {
-    first.exact_weight(attributes, first.weights.size)
-      == second.exact_weight(attributes, first.weights.size)
-  } by {
-    same_weight(first, second, attributes, first.weights.size)
-  }
-}
-
-proof fn same_weight(first: Total, second: Total, attributes: Map<Text, Ratio>, count: Int) {
-  require first.weights == second.weights, count >= 0
-  decreases count
-
-  claim first.exact_weight(attributes, count) == second.exact_weight(attributes, count)
-
-  if count > 0 { same_weight(first, second, attributes, count - 1) }
 }
 
 // Whether each has the weights of its total, and ranges that contain the amounts in any scenario.

@@ -89,7 +89,6 @@ proof fn filling_adds(
     kept_before = worth(batch, is_kept.map(flag => if flag { 1 } else { 0 }), at)
     left_before = batch[..at].sum() - kept_before
     left_here = if is_kept[at] { 0 } else { batch[at] }
-    prove left_out.top == left_before + left_here
     share = Fraction { top: batch[at], bottom: unit }
     prove share.times(filled[at]).is_same(share.times(weights[at])
       .plus(level.times(Fraction { top: left_here, bottom: unit })))
@@ -124,6 +123,8 @@ proof fn fillings_add_up(
   spec sum = b.plus(d).plus(level.times(Fraction { top: x + y, bottom: unit }))
   claim a.plus(c).is_same(sum)
 
+  // The prover needs only some of these steps. In full, a + c is (b + p) + (d + q), which is
+  // (b + d) + (p + q), which is the sum.
   p = level.times(Fraction { top: x, bottom: unit })
   q = level.times(Fraction { top: y, bottom: unit })
   ratio.same_sum(a, b.plus(p), c, d.plus(q))
