@@ -424,7 +424,13 @@ test "one nut in a large product is explained promptly" {
 }
 
 // Why the ingredients of the bulk can't be listed as contributors.
-type Unlisted = other_attribute | zero_value | zero_weight | weights_cancel | none_asked_for
+type Unlisted =
+  | other_attribute
+  | zero_value
+  | zero_weight
+  | weights_cancel
+  | left_out
+  | none_asked_for
 
 // Working out the bulk's shares, or its routes, would take longer than a test may.
 test "no time goes to explaining ingredients that can't be listed" {
@@ -435,7 +441,7 @@ test "no time goes to explaining ingredients that can't be listed" {
     :zero_value => [("nuts", zero)]
     :zero_weight => [("water", one)]
     :weights_cancel => [("nuts", one), ("removed", one)]
-    :none_asked_for => [("nuts", one)]
+    :left_out | :none_asked_for => [("nuts", one)]
   }
 
   (plain, mixtures) = bulk(700)
@@ -446,6 +452,7 @@ test "no time goes to explaining ingredients that can't be listed" {
   products = Catalog(["nuts", "fiber", "water", "removed"], ingredients, mixtures + [paste, top])
 
   total = Total.weighted([("nuts", one), ("water", zero), ("removed", one.neg())])
+    .leaving_out(if reason == :left_out { plain.map(each => each.name) } else { [] })
   rulebook = Rulebook([Rule { label: "nuts", conditions: [total.more_than(zero)] }])
   detail = Detail { contributors: if reason == :none_asked_for { 0 } else { 5 }, routes: 1000 }
   outcome = assess(products, "top", rulebook, detail).outcomes[0]
