@@ -85,12 +85,55 @@ ruled_out, at 0
 may be over: limonene, linalool
 ```
 
+## Leaving out water and salt
+A bread is organic if it's at least 95% organic, leaving out water and salt. This one is only 57% flour, but that's 95% of the 60% that counts.
+
+```stet
+import local/mixlabels { Catalog, Ingredient, Mixture, Part, Rule, Rulebook, Total, percent, whole }
+
+fn main() {
+  ingredients = [
+    Ingredient { name: "flour", attributes: [("organic", whole(1))] },
+    Ingredient { name: "yeast" },
+    Ingredient { name: "water" },
+    Ingredient { name: "salt" },
+  ]
+
+  bread = Mixture {
+    name: "bread",
+    parts: [
+      Part.exactly("flour", percent(57)),
+      Part.exactly("yeast", percent(3)),
+      Part.exactly("water", percent(38)),
+      Part.exactly("salt", percent(2)),
+    ],
+  }
+
+  catalog = Catalog(["organic"], ingredients, [bread])
+  figure = Total.of("organic").leaving_out(["water", "salt"])
+  rulebook = Rulebook([Rule { label: "organic", conditions: [figure.at_least(percent(95))] }])
+
+  outcome = mixlabels.assess(catalog, "bread", rulebook).outcomes[0]
+  Console.print("{outcome.label}: {outcome.verdict.name}, at {outcome.findings[0].total}")
+  for each in outcome.findings[0].contributors {
+    Console.print("{each.ingredient}: {each.share} of the bread")
+  }
+}
+```
+```text
+organic: earned, at 19/20
+flour: 57/100 of the bread
+```
+**A product that may be nothing but what's left out has no figure,** so `assess` refuses it with `NothingLeft`, which names the label. That goes for brine, and also for a drink that's 0% to 2% lemon and the rest water. Give the lemon a low end above 0%, or assess the product with a rulebook that doesn't have that rule.
+
 ## What you give it
 - **Numbers** are `Ratio`s: `percent(40)`, `whole(3)`, `fraction(1, 3)` or `Ratio.parse("12.5%")`, and can have any number of digits. `to_fixed` shows one as a decimal.
 - **A `Catalog`** declares the attributes, and holds the ingredients and mixtures. A mixture's parts always total 100%. An attribute is any number, and is 0 where it's left out. The catalog refuses a name that's unknown or repeated, a mixture that contains itself (even at 0%), and parts that can't total 100%.
 - **A `Total`** adds up each ingredient's share times an attribute. `Total.weighted([("toxic", whole(10)), ("harmful", whole(1))])` weighs several. `at_least`, `more_than`, `at_most` and `less_than` make it a condition.
+- **`total.leaving_out(["water", "salt"])`** stands for a figure: what all the other ingredients add, divided by their combined share of the product. Those that are left out add nothing, whatever their attributes. Each name has to be a basic ingredient of the catalog, though not of this product, or `assess` refuses it with `NotAnIngredient`. It's for plain totals only, and a rulebook refuses it on a largest single amount.
 - **`total.largest_single()`** stands for the most that any one basic ingredient adds to that total, or 0 if none adds more than 0. It takes the same four comparisons, so `less_than(percent(1))` means that every ingredient adds less than 1%.
 - **A `Rule`** gives a label that needs all of its `conditions`, and may name weaker labels that it `replaces`. For "or", give it `ways`, each a list of conditions, and it's met when all of those of some way are. If it has both, every way needs the `conditions` too. An empty list of ways is refused.
+- **A rule that gives neither `conditions` nor `ways` is always met.** That suits a default label that stronger ones replace. But if you forget them, `Rule { label: "organic" }` is earned by every product, and nothing warns you.
 
 ## What you get
 For any one choice of proportions, a label holds if its rule is met and that of no stronger label is. `assess` returns an `Outcome` for each rule, whose `verdict` is:
@@ -107,6 +150,7 @@ For any one choice of proportions, a label holds if its rule is met and that of 
 - **`strongest_certain()` can list a label that's ruled out.** Say that "mostly cotton" and "mostly wool" both replace "blend", and that a yarn is always one or the other, but neither is certain. "Blend" never holds, yet it's the most that's certain. Its `replaced_by` is empty, and `may_be_replaced_by` has both. If you mustn't print such a label, check its `verdict`.
 - An outcome's `ways` has each way in order, with its `findings` and the `verdict` that it would have if it were the only one and nothing replaced the label. **A label can be earned when no one way is,** since different proportions may meet different ways. The outcome's own `findings` has those of all of its ways, one way after another.
 - A `Finding` is about one condition, and has the range of its `total` and its `contributors`. Each of those has its `share`, the `amount` that it adds, and its `routes`.
+- For a total that leaves ingredients out, `total` is the figure's range, and those ingredients aren't listed or counted as contributors. **The contributors' shares, amounts and routes are still of the whole product,** so the bread's flour adds 57% while its figure is 95%.
 - For a largest single amount, `total` is that amount's range, and the contributors are the ingredients whose weight is above 0. `always_over` names those that are over the limit for all proportions, and `sometimes_over` those that are for only some. **A warning can be earned while `always_over` is empty,** as the soap's is, so print both. They're in order of name, and `Detail` never shortens them.
 - Five contributors are listed, with three routes each, and `contributor_count` and `route_count` say how many there are. To change that, pass `assess` a `Detail { contributors: 20, routes: 10 }`.
 - `mixlabels.flatten(catalog, "bottle")` lists every basic ingredient with its combined share.
@@ -115,26 +159,28 @@ Each range is as narrow as it can be. The ends of different ranges may not be re
 
 ## What's proved
 The proofs are about calls that return, at any depth and however the mixtures are shared. src/meaning.stet says what it means for a label to hold.
-- **A label that's called earned holds for all proportions within the ranges, and one that's called ruled out holds for none.** That covers labels with several conditions or ways, limits on any one ingredient, and labels that stronger ones may replace. The same goes for `on_its_own`, and for the verdict on each way and each condition.
+- **A label that's called earned holds for all proportions within the ranges, and one that's called ruled out holds for none.** That covers labels with several conditions or ways, limits on any one ingredient, totals that leave ingredients out, and labels that stronger ones may replace. The same goes for `on_its_own`, and for the verdict on each way and each condition.
 - An outcome has every way in order, with a finding for each condition. A rule is earned on its own if any of its ways is, and ruled out on its own just if all of them are.
 - A label is never earned together with a stronger one.
-- A finding's range contains its total, or its largest single amount, for all of those proportions. That counts each ingredient at its exact combined share, with the attributes that the catalog was given, and nothing is rounded.
-- `assess` refuses a product that isn't in the catalog, or an undeclared attribute anywhere in the rules, and it refuses nothing else.
-- A rulebook accepts no rule with an empty list of ways.
+- A finding's range contains its total, its figure or its largest single amount for all of those proportions. A figure is only given if each of them leaves something to divide by. That counts each ingredient at its exact combined share, with the attributes that the catalog was given, and nothing is rounded.
+- `assess` refuses a product that isn't in the catalog, and an undeclared attribute or a left-out name that isn't a basic ingredient anywhere in the rules. Its only other refusal is of a total that leaves ingredients out, when it finds that nothing may be left. That it never finds so wrongly is only tested.
+- A rulebook accepts no rule with an empty list of ways, and no largest single amount that leaves anything out.
 - The catalog accepts no ingredient with an undeclared attribute, no unknown part, and no range that's out of order or outside 0% to 100%.
 
 The proofs stop at three things that they take as given, and that are only tested:
-- **The numbers, parts and conditions are those that you pass in.** The helpers that make them, such as `percent`, `Part.rest`, `largest_single` and `more_than`, aren't proved.
+- **The numbers, parts and conditions are those that you pass in.** The helpers that make them, such as `percent`, `Part.rest`, `largest_single`, `leaving_out` and `more_than`, aren't proved.
 - **The mixtures and ranges are those that the catalog stores.** It works them out from yours, by merging a part that's listed twice, narrowing each range to what can total 100%, and dropping a part that can only be 0%.
 - **The stronger labels are those that the rulebook stores.** It works them out from each rule's `replaces`.
 
 These are checked on every call, so a bug in them can't make a label wrongly earned or ruled out:
 - The search for proportions that meet several conditions isn't proved. If it finds none, a proved check has to confirm that there are none, or the call panics. If it finds some, they're checked against the conditions but not against the ranges, so a bug there could call a label uncertain when it's earned or ruled out.
+- The search for the ends of a figure's range isn't proved. A proved check has to confirm that no proportions are past them, or the call panics.
 - Fractions are only reduced by factors that leave no remainder, and a product comes after all that it contains.
 
-The rest is only tested. The main model is exact, and is run on three ingredients in up to three nested mixtures, with drawn attributes and weights, and four labels of up to three ways each, whose conditions are on totals and on largest single amounts.
+The rest is only tested. The main model is exact, and is run on three ingredients in up to three nested mixtures, with drawn attributes and weights, and four labels of up to three ways each, whose conditions are on totals, on figures and on largest single amounts.
 - A label is uncertain only if it can go either way, and ranges are no wider than they have to be. The proofs of `assess` don't stop it from saying "uncertain" too often. That includes a label that's earned though no one way is, and the least that a largest amount can be.
 - Reordering or repeating a rule's ways never changes a label.
+- Diluting a product with a fixed share of water never changes a figure that leaves out water, and nor does leaving out an ingredient that isn't in the product.
 - `always_over` and `sometimes_over`.
 - Regrouping exact ingredients never changes a label, even beside parts that are ranged.
 - `flatten`, the contributors with their shares and count, and the routes.
@@ -156,8 +202,12 @@ There are no limits on depth or size. These are the times of bench/main.stet, wh
 | 200 ranged ingredients, 30 of them sensitizers, and ten labels of two ways that limit any one | 0.5 s |
 | The same with 60 sensitizers, and with 80 | 7 s, and 40 s |
 | A limit on any one of 500 ranged parts that all have a weight, and of 1,000 | 0.6 s, and 35 s |
+| 10,000 ranged parts, with 1,000 left out of each total | 0.6 s |
+| Mixtures nested 3,000 deep and 10,000 deep, with a tenth of the ingredients left out | 7 s, and 200 s in 1.1 GB |
 
 With shared mixtures, nearly all of that time goes to ranking the contributors, since every ingredient there has a weight. Ingredients that no rule weighs cost little, and `Detail { contributors: 0 }` gets the same verdicts without ranking any.
+
+A figure's range takes several passes over the product for each condition, where a plain total's takes two. That only shows when mixtures are nested thousands deep, and the fractions have thousands of digits.
 
 **The exact range of a largest single amount is slow when many ingredients could each be the largest.** Its time grows at least as the fourth power of their number, and hundreds that all have to share out one mixture are out of reach. It's worked out once for each different total, however many conditions use it. So if the ten labels above weigh their sensitizers in twenty different ways, they take 2 to 7 s. Each ingredient that has a weight also costs a pass over the product, even if its share is exact.
 
