@@ -1,4 +1,3 @@
-import arrays
 import ./catalog { Catalog, Ingredient, Mixture }
 import ./helpers { Sketch, Small, abc, basics, mix, percents }
 import ./ratio { fraction }
@@ -34,14 +33,20 @@ test "a figure's ends are the extremes over all proportions, if each of those ha
   found = range_of(sketch.mixtures(), weights)
   var figures = List<Ratio>()
   for exact in helpers.exact_versions(sketch.mixtures()) {
-    kept =
-      helpers.plain_total(exact, arrays.map(weights, weight => if weight is none { 0 } else { 1 }))
+    var added = whole(0), kept = whole(0)
+    for at, name in basics {
+      weight = weights[at] else continue
+      share = helpers.plain_share(exact, "top", name)
+      added = added.add(share.mul(whole(weight)))
+      kept = kept.add(share)
+    }
+
     if kept.sign() == 0 {
       expect found is none
       return
     }
 
-    figures.push(helpers.plain_total(exact, arrays.map(weights, weight => weight else 0)).div(kept))
+    figures.push(added.div(kept))
   }
 
   expect found == helpers.span(figures)
