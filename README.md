@@ -158,12 +158,13 @@ For any one choice of proportions, a label holds if its rule is met and that of 
 Each range is as narrow as it can be. The ends of different ranges may not be reached together, so the ends of routes or contributors needn't add up to those of their total.
 
 ## What's proved
-The proofs are about calls that return, at any depth and however the mixtures are shared. src/meaning.stet says what it means for a label to hold.
-- **A label that's called earned holds for all proportions within the ranges, and one that's called ruled out holds for none.** That covers labels with several conditions or ways, limits on any one ingredient, totals that leave ingredients out, and labels that stronger ones may replace. The same goes for `on_its_own`, and for the verdict on each way and each condition.
-- An outcome has every way in order, with a finding for each condition. A rule is earned on its own if any of its ways is, and ruled out on its own just if all of them are.
+The proofs hold at any depth, and however the mixtures are shared. They're about the answer that a call gives, and don't say that it will finish or that it won't panic. src/meaning.stet says what it means for a label to hold.
+- **A label that's called earned holds for all proportions within the ranges, and one that's called ruled out holds for none.** That covers labels with several conditions or ways, limits on any one ingredient, totals that leave ingredients out, and labels that stronger ones may replace. The same goes for `on_its_own`, and for the verdict on each way and each condition. That a label is called uncertain only if it can go either way is just tested.
+- An outcome has every way in order, with a finding for each condition. A rule is earned on its own if any of its ways is, and is ruled out on its own exactly when all of them are.
 - A label is never earned together with a stronger one.
-- A finding's range contains its total, its figure or its largest single amount for all of those proportions. A figure is only given if each of them leaves something to divide by. That counts each ingredient at its exact combined share, with the attributes that the catalog was given, and nothing is rounded.
-- `assess` refuses a product that isn't in the catalog, and an undeclared attribute or a left-out name that isn't a basic ingredient anywhere in the rules. Its only other refusal is of a total that leaves ingredients out, when it finds that nothing may be left. That it never finds so wrongly is only tested.
+- Whatever the proportions, a total, figure or largest single amount is within its finding's range. Each ingredient counts at its exact combined share, with the attributes that the catalog was given, and nothing is rounded.
+- `assess` refuses a product that isn't in the catalog, a rule that names an undeclared attribute, and a rule that leaves out anything but a basic ingredient. If no total leaves anything out, it refuses nothing else.
+- `assess` refuses a product that may be nothing but what a total leaves out. That it never does so needlessly is only tested.
 - A rulebook accepts no rule with an empty list of ways, and no largest single amount that leaves anything out.
 - The catalog accepts no ingredient with an undeclared attribute, no unknown part, and no range that's out of order or outside 0% to 100%.
 
@@ -172,20 +173,23 @@ The proofs stop at three things that they take as given, and that are only teste
 - **The mixtures and ranges are those that the catalog stores.** It works them out from yours, by merging a part that's listed twice, narrowing each range to what can total 100%, and dropping a part that can only be 0%.
 - **The stronger labels are those that the rulebook stores.** It works them out from each rule's `replaces`.
 
-These are checked on every call, so a bug in them can't make a label wrongly earned or ruled out:
-- The search for proportions that meet several conditions isn't proved. If it finds none, a proved check has to confirm that there are none, or the call panics. If it finds some, they're checked against the conditions but not against the ranges, so a bug there could call a label uncertain when it's earned or ruled out.
-- The search for the ends of a figure's range isn't proved. A proved check has to confirm that no proportions are past them, or the call panics.
-- Fractions are only reduced by factors that leave no remainder, and a product comes after all that it contains.
+These steps aren't proved, but are checked on every call, which panics if a check fails. So a bug in them can't make a label wrongly earned or ruled out:
+- The search for proportions that meet several conditions at once. If it finds none, a proved check confirms that there are none. If it wrongly found some, a label could be called uncertain when it's earned or ruled out.
+- The search for the ends of a figure's range. A proved check confirms that the figure is never past them.
+- Reducing fractions, and putting the mixtures in order from the inside out.
 
 The rest is only tested. The main model is exact, and is run on three ingredients in up to three nested mixtures, with drawn attributes and weights, and four labels of up to three ways each, whose conditions are on totals, on figures and on largest single amounts.
-- A label is uncertain only if it can go either way, and ranges are no wider than they have to be. The proofs of `assess` don't stop it from saying "uncertain" too often. That includes a label that's earned though no one way is, and the least that a largest amount can be.
+- A label that always holds is called earned, even if no one way or ingredient always earns it, and one that never holds is called ruled out. The proofs would allow "uncertain" for either.
+- Ranges are no wider than they have to be.
 - Reordering or repeating a rule's ways never changes a label.
-- Diluting a product with a fixed share of water never changes a figure that leaves out water, and nor does leaving out an ingredient that isn't in the product.
+- Diluting a product with a fixed share of water never changes a figure that leaves out water.
+- Leaving out an ingredient that isn't in the product changes nothing.
 - `always_over` and `sometimes_over`.
 - Regrouping exact ingredients never changes a label, even beside parts that are ranged.
 - `flatten`, the contributors with their shares and count, and the routes.
 - `replaced_by`, `may_be_replaced_by`, `strongest_certain`, `labels` and `outcome`.
 - The other refusals of a catalog or a rulebook, and that they accept good input.
+- Which failure a refusal gives, and the label or name in it.
 - Reading and showing numbers.
 
 ## Sizes
