@@ -1,19 +1,19 @@
 # Notes
 
 ## Open questions about the spec
-1. **What if a total may leave out all of the product?** Brine has no figure that leaves out water and salt, since that's 0 divided by 0. Nor does a drink that's 0% to 2% lemon and the rest water, when the lemon is at 0%. The ticket doesn't say whether a condition is met there. For now `assess` refuses such a product, naming the label (rule 7), so it gets none of that rulebook's other labels either. The alternatives are to call the condition unmet there, or the figure 0. They agree on "at least 95% organic", but not on "at most 0% nuts".
+None.
 
 ## Rules that must always hold
 1. A label is called earned only if it holds for all proportions within the stated ranges.
 2. A label is called ruled out only if it holds for none of them. "Contains nuts" is never ruled out while there may be nuts, however few and however deep, unless a stronger label replaces it.
-3. A label is called uncertain only if it holds for some proportions and not for others.
+3. A label is called uncertain only if it holds for some proportions and not for others, and never to save time.
 4. An ingredient that's reached by several routes counts at its exact combined share. Nothing is rounded.
 5. Regrouping exact ingredients into intermediate mixtures never changes a label.
 6. A label is never earned together with a stronger one that replaces it.
 7. Input that has no meaning, such as a misspelled name or parts that can't make up a whole, is refused and never gets a label.
 8. A rule's own verdict is earned exactly when every choice of proportions meets one of its ways, even if no single way or ingredient always does it. It's ruled out exactly when no choice meets any.
 9. A limit on any one ingredient goes by that ingredient's exact combined share, however it's split among routes or regrouped.
-10. Reordering a rule's ways, or repeating one, never changes a label.
+10. Reordering the rules or a rule's ways, or repeating a way, never changes a label.
 11. Diluting a product with a fixed share of water never changes a figure that leaves out water.
 12. A total that leaves nothing out keeps its answers and its speed, whatever other totals leave out.
 
@@ -32,6 +32,7 @@
 - The largest single amount of a total is the most that any one basic ingredient adds to it, or 0 if none adds more than 0. Its range is exact.
 - An ingredient is over a limit on the largest single amount if its own amount meets an "at least" or "more than", or breaks an "at most" or "less than". Those that are over for all proportions and those that are over for only some are listed apart, by name and in full, however few contributors are asked for.
 - A total may leave out basic ingredients. Its figure is what all the others add, divided by their combined share of the product, and its range is exact.
+- A product that may be nothing but what a total leaves out is refused, naming the label, whatever else is in the rulebook. There's no meaning to 0 divided by 0, and any value for it could silently grant or drop a label.
 - An ingredient that's left out adds nothing, whatever its attributes and wherever it enters, and isn't listed or counted as a contributor. The other contributors' shares, amounts, order and routes are of the whole product.
 - Leaving out an ingredient twice is the same as once, and leaving out one that's in the catalog but not in the product changes nothing. Any other name, even a mixture's, is refused, with the label and the name.
 - A largest single amount that leaves anything out is refused, naming its label.

@@ -799,6 +799,22 @@ test "a product that may be nothing but what's left out is refused" {
   expect assess(bakery([]), "salt", rulebook) fails NothingLeft { label: "organic" }
 }
 
+test "a label that has no figure costs a product its other labels too" {
+  ingredients = [
+    Ingredient { name: "nuts", attributes: [("nuts", whole(1)), ("organic", whole(1))] },
+    Ingredient { name: "water" },
+  ]
+
+  drink = mix("drink", [("nuts", 0, 2), ("water", 0, 100)])
+  products = Catalog(["nuts", "organic"], ingredients, [drink])
+  nuts = Rule { label: "contains nuts", conditions: [Total.of("nuts").more_than(whole(0))] }
+  expect assess(products, "drink", Rulebook([nuts])).labels(:uncertain) == ["contains nuts"]
+
+  conditions: List<Condition> = [organic.leaving_out(["water"]).at_least(percent(95))]
+  rulebook = Rulebook([nuts, Rule { label: "organic", conditions }])
+  expect assess(products, "drink", rulebook) fails NothingLeft { label: "organic" }
+}
+
 test "any trace of something else is enough for a figure, even if no one ingredient is certain" {
   hair = fraction(1, Int.max_value()).mul(fraction(1, Int.max_value()))
   parts: List<Part> = [
