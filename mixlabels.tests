@@ -865,3 +865,46 @@ test "an empty list leaves nothing out" {
   expect finding_on(sourdough(), total.leaving_out([]).at_least(percent(95)))
     == finding_on(sourdough(), total.at_least(percent(95)))
 }
+
+// The names of some substances, each of which is an attribute.
+fn substances(count: Size) -> List<Text> { List.filled_by(count, at => "substance {at + 1}") }
+
+// Each allergen has an attribute of its own, and the plain ingredients have none.
+fn with_allergens(allergens: [Text], plain: [Text], mixtures: [Mixture]) -> Catalog {
+  ingredients = allergens.map(name => Ingredient { name, attributes: [(name, whole(1))] })
+    + plain.map(name => Ingredient { name })
+  Catalog(allergens.map(name => name[..]), ingredients, mixtures)
+}
+
+// Gives each way a label of its own, which replaces a default label that's listed first.
+fn as_labels(ways: [List<Condition>]) -> Rulebook {
+  labels = List.filled_by(ways.size, at => {
+    Rule { label: "label {at}", conditions: ways[at], replaces: ["default"] }
+  })
+
+  Rulebook([Rule { label: "default" }] + labels)
+}
+
+// Expects that no one of the ways is certain, and this verdict on whether any of them is met.
+fn expect_any_of(products: Catalog, ways: [List<Condition>], is_one_rule: Bool, verdict: Verdict) {
+  uncertain = List.filled(ways.size, Verdict.uncertain)
+  if is_one_rule {
+    outcome = assess(products, "top", Rulebook([Rule { label: "any", ways }])).outcomes[0]
+    expect outcome.verdict == verdict and outcome.ways.map(way => way.verdict) == uncertain
+  } else {
+    verdicts = assess(products, "top", as_labels(ways)).outcomes.map(each => each.verdict)
+    expect verdicts[0] == if verdict == :earned { :ruled_out } else { :uncertain }
+    expect verdicts[1..] == uncertain
+  }
+}
+
+test "a free label and 80 contains labels, among 1,000 plain ingredients, are decided promptly" {
+  (allergens, plain) = (substances(80), List.filled_by(1000, at => "plain {at}"))
+  parts = allergens.map(name => Part.between(name, whole(0), per_mille(1)))
+    + plain.map(name => Part.between(name, whole(0), per_mille(2)))
+  food = with_allergens(allergens, plain, [Mixture { name: "top", parts }])
+
+  var ways: List<List<Condition>> = [allergens.map(name => Total.of(name).at_most(whole(0)))]
+  for name in allergens { ways.push([Total.of(name).more_than(whole(0))]) }
+  expect_any_of(food, ways, each(true, false), :earned)
+}
