@@ -4,7 +4,7 @@ import ./catalog { Catalog, Ingredient }
 import ./figure { Figure }
 import ./helpers { Small, mix }
 import ./ratio { percent, whole }
-import ./rules { Total }
+import ./rules { Comparison, Total }
 
 type Slack = Int where 0 <= it <= 2
 
@@ -71,4 +71,63 @@ test "a limit on a figure implies a looser one, wherever the ingredient that's l
   }) else panic("there are two")
 
   expect tight.implies(loose, product) and not loose.implies(tight, product)
+}
+
+// Which of two substances an ingredient has. Water has neither, and a figure leaves it out.
+type Role = first | second | plain | water
+
+type Roles = List<Role> where it.size <= 4
+
+data LimitSketch { comparison: Comparison, percentage: Slack, is_figure: Bool }
+
+// Whether some blends of a substance and a plain ingredient meet it, and some don't.
+fn LimitSketch.is_uncertain(self) -> Bool {
+  @percentage > 0 or @comparison is :more_than | :at_most
+}
+
+fn LimitSketch.demand(self, substance: Role, roles: [Role]) -> Demand {
+  (total, threshold) = (Total.weighted([]), percent(@percentage))
+  judged = Figure {
+    weights: roles.map(role => whole(if role == substance { 1 } else { 0 })),
+    is_kept: roles.map(role => role != :water or not @is_figure),
+  }
+
+  Demand(Condition { total, comparison: @comparison, threshold }, judged.weights_at(threshold))
+}
+
+// A rulebook has thousands of such pairs, so even a quick search for each would take seconds.
+test "limits on different substances are told apart without a search" (others: Roles) {
+  roles: List<Role> = others + [:first, :plain, :second]
+  [first, second] = [0, 1].map(_ => LimitSketch {
+    comparison: each(Comparison.all),
+    percentage: each(0, 1),
+    is_figure: each(true, false),
+  }) else panic("there are two")
+
+  if not first.is_uncertain() or not second.is_uncertain() { return }
+
+  // This has too few ingredients for the demands, so any search of it would panic.
+  unsearchable = Composition(helpers.abc([]), "a")
+  expect not first.demand(:first, roles).implies(second.demand(:second, roles), unsearchable)
+}
+
+test "a limit implies a looser one on the same total, and no other" (
+  others: Roles,
+  first: LimitSketch,
+  sketch: LimitSketch,
+) {
+  roles: List<Role> = others + [:first, :plain]
+  second = LimitSketch { ..sketch, is_figure: first.is_figure }
+  if not first.is_uncertain() or not second.is_uncertain() { return }
+
+  // It can't be all water, so it always has a figure.
+  names = List.filled_by(roles.size, at => "{at}")
+  parts = List.filled_by(roles.size, at => {
+    (names[at][..], 0, if roles[at] == :water { 20 } else { 100 })
+  })
+
+  product =
+    Composition(Catalog([], names.map(name => Ingredient { name }), [mix("top", parts)]), "top")
+  (own, other) = (first.demand(:first, roles), second.demand(:first, roles))
+  expect own.implies(other, product) == (find_batch(product, [own, other.opposite()]) is none)
 }
