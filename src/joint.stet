@@ -100,27 +100,40 @@ pub fn Demand.opposite(self) -> Demand {
   opposite
 }
 
-// Returns true only if every batch that meets this demand meets the other. It always notices that
-// if they limit the same side of the same total, and may not if they don't.
+// Returns true only if every batch that meets this demand meets the other. It notices that if they
+// limit the same side of the same total, unless their thresholds are at its two very ends, as those
+// of "all organic" and "some organic" are.
 pub fn Demand.implies(self, other: Demand, product: Composition) -> Bool {
   claim every scenario: Scenario {
     if result and product.allows(scenario) and @holds_in(scenario) { other.holds_in(scenario) }
   }
 
-  // The margins of two such limits rise and fall together, which is quicker to test than to search.
-  // An ingredient that a figure leaves out has a margin of 0 at any threshold, so it's passed over.
-  var before: Size? = none
-  for at, margin in @margins {
-    if margin.is_zero() and other.margins[at].is_zero() { continue }
-    if before is some(last)
-        and margin.compare(@margins[last]) != other.margins[at].compare(other.margins[last]) {
-      return false
-    }
+  // Most pairs have nothing to do with each other, and a search is far too slow a way to see that.
+  is_tighter(@margins, other.margins) and find_batch(product, [self, other.opposite()]) is none
+}
 
-    before = at
+// Whether the first margins, times some positive factor, are nowhere above the second. Then no
+// batch does worse on the second, whatever the product's ranges are.
+fn is_tighter(first: [Integer], second: [Integer]) -> Bool {
+  if any at in 0..first.size { first[at].sign() > second[at].sign() } { return false }
+
+  // The greatest factor is set by the positive margin that has the least room to grow.
+  var closest: Int? = none
+  for at, margin in first {
+    if margin.sign() <= 0 { continue }
+    if closest is some(index) and stays_below(first, second, index, at) { continue }
+    closest = at
   }
 
-  find_batch(product, [self, other.opposite()]) is none
+  // With none, any factor will do. But "free of" would then pass against every "contains", whose
+  // margins are never negative, though a batch that has neither substance meets only the first.
+  index = closest else return second.any(margin => margin.sign() < 0)
+  every at in 0..first.size { stays_below(first, second, index, at) }
+}
+
+// Whether the factor that makes the margins equal at `index` leaves the first no higher at `at`.
+fn stays_below(first: [Integer], second: [Integer], index: Int, at: Int) -> Bool {
+  first[at].mul(second[index]).compare(second[at].mul(first[index])) <= 0
 }
 
 pub fn Demand.is_met_by(self, batch: [Integer]) -> Bool {

@@ -56,8 +56,8 @@ pub fn Requirement.opposite(self) -> Requirement {
   }
 }
 
-// Returns true only if every batch that meets this requirement meets the other. It always notices
-// that if they limit the same side of the same total, and may not if they don't.
+// Returns true only if every batch that meets this requirement meets the other. It nearly always
+// notices that if they limit the same side of the same total, and may not if they don't.
 pub fn Requirement.implies(self, other: Requirement, product: Composition) -> Bool {
   claim every scenario: Scenario {
     if result and product.allows(scenario) and @holds_in(scenario) { other.holds_in(scenario) }
