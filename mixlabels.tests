@@ -908,3 +908,70 @@ test "a free label and 80 contains labels, among 1,000 plain ingredients, are de
   for name in allergens { ways.push([Total.of(name).more_than(whole(0))]) }
   expect_any_of(food, ways, each(true, false), :earned)
 }
+
+const nutrients = substances(27)
+
+// Thirty foods at up to 30% each. `level` picks one of eight amounts of a nutrient for a food.
+fn muesli_of(others: [Part], level: fn(Int, Int) -> Int) -> Catalog {
+  percentages = [0, 0, 5, 10, 20, 40, 60, 100]
+  foods = List.filled_by(30, food => Ingredient {
+    name: "food {food + 1}",
+    attributes: List.filled_by(nutrients.size, at => {
+      (nutrients[at], percent(percentages[level(food + 1, at + 1)]))
+    }),
+  })
+
+  parts = foods.map(food => Part.between(food.name, whole(0), percent(30))) + others
+  top = Mixture { name: "top", parts }
+  Catalog(nutrients.map(name => name[..]), foods + [Ingredient { name: "starch" }], [top])
+}
+
+fn muesli(others: [Part] = []) -> Catalog {
+  muesli_of(others, (food, nutrient) => food * nutrient % 31 % 8)
+}
+
+// For each cut in turn, a way for each attribute, from that cut up to the next one if there is one.
+fn bands_of(attributes: [Text], cuts: [Ratio]) -> List<List<Condition>> {
+  var ways = List<List<Condition>>()
+  for at, cut in cuts {
+    for name in attributes {
+      var way: List<Condition> = [Total.of(name).at_least(cut)]
+      if cuts.get(at + 1) is some(next) { way.push(Total.of(name).less_than(next)) }
+      ways.push(way)
+    }
+  }
+
+  ways
+}
+
+type Order = as_listed | reversed | by_total | shuffled
+
+fn Order.arrange(self, take ways: List<List<Condition>>, seed: u16 = 0) -> List<List<Condition>> {
+  var rng = random.new(seed)
+  match self {
+    :as_listed => {}
+    :reversed => ways.reverse()
+    :by_total => ways.sort_by(way => way[0].total.weights[0].0[..])
+    :shuffled => rng.shuffle(edit ways)
+  }
+
+  ways
+}
+
+// "Source of" each nutrient, and then "high in" each.
+const nutrient_claims = bands_of(nutrients, [percent(15), percent(30)])
+
+test "a muesli always has some claim on a nutrient, which is decided promptly in any order" {
+  expect_any_of(muesli(), each(Order.all).arrange(nutrient_claims), each(false, true), :earned)
+}
+
+test "a muesli that may be all starch may have no claim" {
+  ways = each(Order.all).arrange(nutrient_claims)
+  expect_any_of(muesli([Part.rest("starch")]), ways, false, :uncertain)
+}
+
+test "each of a muesli's nutrients ranges from 0% to 96%" {
+  rule = Rule { label: "any", ways: nutrient_claims.reversed() }
+  findings = assess(muesli(), "top", Rulebook([rule])).outcomes[0].findings
+  expect findings.map(each => each.total) == List.filled(81, percents(0, 96))
+}
