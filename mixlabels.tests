@@ -975,3 +975,29 @@ test "each of a muesli's nutrients ranges from 0% to 96%" {
   findings = assess(muesli(), "top", Rulebook([rule])).outcomes[0].findings
   expect findings.map(each => each.total) == List.filled(81, percents(0, 96))
 }
+
+// Bands that go on upward from one cut are all missed just if every total is below that cut. One
+// rule can ask that, and leaves the search no choice to make.
+fn always_reaches(products: Catalog, attributes: [Text], cut: Ratio) -> Bool {
+  rule = Rule { label: "none", conditions: attributes.map(name => Total.of(name).less_than(cut)) }
+  assess(products, "top", Rulebook([rule])).outcomes[0].verdict == :ruled_out
+}
+
+type LowestCut = Int where 10 <= it <= 30
+type BandCount = Int where 2 <= it <= 4
+
+test "bands on each of many totals are decided promptly, in any order" (
+  seed: u16,
+  lowest: LowestCut,
+  band_count: BandCount,
+  order: Order,
+) {
+  var rng = random.new(seed)
+  levels = List.filled_by(31, _ => List.filled_by(28, _ => rng.below(8)))
+  products = muesli_of([], (food, nutrient) => levels[food][nutrient])
+
+  cuts = List.filled_by(band_count, at => percent(lowest + 12 * at))
+  rulebook = as_labels(order.arrange(bands_of(nutrients, cuts), seed))
+  expect assess(products, "top", rulebook).outcomes[0].verdict
+    == if always_reaches(products, nutrients, cuts[0]) { :ruled_out } else { :uncertain }
+}
