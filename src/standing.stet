@@ -113,8 +113,21 @@ fn can_avoid(product: Composition, wanted: [Requirement], rivals: [List<Requirem
   }
 
   batch = requirements.find_batch(product, wanted) else return false
-  rival = rivals.first_where(each => each.all(requirement => requirement.is_met_by(batch)))
-    else return true
+
+  // A rival that leaves no choice goes first, wherever it's listed. Otherwise each combination of
+  // choices among the others would have to find out by itself that it leads nowhere.
+  var choices = List<Int>()
+  for at, rival in rivals {
+    if not rival.all(requirement => requirement.is_met_by(batch)) { continue }
+    if only_way_out(product, wanted, rival) is some(needed) {
+      // allow(may-not-terminate): no later batch meets this rival, so each level has one fewer left.
+      return can_avoid(product, tightened(product, wanted, needed), rivals)
+    }
+
+    choices.push(at)
+  }
+
+  rival = rivals[choices.first() else return true]
 
   // Each branch takes the batches that first miss the rival at one requirement, so that no batch is
   // searched twice. `left` stands for those that haven't missed it yet.
@@ -133,6 +146,21 @@ fn can_avoid(product: Composition, wanted: [Requirement], rivals: [List<Requirem
   }
 
   false
+}
+
+// Returns what a batch needs in order to miss the rival, if what's wanted leaves it no choice.
+fn only_way_out(product: Composition, wanted: [Requirement], rival: [Requirement]) -> Requirement? {
+  claim every scenario: Scenario {
+    if product.allows(scenario) and all_hold(wanted, scenario) and result is some(needed) {
+      needed.holds_in(scenario) or all_hold(rival, scenario)
+    }
+  }
+
+  open = rival.filter(requirement => not wanted.any(each => each.implies(requirement, product)))
+  if open.size > 1 { return none }
+
+  // If none is open then the rival can't be missed, and the opposite of any of them shows that.
+  (open.first() else rival[0]).opposite()
 }
 
 // Adds a requirement, and keeps only the tighter of two limits on the same side of a total.
