@@ -1001,3 +1001,14 @@ test "bands on each of many totals are decided promptly, in any order" (
   expect assess(products, "top", rulebook).outcomes[0].verdict
     == if always_reaches(products, nutrients, cuts[0]) { :ruled_out } else { :uncertain }
 }
+
+// Every cell of the table leaves a choice, as every band does, and only the table matters.
+test "a full table of grades is found promptly among bands that are beside the point" {
+  var cells: List<List<Condition>> = [[]]
+  for name in nutrients.last_items(each(2, 3)) {
+    sides = [Total.of(name).less_than(percent(30)), Total.of(name).at_least(percent(30))]
+    cells = cells.flat_map(cell => sides.map(side => cell + [side]))
+  }
+
+  expect_any_of(muesli(), each(Order.all).arrange(nutrient_claims[..16] + cells), false, :earned)
+}

@@ -103,8 +103,7 @@ pub fn verdict(
   if can_hold { :uncertain } else { :ruled_out }
 }
 
-// Returns whether some batch meets the requirements while it misses a condition of each rival. A
-// rival only adds a requirement once a batch has met it, which keeps the search small.
+// Returns whether some batch meets the requirements while it misses a condition of each rival.
 fn can_avoid(product: Composition, wanted: [Requirement], rivals: [List<Requirement>]) -> Bool {
   claim every scenario: Scenario {
     if product.allows(scenario) and all_hold(wanted, scenario) and not result {
@@ -112,6 +111,28 @@ fn can_avoid(product: Composition, wanted: [Requirement], rivals: [List<Requirem
     }
   }
 
+  var effort = Effort {}
+  search(product, wanted, rivals, edit effort)
+}
+
+// How many steps a search has taken. For each rival whose choices have all failed somewhere,
+// `to_fail` has how many that took the last time. It only steers the search.
+data Effort { steps: Int = 0, to_fail: Map<Int, Int> = Map() }
+
+// A rival only adds a requirement once a batch has met it, which keeps the search small.
+fn search(
+  product: Composition,
+  wanted: [Requirement],
+  rivals: [List<Requirement>],
+  edit effort: Effort,
+) -> Bool {
+  claim every scenario: Scenario {
+    if product.allows(scenario) and all_hold(wanted, scenario) and not result {
+      any rival in rivals { all_hold(rival, scenario) }
+    }
+  }
+
+  effort.steps += 1
   batch = requirements.find_batch(product, wanted) else return false
 
   // A rival that leaves no choice goes first, wherever it's listed. Otherwise each combination of
@@ -121,13 +142,15 @@ fn can_avoid(product: Composition, wanted: [Requirement], rivals: [List<Requirem
     if not rival.all(requirement => requirement.is_met_by(batch)) { continue }
     if only_way_out(product, wanted, rival) is some(needed) {
       // allow(may-not-terminate): no later batch meets this rival, so each level has one fewer left.
-      return can_avoid(product, tightened(product, wanted, needed), rivals)
+      return search(product, tightened(product, wanted, needed), rivals, edit effort)
     }
 
     choices.push(at)
   }
 
-  rival = rivals[choices.first() else return true]
+  // A rival that failed quickly will likely do so again, whatever was chosen before it.
+  chosen = choices.min_by(at => effort.to_fail.get(at) else Int.max_value()) else return true
+  (rival, start) = (rivals[chosen], effort.steps)
 
   // Each branch takes the batches that first miss the rival at one requirement, so that no batch is
   // searched twice. `left` stands for those that haven't missed it yet.
@@ -140,11 +163,14 @@ fn can_avoid(product: Composition, wanted: [Requirement], rivals: [List<Requirem
       }
     }
 
+    missing = tightened(product, left, requirement.opposite())
+
     // allow(may-not-terminate): no later batch meets this rival, so each level has one fewer left.
-    if can_avoid(product, tightened(product, left, requirement.opposite()), rivals) { return true }
+    if search(product, missing, rivals, edit effort) { return true }
     left = tightened(product, left, requirement)
   }
 
+  effort.to_fail[chosen] = effort.steps - start
   false
 }
 
