@@ -1012,3 +1012,36 @@ test "a full table of grades is found promptly among bands that are beside the p
 
   expect_any_of(muesli(), each(Order.all).arrange(nutrient_claims[..16] + cells), false, :earned)
 }
+
+// A soap that's 1% to 2% perfume, and the rest base. Each part of the perfume is an allergen.
+fn soap_with(parts: [Part]) -> Catalog {
+  mixtures = [Mixture { name: "perfume", parts }, mix("top", [("perfume", 1, 2), ("base", 0, 100)])]
+  with_allergens(parts.map(part => part.name), ["base"], mixtures)
+}
+
+// The limit is in parts per million, so 0.01% is 100.
+fn expect_warning(
+  count: Size,
+  comparison: Comparison,
+  limit: Int,
+  is_one_rule: Bool,
+  verdict: Verdict,
+) {
+  soap = soap_with(substances(count).map(name => Part.between(name, whole(0), percent(5))))
+  threshold = fraction(limit, 1_000_000)
+  ways = substances(count).map(name => {
+    List.filled(1, Condition { total: Total.of(name), comparison, threshold })
+  })
+
+  expect_any_of(soap, ways, is_one_rule, verdict)
+}
+
+test "a warning on any of many allergens is earned promptly, even right at its limit" {
+  (count, limit) = each((80, 100), (100, 100), (80, 125))
+  expect_warning(count, :at_least, limit, each(true, false), :earned)
+}
+
+test "a warning on any of 80 allergens is uncertain if they can all just stay under its limit" {
+  (comparison, limit) = each((Comparison.more_than, 125), (Comparison.at_least, 200))
+  expect_warning(80, comparison, limit, true, :uncertain)
+}
