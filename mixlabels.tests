@@ -1045,3 +1045,24 @@ test "a warning on any of 80 allergens is uncertain if they can all just stay un
   (comparison, limit) = each((Comparison.more_than, 125), (Comparison.at_least, 200))
   expect_warning(80, comparison, limit, true, :uncertain)
 }
+
+type PerfumeSeed = Int where 0 <= it <= 1
+type LevelCount = Int where 1 <= it <= 3
+
+// A search that came to the substances a few at a time would spend minutes on batches that nearly
+// do, where one look at all of them shows that none can.
+test "any list of substances that can't all be low is decided about as promptly as the opposite" (
+  seed: PerfumeSeed,
+  level_count: LevelCount,
+  order: Order,
+) {
+  var rng = random.new(seed)
+  allergens = substances(80 + rng.below(20))
+  soap = soap_with(allergens.map(name => {
+    Part.between(name, per_mille(rng.below(3)), per_mille(40 + rng.below(40)))
+  }))
+
+  cuts = [10, 60, 70][..level_count].map(each => fraction(each, 100_000))
+  expect always_reaches(soap, allergens, cuts[0])
+  expect_any_of(soap, order.arrange(bands_of(allergens, cuts)), seed == 0, :earned)
+}
