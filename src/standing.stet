@@ -112,18 +112,20 @@ fn can_avoid(product: Composition, wanted: [Requirement], rivals: [List<Requirem
   }
 
   var effort = Effort {}
-  search(product, wanted, rivals, edit effort)
+  search(product, wanted, rivals, List.filled_by(rivals.size, at => at), edit effort)
 }
 
 // How many steps a search has taken. For each rival whose choices have all failed somewhere,
 // `to_fail` has how many that took the last time. It only steers the search.
 data Effort { steps: Int = 0, to_fail: Map<Int, Int> = Map() }
 
-// A rival only adds a requirement once a batch has met it, which keeps the search small.
+// `among` has the positions of the rivals, less some that what's wanted is already known to miss. A
+// rival seldom adds a requirement until a batch has met it, which keeps the search small.
 fn search(
   product: Composition,
   wanted: [Requirement],
   rivals: [List<Requirement>],
+  among: [Int],
   edit effort: Effort,
 ) -> Bool {
   claim every scenario: Scenario {
@@ -133,19 +135,29 @@ fn search(
   }
 
   effort.steps += 1
-  batch = requirements.find_batch(product, wanted) else return false
+  (narrowed, open) = with_all_forced(product, wanted, rivals, among)
+  var left = narrowed
+  batch = requirements.find_batch(product, left) else return false
 
-  // A rival that leaves no choice goes first, wherever it's listed. Otherwise each combination of
-  // choices among the others would have to find out by itself that it leads nowhere.
-  var choices = List<Int>()
-  for at, rival in rivals {
-    if not rival.all(requirement => requirement.is_met_by(batch)) { continue }
-    if only_way_out(product, wanted, rival) is some(needed) {
-      // allow(may-not-terminate): no later batch meets this rival, so each level has one fewer left.
-      return search(product, tightened(product, wanted, needed), rivals, edit effort)
+  var forced = List<Requirement>(), choices = List<Int>()
+  for at in open {
+    if not rivals[at].all(requirement => requirement.is_met_by(batch)) { continue }
+    match only_way_out(product, left, rivals[at]) {
+      some(needed) => forced.push(needed)
+      none => choices.push(at)
     }
 
-    choices.push(at)
+    // Each batch is found afresh, so steps should be few, but no larger than they have to be.
+    if forced.size >= max(left.size / 2, 1) { break }
+  }
+
+  // Rivals that leave no choice go first, wherever they're listed. Otherwise each combination of
+  // choices among the others would have to find out by itself that it leads nowhere.
+  if not forced.is_empty() {
+    for needed in forced { left = tightened(product, left, needed) }
+
+    // allow(may-not-terminate): no later batch meets these rivals, so each level has fewer left.
+    return search(product, left, rivals, open, edit effort)
   }
 
   // A rival that failed quickly will likely do so again, whatever was chosen before it.
@@ -154,7 +166,6 @@ fn search(
 
   // Each branch takes the batches that first miss the rival at one requirement, so that no batch is
   // searched twice. `left` stands for those that haven't missed it yet.
-  var left = copy wanted
   for index, requirement in rival {
     invariant every scenario: Scenario {
       if product.allows(scenario) and all_hold(wanted, scenario) {
@@ -163,10 +174,10 @@ fn search(
       }
     }
 
-    missing = tightened(product, left, requirement.opposite())
+    missing = tightened(product, copy left, requirement.opposite())
 
     // allow(may-not-terminate): no later batch meets this rival, so each level has one fewer left.
-    if search(product, missing, rivals, edit effort) { return true }
+    if search(product, missing, rivals, open, edit effort) { return true }
     left = tightened(product, left, requirement)
   }
 
@@ -189,16 +200,60 @@ fn only_way_out(product: Composition, wanted: [Requirement], rival: [Requirement
   (open.first() else rival[0]).opposite()
 }
 
+// Adds the way out of each rival that has only one, whether or not a batch has met it, and returns
+// the positions of the others too. It does nothing if that would more than triple the requirements.
+// Short of that the rest are likely needed, and a batch is slowest to find with nearly all of them.
+fn with_all_forced(
+  product: Composition,
+  wanted: [Requirement],
+  rivals: [List<Requirement>],
+  among: [Int],
+) -> (List<Requirement>, List<Int>) {
+  claim every scenario: Scenario {
+    if product.allows(scenario) and all_hold(wanted, scenario) {
+      all_hold(result.0, scenario) or any rival in rivals { all_hold(rival, scenario) }
+    }
+  }
+
+  // Looking at this many would take longer than finding the batch.
+  if among.size > wanted.size * wanted.size { return (wanted, among) }
+
+  // One rival's way out can leave another with no choice, as a top band's does for the one below.
+  var all = copy wanted, open = copy among
+  loop {
+    decreases open.size
+
+    var others = List<Int>()
+    for at in open {
+      match only_way_out(product, all, rivals[at]) {
+        some(needed) => all = tightened(product, all, needed)
+        none => others.push(at)
+      }
+
+      if all.size > 3 * wanted.size { return (wanted, among) }
+    }
+
+    if others.size >= open.size { return (all, others) }
+    open = others
+  }
+}
+
 // Adds a requirement, and keeps only the tighter of two limits on the same side of a total.
 // Otherwise a scale of grades would pile up a requirement for each, and a search's time grows
 // steeply with those.
-fn tightened(product: Composition, wanted: [Requirement], added: Requirement) -> List<Requirement> {
+fn tightened(
+  product: Composition,
+  take wanted: List<Requirement>,
+  added: Requirement,
+) -> List<Requirement> {
   claim every scenario: Scenario {
     if product.allows(scenario) {
-      all_hold(result, scenario) == (all_hold(wanted, scenario) and added.holds_in(scenario))
+      all_hold(result, scenario) == (all_hold(old wanted, scenario) and added.holds_in(scenario))
     }
   }
 
   if wanted.any(each => each.implies(added, product)) { return wanted }
-  wanted.filter(each => not added.implies(each, product)) + [added]
+  wanted.retain(each => not added.implies(each, product))
+  wanted.push(added)
+  wanted
 }
