@@ -191,7 +191,7 @@ pub fn find_batch(product: Composition, wanted: [Demand]) -> List<Integer>? {
 // Returns an unknown that would lessen the total shortfall, given what each demand's margin is
 // worth. If there's none, then every batch falls short on this weighted sum of the demands.
 fn helpful_column(product: Composition, demands: [Demand], prices: [Integer]) -> Column? {
-  if prices.find_where(price => price.sign() < 0) is some(index) {
+  if simplex.most_negative(prices) is some(index) {
     return Column { unknown: :surplus, effects: simplex.only_at(index, -1, demands.size) }
   }
 

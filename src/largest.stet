@@ -183,7 +183,7 @@ fn emphasis(product: Composition, weights: [Ratio], contenders: [Int]) -> List<I
   var basis = Basis(contenders.map(_ => 1))
   loop {
     prices = basis.sum(unknown => unknown is :batch(_)).prices
-    if prices.find_where(price => price.sign() < 0) is some(index) {
+    if simplex.most_negative(prices) is some(index) {
       basis.pivot(Column { unknown: :shortfall, effects: simplex.only_at(index, 1, prices.size) })
       continue
     }

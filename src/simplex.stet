@@ -1,7 +1,7 @@
 // The bookkeeping of the simplex method: a solution to some equations, and how to improve on it.
 //
 // All of its numbers share one denominator. Reducing each fraction by itself would take several
-// times as long.
+// times as long. Where most equations have room to spare, most numbers are 0, and are passed over.
 
 import big { Integer }
 
@@ -41,10 +41,25 @@ pub fn Basis.sum(self, is_counted: fn(Unknown) -> Bool) -> Sum {
   var cells = List.filled(@rows.size + 1, Integer.from_int(0))
   for row in @rows {
     if not is_counted(row.unknown) { continue }
-    for at, cell in row.cells { cells[at] = cells[at].add(cell) }
+    for at, cell in row.cells {
+      if not cell.is_zero() { cells[at] = cells[at].add(cell) }
+    }
   }
 
   Sum { value: cells[0], prices: cells[1..] }
+}
+
+// Returns where the lowest price is, if it's negative. Going by just any negative price would also
+// reach the answer, but in up to twice as many steps.
+pub fn most_negative(prices: [Integer]) -> Int? {
+  var lowest: Int? = none
+  for index, price in prices {
+    if price.sign() >= 0 { continue }
+    if lowest is some(at) and price.compare(prices[at]) >= 0 { continue }
+    lowest = index
+  }
+
+  lowest
 }
 
 // Brings a column into the basis, in place of the unknown that reaches 0 first as it grows. Ties
@@ -62,6 +77,7 @@ pub fn Basis.pivot(edit self, take column: Column) {
   cells = copy @rows[leaving].cells
   for index, edit row in @rows {
     for at, edit cell in row.cells {
+      if cell.is_zero() and cells[at].is_zero() { continue }
       cell = if index == leaving {
         cell.mul(@denominator)
       } else {
@@ -78,11 +94,15 @@ pub fn Basis.pivot(edit self, take column: Column) {
 fn Basis.reduce(edit self) {
   var common = copy @denominator
   for row in @rows {
-    for cell in row.cells { common = ratio.gcd(cell, common) }
+    for cell in row.cells {
+      if not cell.is_zero() { common = ratio.gcd(cell, common) }
+    }
   }
 
   for edit row in @rows {
-    for edit cell in row.cells { cell = ratio.divide(cell, common) }
+    for edit cell in row.cells {
+      if not cell.is_zero() { cell = ratio.divide(cell, common) }
+    }
   }
 
   @denominator = ratio.divide(@denominator, common)
@@ -111,6 +131,9 @@ pub fn Basis.blend(self, ingredient_count: Size) -> List<Integer> {
 
 pub fn dot(a: [Integer], b: [Integer]) -> Integer {
   var sum = Integer.from_int(0)
-  for index, cell in a { sum = sum.add(cell.mul(b[index])) }
+  for index, cell in a {
+    if not cell.is_zero() and not b[index].is_zero() { sum = sum.add(cell.mul(b[index])) }
+  }
+
   sum
 }
