@@ -141,6 +141,12 @@ fn search(
 
   var forced = List<Requirement>(), choices = List<Int>()
   for at in open {
+    invariant every scenario: Scenario {
+      if product.allows(scenario) and all_hold(left, scenario) {
+        all_hold(forced, scenario) or any rival in rivals { all_hold(rival, scenario) }
+      }
+    }
+
     if not rivals[at].all(requirement => requirement.is_met_by(batch)) { continue }
     match only_way_out(product, left, rivals[at]) {
       some(needed) => forced.push(needed)
@@ -154,7 +160,16 @@ fn search(
   // Rivals that leave no choice go first, wherever they're listed. Otherwise each combination of
   // choices among the others would have to find out by itself that it leads nowhere.
   if not forced.is_empty() {
-    for needed in forced { left = tightened(product, left, needed) }
+    for needed in forced {
+      invariant every scenario: Scenario {
+        if product.allows(scenario) and all_hold(wanted, scenario) {
+          (all_hold(left, scenario) and all_hold(forced, scenario))
+            or any rival in rivals { all_hold(rival, scenario) }
+        }
+      }
+
+      left = tightened(product, left, needed)
+    }
 
     // allow(may-not-terminate): no later batch meets these rivals, so each level has fewer left.
     return search(product, left, rivals, open, edit effort)
