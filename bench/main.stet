@@ -16,7 +16,23 @@ import random
 // - soap: 170 plain ingredients and `size` sensitizers, which enter by several oils. Ten warnings
 //   each replace the one before, and limit any one sensitizer or any one strong sensitizer.
 // - single: the wide product, and a limit on any one of its ingredients.
-type Shape = wide | deep | shared | tiers | conditions | grades | soap | single
+// - muesli: 30 foods, and a "source of" and then a "high in" label for each of `size` nutrients.
+// - allergens: a perfume of `size` allergens, and two warnings that have a way for each. One is
+//   only just earned, and the other only just isn't.
+// - contains: `size` allergens among 1,000 plain ingredients, with a "contains" label for each and
+//   a "free" label.
+type Shape =
+  | wide
+  | deep
+  | shared
+  | tiers
+  | conditions
+  | grades
+  | soap
+  | single
+  | muesli
+  | allergens
+  | contains
 
 const attribute_count = 40
 
@@ -80,9 +96,48 @@ fn soap(sensitizer_count: Size) -> Catalog {
   Catalog(["sensitizer", "strong"], hazards + plain.map(name => Ingredient { name }), mixtures)
 }
 
+fn ranged(names: [Text], high: Ratio) -> List<Part> {
+  names.map(name => Part.between(name, whole(0), high))
+}
+
+fn muesli(nutrient_count: Size) -> Catalog {
+  (levels, names, nutrients) =
+    ([0, 0, 5, 10, 20, 40, 60, 100], layer(1, 30), layer(0, nutrient_count))
+  foods = List.filled_by(names.size, food => Ingredient {
+    name: names[food],
+    attributes: List.filled_by(nutrients.size, at => {
+      (nutrients[at], percent(levels[(food + 1) * (at + 1) % 31 % 8]))
+    }),
+  })
+
+  top = Mixture { name: "top", parts: ranged(names, percent(30)) }
+  Catalog(nutrients.map(name => name[..]), foods, [top])
+}
+
+// Each allergen has an attribute of its own name.
+fn with_allergens(shape: Shape, count: Size) -> Catalog {
+  (allergens, plain) = (layer(0, count), layer(1, 1000))
+  mixtures: List<Mixture> = if shape == :contains {
+    parts = ranged(allergens, fraction(1, 1000)) + ranged(plain, fraction(2, 1000))
+    [Mixture { name: "top", parts }]
+  } else {
+    parts: List<Part> = [Part.between("perfume", percent(1), percent(2)), Part.rest(plain[0])]
+    [
+      Mixture { name: "perfume", parts: ranged(allergens, percent(5)) },
+      Mixture { name: "top", parts },
+    ]
+  }
+
+  all = allergens.map(name => Ingredient { name, attributes: [(name, whole(1))] })
+    + plain.map(name => Ingredient { name })
+  Catalog(allergens.map(name => name[..]), all, mixtures)
+}
+
 fn catalog_for(shape: Shape, size: Size) -> Catalog {
   (count, mixtures) = match shape {
     :soap => return soap(size)
+    :muesli => return muesli(size)
+    :allergens | :contains => return with_allergens(shape, size)
     :wide | :single => (size, List.filled(1, loose_mixture("top", layer(0, size))))
     :deep => (size, deep(size))
     :shared => (size / 10, shared(size / 10))
@@ -98,8 +153,15 @@ fn over_half(index: Int) -> Condition { Total.of(attribute(index)).more_than(per
 // One of `count` even steps from 45% to 55%, all of which the small product can reach.
 fn threshold(index: Int, count: Size) -> Ratio { percent(45).add(fraction(index, 10 * count)) }
 
+// A default label, and one that replaces it for each list of conditions.
+fn over_default(lists: [List<Condition>]) -> List<Rule> {
+  [Rule { label: "default" }] + List.filled_by(lists.size, index => {
+    Rule { label: "{index}", conditions: lists[index], replaces: ["default"] }
+  })
+}
+
 fn rules_for(shape: Shape, size: Size) -> List<Rule> {
-  first = Total.of(attribute(0))
+  (first, totals) = (Total.of(attribute(0)), layer(0, size).map(name => Total.of(name)))
   match shape {
     :tiers => List.filled_by(size, index => Rule {
       label: "{index}",
@@ -107,12 +169,29 @@ fn rules_for(shape: Shape, size: Size) -> List<Rule> {
       replaces: if index == 0 { [] } else { ["{index - 1}"] },
     })
     :conditions => [Rule { label: "all", conditions: List.filled_by(size, at => over_half(at)) }]
-    :grades => [Rule { label: "ungraded", conditions: [] }] + List.filled_by(size, index => {
+    :grades => over_default(List.filled_by(size, index => {
       from = if index == 0 { whole(0) } else { threshold(index, size) }
       to = if index == size - 1 { whole(1) } else { threshold(index + 1, size) }
-      conditions: List<Condition> = [first.at_least(from), first.less_than(to)]
-      Rule { label: "{index}", conditions, replaces: ["ungraded"] }
-    })
+      [first.at_least(from), first.less_than(to)]
+    }))
+    :muesli => over_default(
+      totals.map(total => [total.at_least(percent(15)), total.less_than(percent(30))])
+        + totals.map(total => [total.at_least(percent(30))])
+    )
+    :allergens => [
+      Rule {
+        label: "reaches",
+        ways: totals.map(total => [total.at_least(fraction(1, 100 * size))]),
+      },
+      Rule {
+        label: "passes",
+        ways: totals.map(total => [total.more_than(fraction(1, 100 * size))]),
+      },
+    ]
+    :contains => over_default(
+      [totals.map(total => total.at_most(whole(0)))]
+        + totals.map(total => [total.more_than(whole(0))])
+    )
     :soap => List.filled_by(10, index => Rule {
       label: "{index}",
       ways: [

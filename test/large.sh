@@ -20,6 +20,9 @@ check conditions 30 "0 earned, 0 ruled_out, 1 uncertain"
 check grades 300 "0 earned, 1 ruled_out, 300 uncertain"
 check soap 30 "0 earned, 0 ruled_out, 10 uncertain"
 check single 500 "0 earned, 0 ruled_out, 1 uncertain"
+check muesli 27 "0 earned, 1 ruled_out, 54 uncertain"
+check allergens 100 "1 earned, 0 ruled_out, 1 uncertain"
+check contains 200 "0 earned, 1 ruled_out, 201 uncertain"
 
 # The same shapes, with a tenth of the ingredients left out of each total.
 check wide 10000 "1 earned, 1 ruled_out, 2 uncertain" figures
