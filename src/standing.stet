@@ -134,8 +134,14 @@ fn search(
     }
   }
 
+  // The first batch often misses every rival by itself, and is found sooner without their help.
+  (narrowed, open) = if effort.steps == 0 {
+    (copy wanted, copy among)
+  } else {
+    with_all_forced(product, wanted, rivals, among)
+  }
+
   effort.steps += 1
-  (narrowed, open) = with_all_forced(product, wanted, rivals, among)
   var left = narrowed
   batch = requirements.find_batch(product, left) else return false
 
