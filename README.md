@@ -181,7 +181,7 @@ These steps aren't proved, but are checked on every call, which panics if a chec
 The rest is only tested. The main model is exact, and is run on three ingredients in up to three nested mixtures, with drawn attributes and weights, and four labels of up to three ways each, whose conditions are on totals, on figures and on largest single amounts.
 - A label that always holds is called earned, even if no one way or ingredient always earns it, and one that never holds is called ruled out. The proofs would allow "uncertain" for either.
 - Ranges are no wider than they have to be.
-- Reordering or repeating a rule's ways never changes a label.
+- Reordering the rules, or reordering or repeating a rule's ways, never changes a label.
 - Diluting a product with a fixed share of water never changes a figure that leaves out water.
 - Leaving out an ingredient that isn't in the product changes nothing.
 - `always_over` and `sometimes_over`.
@@ -197,26 +197,34 @@ There are no limits on depth or size. These are the times of bench/main.stet, wh
 
 | Product | Time |
 |-|-|
-| One mixture of 10,000 ranged parts | 0.3 s |
-| Mixtures nested 3,000 deep, and 10,000 deep | 0.7 s, and 7 s in 0.9 GB |
-| 1,000 and 10,000 ranged mixtures, each of ten parts that others share | 0.3 s and 48 s |
-| 1,000 uncertain labels that each replace the last | 1.7 s |
-| A label with 40 uncertain conditions | 0.3 s |
-| 1,000 uncertain bands of one total, which all replace one label | 6 s |
-| 200 ranged ingredients, 30 of them sensitizers, and ten labels of two ways that limit any one | 0.5 s |
-| The same with 60 sensitizers, and with 80 | 7 s, and 40 s |
-| A limit on any one of 500 ranged parts that all have a weight, and of 1,000 | 0.6 s, and 35 s |
-| 10,000 ranged parts, with 1,000 left out of each total | 0.6 s |
-| Mixtures nested 3,000 deep and 10,000 deep, with a tenth of the ingredients left out | 7 s, and 200 s in 1.1 GB |
+| One mixture of 10,000 ranged parts | 0.2 s |
+| Mixtures nested 3,000 deep, and 10,000 deep | 0.5 s, and 6 s in 0.9 GB |
+| 1,000 and 10,000 ranged mixtures, each of ten parts that others share | 0.3 s and 53 s |
+| 1,000 uncertain labels that each replace the last | 1.5 s |
+| A label with 40 uncertain conditions | 0.1 s |
+| 1,000 uncertain bands of one total, which all replace one label | 2.2 s |
+| A "source of" and a "high in" label for each of 27 nutrients, which all replace one label | 0.01 s |
+| A "free" label and a "contains" label for each of 80 allergens, among 1,000 other ingredients, and for each of 500 | 0.2 s, and 4 s |
+| Two warnings with a way for each of 80 allergens, one of which can only just be avoided | 0.6 s |
+| The same with 100 allergens, and with 160 | 2 s, and 19 s |
+| 200 ranged ingredients, 30 of them sensitizers, and ten labels of two ways that limit any one | 0.15 s |
+| The same with 60 sensitizers, and with 80 | 2 s, and 7 s |
+| A limit on any one of 500 ranged parts that all have a weight, and of 1,000 | 0.1 s, and 2.3 s |
+| 10,000 ranged parts, with 1,000 left out of each total | 0.4 s |
+| Mixtures nested 3,000 deep and 10,000 deep, with a tenth of the ingredients left out | 5 s, and 100 s in 1.1 GB |
 
 With shared mixtures, nearly all of that time goes to ranking the contributors, since every ingredient there has a weight. Ingredients that no rule weighs cost little, and `Detail { contributors: 0 }` gets the same verdicts without ranking any.
 
 A figure's range takes several passes over the product for each condition, where a plain total's takes two. That only shows when mixtures are nested thousands deep, and the fractions have thousands of digits.
 
-**The exact range of a largest single amount is slow when many ingredients could each be the largest.** Its time grows at least as the fourth power of their number, and hundreds that all have to share out one mixture are out of reach. It's worked out once for each different total, however many conditions use it. So if the ten labels above weigh their sensitizers in twenty different ways, they take 2 to 7 s. Each ingredient that has a weight also costs a pass over the product, even if its share is exact.
+**The exact range of a largest single amount is slow when many ingredients could each be the largest.** Its time grows at least as the fourth power of their number, and hundreds that all have to share out one mixture are out of reach. It's worked out once for each different total, however many conditions use it. So if the ten labels above weigh their sensitizers in twenty different ways, they take several times as long. Each ingredient that has a weight also costs a pass over the product, even if its share is exact.
+
+**Limits on a hundred or more different totals are slow when they all bear on one label.** They may be its conditions, its ways or the labels that replace it. It's worst when the product can only just keep to all of them at once, and the time then grows at least as the fourth power of their number. A warning on any of 100 allergens takes 0.02 s where they can't all stay under its limit, but 5 to 10 s where they barely can. With 1,000 limits it can take 15 s even if there's room to spare.
 
 Two cases can take exponential time:
-- A label that many stronger ones may replace, or that has many ways, when each of those has several uncertain conditions and they use many different totals. A hundred overlapping rules on eight totals can take more than half a minute.
+- A label that many stronger ones may replace, or that has many ways, when many of those can each be missed in more than one way and they use many different totals. Two hundred overlapping rules, each on three of 27 totals, can take more than half a minute. A band such as "at least 15% and less than 30%" is one of those, since a total can be below it or above it, unless other labels or ways cover one side, as "high in" does for "source of".
 - A label that needs some ingredient to be over each of many different limits at once, when the product barely has room for that. Avoiding a stronger label's "at most" or "less than" counts as such a need.
+
+**The order of rules, ways and conditions never changes a label, but it can still matter to the time.** It matters most in those two cases, and there's no bound on how much. A table of eight grades that covers every product is decided in 0.01 s if it's listed before 24 unrelated bands, and in 1.3 s if it's listed after them. So list first the rules or ways that between them cover the most. Elsewhere it matters far less. The nutrients above take the same time in any order, while one order of a hundred or more limits can take several times as long as another.
 
 If strangers write the rules, give the call a CPU limit with `tasks.isolated`.
