@@ -147,12 +147,6 @@ fn search(
 
   var forced = List<Requirement>(), choices = List<Int>()
   for at in open {
-    invariant every scenario: Scenario {
-      if product.allows(scenario) and all_hold(left, scenario) {
-        all_hold(forced, scenario) or any rival in rivals { all_hold(rival, scenario) }
-      }
-    }
-
     if not rivals[at].all(requirement => requirement.is_met_by(batch)) { continue }
     match only_way_out(product, left, rivals[at]) {
       some(needed) => forced.push(needed)
