@@ -1,11 +1,12 @@
 // The ingredients and routes that explain a finding.
 
 import mixlabels {
-  Catalog, Detail, Ingredient, Mixture, Part, Ratio, Rule, Rulebook, Total, assess, percent, whole,
+  Catalog, Detail, Finding, Ingredient, Interval, Mixture, Part, Ratio, Rule, Rulebook, Total,
+  assess, percent, whole,
 }
 import random
 
-import /src/helpers { abc, mix }
+import /src/helpers { abc, mix, percents }
 
 test "a finding lists its largest contributors and their routes, and counts the rest" {
   inner = mix("inner", [("a", 80, 80), ("c", 20, 20)])
@@ -58,6 +59,40 @@ test "five contributors are listed unless the caller says otherwise, with three 
   expect finding.contributor_count == 10
   expect finding.contributors.map(each => each.ingredient) == names[..5]
   expect finding.contributors.all(each => each.routes.size == 3 and "{each.route_count}" == "4")
+}
+
+// The bar lists almond twice, and the total lists nuts twice.
+fn finding_on_nuts(product: Str) -> Finding {
+  ingredients = [
+    Ingredient { name: "almond", attributes: [("nuts", whole(1))] },
+    Ingredient { name: "oats" },
+  ]
+
+  bar = mix("bar", [("almond", 10, 10), ("almond", 5, 15), ("oats", 0, 100)])
+  total = Total.weighted([("nuts", whole(1)), ("nuts", whole(1))])
+  rulebook = Rulebook([Rule { label: "nuts", conditions: [total.at_least(percent(30))] }])
+  outcome = assess(Catalog(["nuts"], ingredients, [bar]), product, rulebook).outcomes[0]
+  expect outcome.verdict == :earned
+  outcome.findings[0]
+}
+
+test "a part or an attribute that's listed twice counts twice, by one route" {
+  finding = finding_on_nuts("bar")
+  expect finding.total == percents(30, 50) and finding.contributor_count == 1
+  [almond] = finding.contributors else panic("only almond has nuts")
+  expect almond.ingredient == "almond"
+  expect almond.share == percents(15, 25) and almond.amount == percents(30, 50)
+  expect almond.routes.map(route => route.path.join(" ")) == ["bar almond"]
+  expect "{almond.route_count}" == "1"
+}
+
+test "a basic ingredient is all of itself, by a route that's just its name" {
+  finding = finding_on_nuts("almond")
+  expect finding.total == Interval.exactly(whole(2)) and finding.contributor_count == 1
+  [almond] = finding.contributors else panic("only almond has nuts")
+  expect almond.ingredient == "almond" and almond.share == percents(100, 100)
+  expect almond.routes.map(route => route.path) == [["almond"]]
+  expect "{almond.route_count}" == "1"
 }
 
 // Ten layers of ranged mixtures that share their parts, in a mixture called "bulk".

@@ -2,7 +2,7 @@
 
 import mixlabels {
   Catalog, Comparison, Condition, Detail, Finding, Ingredient, Mixture, Part, Rule, Rulebook, Total,
-  assess, fraction, percent, whole,
+  Verdict, assess, fraction, percent, whole,
 }
 
 import /src/helpers { mix }
@@ -142,4 +142,32 @@ test "a scale of grades on the largest of 30 amounts is decided promptly" {
 
   report = assess(soap_of_thirty(), "top", Rulebook([Rule { label: "ungraded" }] + grades))
   expect report.outcomes[0].verdict == if gap == 11 { :ruled_out } else { :uncertain }
+}
+
+// The label holds only where both fruits are exactly 22.5%.
+test "a total, a figure and a limit on any one ingredient are judged together" {
+  ingredients = ["apple", "pear"].map(name => Ingredient {
+    name,
+    attributes: [("fruit", whole(1))],
+  }) + ["water", "sugar"].map(name => Ingredient { name })
+
+  juice = mix("juice", [("water", 50, 50), ("apple", 10, 30), ("pear", 10, 30), ("sugar", 0, 10)])
+
+  (comparison, verdict) =
+    each((Comparison.at_most, Verdict.uncertain), (Comparison.less_than, Verdict.ruled_out))
+  fruit = Total.of("fruit")
+  conditions: List<Condition> = [
+    fruit.at_least(percent(45)),
+    fruit.leaving_out(["water"]).at_most(percent(90)),
+    Condition { total: fruit.largest_single(), comparison, threshold: per_mille(225) },
+  ]
+
+  rulebook = Rulebook([Rule { label: "label", conditions }])
+  outcome = assess(Catalog(["fruit"], ingredients, [juice]), "juice", rulebook).outcomes[0]
+  expect outcome.verdict == verdict
+  expect outcome.findings.map(finding => summary(finding)) == [
+    "uncertain, 400 to 500 per mille, [], []",
+    "uncertain, 800 to 1000 per mille, [], []",
+    "uncertain, 200 to 300 per mille, [], [apple pear]",
+  ]
 }

@@ -136,3 +136,38 @@ test "a refusal says what's wrong" {
   expect "{CatalogError.undeclared_attribute("almond", "nut")}"
     == "almond has nut, which isn't declared"
 }
+
+// Three labels that each need 95% organic. Only the second and third can be misspelled.
+fn paste_rules(left_out: Text, attribute: Str) -> Rulebook {
+  Rulebook([
+    Rule { label: "first", conditions: [organic.leaving_out(["water"]).at_least(percent(95))] },
+    Rule { label: "second", conditions: [organic.leaving_out([left_out]).at_least(percent(95))] },
+    Rule { label: "third", conditions: [Total.of(attribute).at_least(percent(95))] },
+  ])
+}
+
+test "an attribute is refused first, then a name that's left out, the product and a figure" {
+  catalog = bakery([mix("paste", [("flour", 0, 2), ("water", 0, 100)])])
+  expect assess(catalog, "past", paste_rules("watr", "orgnic")) fails UndeclaredAttribute {
+    label: "third",
+    attribute: "orgnic",
+  }
+
+  expect assess(catalog, "past", paste_rules("watr", "organic")) fails NotAnIngredient {
+    label: "second",
+    name: "watr",
+  }
+
+  mended = paste_rules("water", "organic")
+  expect assess(catalog, "past", mended) fails UnknownProduct { name: "past" }
+  expect assess(catalog, "paste", mended) fails NothingLeft { label: "first" }
+}
+
+test "a rule with no ways is refused first, then a largest amount, and then a repeated label" {
+  gold = Rule { label: "gold" }
+  largest = organic.largest_single().leaving_out(["water"])
+  mild = Rule { label: "mild", conditions: [largest.at_most(percent(1))] }
+  expect Rulebook([gold, gold, mild, Rule { label: "never", ways: [] }]) fails :no_ways("never")
+  expect Rulebook([gold, gold, mild]) fails :largest_leaves_out("mild")
+  expect Rulebook([gold, gold]) fails :repeated_label("gold")
+}

@@ -1,8 +1,10 @@
 // Stronger labels that replace weaker ones, and which labels are the strongest certain.
 
-import mixlabels { Assessment, Condition, Rule, Rulebook, Total, assess, percent }
+import mixlabels {
+  Assessment, Condition, Rule, Rulebook, Total, Verdict, assess, fraction, percent,
+}
 
-import /src/helpers { abc, mix }
+import /src/helpers { abc, basics, mix }
 
 // Each tier has a label and the least percentage of a, and replaces the tier before it.
 fn tiers_for(low: Int, high: Int, tiers: [(Str, Int)]) -> Assessment {
@@ -91,4 +93,37 @@ test "many stronger labels rule one out only if they leave it no gap" {
   rulebook = Rulebook([Rule { label: "other", conditions: [] }] + bands)
   report = assess(abc([mix("top", [("a", 0, 59), ("b", 0, 100)])]), "top", rulebook)
   expect report.outcomes[0].verdict == if gap == 6 { :ruled_out } else { :uncertain }
+}
+
+test "a label may be replaced by one that's never met together with it" {
+  cotton = Total.of("a")
+  rulebook = Rulebook([
+    Rule { label: "low", conditions: [cotton.at_most(percent(20))] },
+    Rule { label: "high", conditions: [cotton.at_least(percent(80))], replaces: ["low"] },
+  ])
+
+  report = assess(abc([mix("yarn", [("a", 10, 90), ("b", 0, 100)])]), "yarn", rulebook)
+  expect report.labels(:uncertain) == ["low", "high"]
+  expect report.outcomes[0].may_be_replaced_by == ["high"]
+  expect report.strongest_certain().is_empty()
+}
+
+// One of three things is always at least a third. It may be exactly 50%, with the others at 25%.
+test "stronger labels on several totals rule one out only if they leave it no gap" {
+  gap = each(0..=3)
+  stronger = [0, 1, 2].flat_map(at => {
+    (name, half) = (basics[at], percent(50))
+    total = Total.of(name)
+    lower: List<Condition> = [total.at_least(fraction(1, 3)), total.less_than(half)]
+    upper: List<Condition> = [if at == gap { total.more_than(half) } else { total.at_least(half) }]
+    [
+      Rule { label: "much {name}", conditions: lower, replaces: ["default"] },
+      Rule { label: "mostly {name}", conditions: upper, replaces: ["default"] },
+    ]
+  })
+
+  top = mix("top", [("a", 0, 60), ("b", 0, 60), ("c", 0, 60)])
+  report = assess(abc([top]), "top", Rulebook([Rule { label: "default" }] + stronger))
+  expect report.outcomes[0].verdict == if gap == 3 { :ruled_out } else { :uncertain }
+  expect report.outcomes[1..].map(each => each.verdict) == List.filled(6, Verdict.uncertain)
 }
