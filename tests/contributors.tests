@@ -117,10 +117,10 @@ test "one nut in a large product is explained promptly" {
   (ingredients, mixtures) = bulk(700)
   nut = Ingredient { name: "nut", attributes: [("nuts", whole(1))] }
   top = mix("top", [("nut", 1, 1), ("bulk", 99, 99)])
-  products = Catalog(["nuts"], ingredients + [nut], mixtures + [top])
+  catalog = Catalog(["nuts"], ingredients + [nut], mixtures + [top])
   rule = Rule { label: "nuts", conditions: [Total.of("nuts").more_than(whole(0))] }
 
-  finding = assess(products, "top", Rulebook([rule])).outcomes[0].findings[0]
+  finding = assess(catalog, "top", Rulebook([rule])).outcomes[0].findings[0]
   expect finding.contributors.map(each => "{each.ingredient} {each.share}") == ["nut 1/100"]
 }
 
@@ -150,13 +150,13 @@ test "no time goes to explaining ingredients that can't be listed" {
     + [Ingredient { name: "nut", attributes: [("nuts", one)] }]
   paste = mix("paste", [("nut", 10, 20), ("bulk", 0, 100)])
   top = mix("top", [("nut", 1, 1), ("paste", 10, 10), ("bulk", 0, 100)])
-  products = Catalog(["nuts", "fiber", "water", "removed"], ingredients, mixtures + [paste, top])
+  catalog = Catalog(["nuts", "fiber", "water", "removed"], ingredients, mixtures + [paste, top])
 
   total = Total.weighted([("nuts", one), ("water", zero), ("removed", one.neg())])
     .leaving_out(if reason == :left_out { plain.map(each => each.name) } else { [] })
   rulebook = Rulebook([Rule { label: "nuts", conditions: [total.more_than(zero)] }])
   detail = Detail { contributors: if reason == :none_asked_for { 0 } else { 5 }, routes: 1000 }
-  outcome = assess(products, "top", rulebook, detail).outcomes[0]
+  outcome = assess(catalog, "top", rulebook, detail).outcomes[0]
   expect outcome.verdict == :earned
 
   listed = outcome.findings[0].contributors.map(each => {

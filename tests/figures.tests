@@ -102,8 +102,8 @@ test "any trace of something else is enough for a figure, even if no one ingredi
     Part.rest("yeast"),
   ]
 
-  products = bakery([Mixture { name: "top", parts }])
-  expect finding_on(products, organic_figure.at_least(percent(95))).total == percents(0, 100)
+  catalog = bakery([Mixture { name: "top", parts }])
+  expect finding_on(catalog, organic_figure.at_least(percent(95))).total == percents(0, 100)
 }
 
 test "an empty list leaves nothing out" {

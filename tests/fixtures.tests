@@ -13,11 +13,41 @@ pub fn verdict_for(mixtures: [Mixture], conditions: [Condition]) -> Verdict {
 
 pub fn per_mille(n: Int) -> Ratio { fraction(n, 1000) }
 
-pub fn finding_on(products: Catalog, condition: Condition, detail: Detail = Detail {}) -> Finding {
+pub fn finding_on(catalog: Catalog, condition: Condition, detail: Detail = Detail {}) -> Finding {
   rulebook = Rulebook([Rule { label: "label", conditions: [condition] }])
-  outcome = assess(products, "top", rulebook, detail).outcomes[0]
+  outcome = assess(catalog, "top", rulebook, detail).outcomes[0]
   expect outcome.verdict == outcome.findings[0].verdict
   outcome.findings[0]
+}
+
+// Lists "default", which is always met, and then a label that replaces it for each of the ways.
+pub fn over_default(ways: [List<Condition>]) -> Rulebook {
+  stronger = List.filled_by(ways.size, at => {
+    Rule { label: "label {at}", conditions: ways[at], replaces: ["default"] }
+  })
+
+  Rulebook([Rule { label: "default" }] + stronger)
+}
+
+// For each cut in turn, a band on each total, which is at least that cut and less than the next.
+// The bands of the last cut go on upward.
+pub fn bands(totals: [Total], cuts: [Ratio]) -> List<List<Condition>> {
+  var ways = List<List<Condition>>()
+  for at, cut in cuts {
+    for total in totals {
+      var way: List<Condition> = [total.at_least(cut)]
+      if cuts.get(at + 1) is some(next) { way.push(total.less_than(next)) }
+      ways.push(way)
+    }
+  }
+
+  ways
+}
+
+// Makes one of the bands leave out the point where it begins.
+pub fn with_gap(take ways: List<List<Condition>>, at: Int) -> List<List<Condition>> {
+  ways[at][0].comparison = :more_than
+  ways
 }
 
 // Flour is organic, and salt is too if the caller says so.

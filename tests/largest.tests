@@ -6,7 +6,7 @@ import mixlabels {
 }
 
 import /src/helpers { mix }
-import ./fixtures { finding_on, per_mille }
+import ./fixtures { bands, finding_on, over_default, per_mille, with_gap }
 
 // Limonene and linalool are sensitizers, the preservative is a strong one, and the base is neither.
 fn toiletries(mixtures: [Mixture]) -> Catalog {
@@ -131,17 +131,13 @@ test "all of the ingredients that may be over are named, even if no contributors
 }
 
 // A search that chose an ingredient for each grade in turn couldn't finish this.
-test "a scale of grades on the largest of 30 amounts is decided promptly" {
+test "grades on the largest of 30 amounts rule out the default unless there's a gap, promptly" {
   set_time_limit(120s)
-  gap = each(5, 11)
-  grades = List.filled_by(11, at => {
-    (from, to) = (fraction(5 + at, 5000), fraction(6 + at, 5000))
-    start = if at == gap { any_one.more_than(from) } else { any_one.at_least(from) }
-    Rule { label: "grade {at}", conditions: [start, any_one.less_than(to)], replaces: ["ungraded"] }
-  })
-
-  report = assess(soap_of_thirty(), "top", Rulebook([Rule { label: "ungraded" }] + grades))
-  expect report.outcomes[0].verdict == if gap == 11 { :ruled_out } else { :uncertain }
+  has_gap = each(true, false)
+  scale = bands([any_one], List.filled_by(12, at => fraction(5 + at, 5000)))[..11]
+  rulebook = over_default(if has_gap { with_gap(scale, 5) } else { scale })
+  expect assess(soap_of_thirty(), "top", rulebook).outcomes[0].verdict
+    == if has_gap { :uncertain } else { :ruled_out }
 }
 
 // The label holds only where both fruits are exactly 22.5%.

@@ -8,7 +8,57 @@ import mixlabels {
 import random
 
 import /src/helpers { mix, percents }
-import ./fixtures { per_mille }
+import ./fixtures { bands, over_default, per_mille }
+
+fn verdict_on_default(catalog: Catalog, ways: [List<Condition>]) -> Verdict {
+  assess(catalog, "top", over_default(ways)).outcomes[0].verdict
+}
+
+// How a rulebook asks whether any of some ways is met: by one rule that has them all, or by a label
+// for each that replaces a default.
+type Form = one_rule | many_labels
+
+// Expects that no one of the ways is certain, and this verdict on whether any of them is met.
+fn expect_any_of(catalog: Catalog, ways: [List<Condition>], form: Form, verdict: Verdict) {
+  uncertain = List.filled(ways.size, Verdict.uncertain)
+  match form {
+    :one_rule => {
+      outcome = assess(catalog, "top", Rulebook([Rule { label: "any", ways }])).outcomes[0]
+      expect outcome.verdict == verdict and outcome.ways.map(way => way.verdict) == uncertain
+    }
+    :many_labels => {
+      verdicts = assess(catalog, "top", over_default(ways)).outcomes.map(each => each.verdict)
+      expect verdicts[0] == if verdict == :earned { :ruled_out } else { :uncertain }
+      expect verdicts[1..] == uncertain
+    }
+  }
+}
+
+type Order = as_listed | reversed | by_total | shuffled
+
+fn Order.arrange(self, take ways: List<List<Condition>>, seed: u16 = 0) -> List<List<Condition>> {
+  var rng = random.new(seed)
+  match self {
+    :as_listed => {}
+    :reversed => ways.reverse()
+    :by_total => ways.sort_by(way => way[0].total.weights[0].0[..])
+    :shuffled => rng.shuffle(edit ways)
+  }
+
+  ways
+}
+
+// The names of some substances, each of which is an attribute.
+fn substances(count: Size) -> List<Text> { List.filled_by(count, at => "substance {at + 1}") }
+
+fn totals_of(attributes: [Text]) -> List<Total> { attributes.map(name => Total.of(name)) }
+
+// Bands that go on upward from one cut are all missed just if every total is below that cut. One
+// rule can ask that, and leaves the search no choice to make.
+fn always_reaches(catalog: Catalog, attributes: [Text], cut: Ratio) -> Bool {
+  rule = Rule { label: "none", conditions: attributes.map(name => Total.of(name).less_than(cut)) }
+  assess(catalog, "top", Rulebook([rule])).outcomes[0].verdict == :ruled_out
+}
 
 // Each of a, b and c can be up to 25% of the product, whatever the others are.
 fn diluted() -> Catalog {
@@ -17,33 +67,22 @@ fn diluted() -> Catalog {
   Catalog(["a", "b", "c"], solutes + [Ingredient { name: "water" }], [top])
 }
 
-// The conditions for one of `count` equal bands between 0% and 25%. The last includes its end.
-fn band(attribute: Str, at: Int, count: Int) -> List<Condition> {
-  (total, end) = (Total.of(attribute), fraction(at + 1, 4 * count))
-  below_end = if at == count - 1 { total.at_most(end) } else { total.less_than(end) }
-  [total.at_least(fraction(at, 4 * count)), below_end]
+// Cuts an attribute's range into equal grades. The last includes its end, at 25%.
+fn scale(attribute: Str, count: Size) -> List<List<Condition>> {
+  total = Total.of(attribute)
+  var grades = bands([total], List.filled_by(count, at => fraction(at, 4 * count)))
+  grades[count - 1].push(total.at_most(percent(25)))
+  grades
 }
 
-// The verdict on a default label, if a grade with each of these lists of conditions replaces it.
-fn verdict_on_ungraded(grades: [List<Condition>]) -> Verdict {
-  graded = List.filled_by(grades.size, at => {
-    Rule { label: "grade {at}", conditions: grades[at], replaces: ["ungraded"] }
-  })
-
-  rulebook = Rulebook([Rule { label: "ungraded", conditions: [] }] + graded)
-  assess(diluted(), "top", rulebook).outcomes[0].verdict
+test "a table of 64 grades on three totals rules out the default, promptly" {
+  (a, b, c) = (scale("a", 4), scale("b", 4), scale("c", 4))
+  grades = List.filled_by(64, at => a[at / 16] + b[at / 4 % 4] + c[at % 4])
+  expect verdict_on_default(diluted(), grades) == :ruled_out
 }
 
-test "a table of 64 grades on three totals is decided promptly" {
-  grades = List.filled_by(64, at => {
-    band("a", at / 16, 4) + band("b", at / 4 % 4, 4) + band("c", at % 4, 4)
-  })
-
-  expect verdict_on_ungraded(grades) == :ruled_out
-}
-
-test "a scale of 100 grades on one total is decided promptly" {
-  expect verdict_on_ungraded(List.filled_by(100, at => band("a", at, 100))) == :ruled_out
+test "a scale of 100 grades on one total rules out the default, promptly" {
+  expect verdict_on_default(diluted(), scale("a", 100)) == :ruled_out
 }
 
 // A box of shares of a, b and c, in steps of 0.25%. It includes `from`, and stops short of `to`.
@@ -87,11 +126,8 @@ test "any table of many grades on a few totals rules out the default, unless it 
   for edit conditions in grades { rng.shuffle(edit conditions) }
 
   if has_gap { _ = grades.pop() }
-  expect verdict_on_ungraded(grades) == if has_gap { :uncertain } else { :ruled_out }
+  expect verdict_on_default(diluted(), grades) == if has_gap { :uncertain } else { :ruled_out }
 }
-
-// The names of some substances, each of which is an attribute.
-fn substances(count: Size) -> List<Text> { List.filled_by(count, at => "substance {at + 1}") }
 
 // Each allergen has an attribute of its own, and the plain ingredients have none.
 fn with_allergens(allergens: [Text], plain: [Text], mixtures: [Mixture]) -> Catalog {
@@ -100,29 +136,7 @@ fn with_allergens(allergens: [Text], plain: [Text], mixtures: [Mixture]) -> Cata
   Catalog(allergens.map(name => name[..]), ingredients, mixtures)
 }
 
-// Gives each way a label of its own, which replaces a default label that's listed first.
-fn as_labels(ways: [List<Condition>]) -> Rulebook {
-  labels = List.filled_by(ways.size, at => {
-    Rule { label: "label {at}", conditions: ways[at], replaces: ["default"] }
-  })
-
-  Rulebook([Rule { label: "default" }] + labels)
-}
-
-// Expects that no one of the ways is certain, and this verdict on whether any of them is met.
-fn expect_any_of(products: Catalog, ways: [List<Condition>], is_one_rule: Bool, verdict: Verdict) {
-  uncertain = List.filled(ways.size, Verdict.uncertain)
-  if is_one_rule {
-    outcome = assess(products, "top", Rulebook([Rule { label: "any", ways }])).outcomes[0]
-    expect outcome.verdict == verdict and outcome.ways.map(way => way.verdict) == uncertain
-  } else {
-    verdicts = assess(products, "top", as_labels(ways)).outcomes.map(each => each.verdict)
-    expect verdicts[0] == if verdict == :earned { :ruled_out } else { :uncertain }
-    expect verdicts[1..] == uncertain
-  }
-}
-
-test "a free label and 80 contains labels, among 1,000 plain ingredients, are decided promptly" {
+test "a food of 1,080 ingredients is always free of 80 allergens or contains one, promptly" {
   (allergens, plain) = (substances(80), List.filled_by(1000, at => "plain {at}"))
   parts = allergens.map(name => Part.between(name, whole(0), per_mille(1)))
     + plain.map(name => Part.between(name, whole(0), per_mille(2)))
@@ -130,7 +144,7 @@ test "a free label and 80 contains labels, among 1,000 plain ingredients, are de
 
   var ways: List<List<Condition>> = [allergens.map(name => Total.of(name).at_most(whole(0)))]
   for name in allergens { ways.push([Total.of(name).more_than(whole(0))]) }
-  expect_any_of(food, ways, each(true, false), :earned)
+  expect_any_of(food, ways, each(Form.all), :earned)
 }
 
 const nutrients = substances(27)
@@ -154,44 +168,16 @@ fn muesli(others: [Part] = []) -> Catalog {
   muesli_of(others, (food, nutrient) => food * nutrient % 31 % 8)
 }
 
-// For each cut in turn, a way for each attribute, from that cut up to the next one if there is one.
-fn bands_of(attributes: [Text], cuts: [Ratio]) -> List<List<Condition>> {
-  var ways = List<List<Condition>>()
-  for at, cut in cuts {
-    for name in attributes {
-      var way: List<Condition> = [Total.of(name).at_least(cut)]
-      if cuts.get(at + 1) is some(next) { way.push(Total.of(name).less_than(next)) }
-      ways.push(way)
-    }
-  }
-
-  ways
-}
-
-type Order = as_listed | reversed | by_total | shuffled
-
-fn Order.arrange(self, take ways: List<List<Condition>>, seed: u16 = 0) -> List<List<Condition>> {
-  var rng = random.new(seed)
-  match self {
-    :as_listed => {}
-    :reversed => ways.reverse()
-    :by_total => ways.sort_by(way => way[0].total.weights[0].0[..])
-    :shuffled => rng.shuffle(edit ways)
-  }
-
-  ways
-}
-
 // "Source of" each nutrient, and then "high in" each.
-const nutrient_claims = bands_of(nutrients, [percent(15), percent(30)])
+const nutrient_claims = bands(totals_of(nutrients), [percent(15), percent(30)])
 
 test "a muesli always has some claim on a nutrient, which is decided promptly in any order" {
-  expect_any_of(muesli(), each(Order.all).arrange(nutrient_claims), each(false, true), :earned)
+  expect_any_of(muesli(), each(Order.all).arrange(nutrient_claims), each(Form.all), :earned)
 }
 
 test "a muesli that may be all starch may have no claim" {
   ways = each(Order.all).arrange(nutrient_claims)
-  expect_any_of(muesli([Part.rest("starch")]), ways, false, :uncertain)
+  expect_any_of(muesli([Part.rest("starch")]), ways, :many_labels, :uncertain)
 }
 
 test "each of a muesli's nutrients ranges from 0% to 96%" {
@@ -200,17 +186,10 @@ test "each of a muesli's nutrients ranges from 0% to 96%" {
   expect findings.map(each => each.total) == List.filled(81, percents(0, 96))
 }
 
-// Bands that go on upward from one cut are all missed just if every total is below that cut. One
-// rule can ask that, and leaves the search no choice to make.
-fn always_reaches(products: Catalog, attributes: [Text], cut: Ratio) -> Bool {
-  rule = Rule { label: "none", conditions: attributes.map(name => Total.of(name).less_than(cut)) }
-  assess(products, "top", Rulebook([rule])).outcomes[0].verdict == :ruled_out
-}
-
 type LowestCut = Int where 10 <= it <= 30
 type BandCount = Int where 2 <= it <= 4
 
-test "bands on each of many totals are decided promptly, in any order" (
+test "bands on many totals rule out the default just if some total always reaches one, promptly" (
   seed: u16,
   lowest: LowestCut,
   band_count: BandCount,
@@ -218,23 +197,28 @@ test "bands on each of many totals are decided promptly, in any order" (
 ) {
   var rng = random.new(seed)
   levels = List.filled_by(31, _ => List.filled_by(28, _ => rng.below(8)))
-  products = muesli_of([], (food, nutrient) => levels[food][nutrient])
+  catalog = muesli_of([], (food, nutrient) => levels[food][nutrient])
 
   cuts = List.filled_by(band_count, at => percent(lowest + 12 * at))
-  rulebook = as_labels(order.arrange(bands_of(nutrients, cuts), seed))
-  expect assess(products, "top", rulebook).outcomes[0].verdict
-    == if always_reaches(products, nutrients, cuts[0]) { :ruled_out } else { :uncertain }
+  ways = order.arrange(bands(totals_of(nutrients), cuts), seed)
+  expect verdict_on_default(catalog, ways)
+    == if always_reaches(catalog, nutrients, cuts[0]) { :ruled_out } else { :uncertain }
 }
 
 // Every cell of the table leaves a choice, as every band does, and only the table matters.
-test "a full table of grades is found promptly among bands that are beside the point" {
+test "a full table of grades rules out the default among bands that are beside the point, promptly" {
   var cells: List<List<Condition>> = [[]]
   for name in nutrients.last_items(each(2, 3)) {
     sides = [Total.of(name).less_than(percent(30)), Total.of(name).at_least(percent(30))]
     cells = cells.flat_map(cell => sides.map(side => cell + [side]))
   }
 
-  expect_any_of(muesli(), each(Order.all).arrange(nutrient_claims[..16] + cells), false, :earned)
+  expect_any_of(
+    muesli(),
+    each(Order.all).arrange(nutrient_claims[..16] + cells),
+    :many_labels,
+    :earned,
+  )
 }
 
 // A soap that's 1% to 2% perfume, and the rest base. Each part of the perfume is an allergen.
@@ -244,42 +228,36 @@ fn soap_with(parts: [Part]) -> Catalog {
 }
 
 // The limit is in parts per million, so 0.01% is 100.
-fn expect_warning(
-  count: Size,
-  comparison: Comparison,
-  limit: Int,
-  is_one_rule: Bool,
-  verdict: Verdict,
-) {
+fn expect_warning(count: Size, comparison: Comparison, limit: Int, form: Form, verdict: Verdict) {
   soap = soap_with(substances(count).map(name => Part.between(name, whole(0), percent(5))))
   threshold = fraction(limit, 1_000_000)
   ways = substances(count).map(name => {
     List.filled(1, Condition { total: Total.of(name), comparison, threshold })
   })
 
-  expect_any_of(soap, ways, is_one_rule, verdict)
+  expect_any_of(soap, ways, form, verdict)
 }
 
 test "a warning on any of many allergens is earned promptly, even right at its limit" {
   (count, limit) = each((80, 100), (100, 100), (80, 125))
-  expect_warning(count, :at_least, limit, each(true, false), :earned)
+  expect_warning(count, :at_least, limit, each(Form.all), :earned)
 }
 
 test "a warning on any of 80 allergens is uncertain if they can all just stay under its limit" {
   (comparison, limit) = each((Comparison.more_than, 125), (Comparison.at_least, 200))
-  expect_warning(80, comparison, limit, true, :uncertain)
+  expect_warning(80, comparison, limit, :one_rule, :uncertain)
 }
 
-type PerfumeSeed = Int where 0 <= it <= 1
 type LevelCount = Int where 1 <= it <= 3
 
 // A search that came to the substances a few at a time would spend minutes on batches that nearly
 // do, where one look at all of them shows that none can.
-test "any list of substances that can't all be low is decided about as promptly as the opposite" (
-  seed: PerfumeSeed,
+test "of any list of substances that can't all be low, one is always found high, promptly" (
   level_count: LevelCount,
   order: Order,
 ) {
+  // Each perfume takes seconds, so there's just one for each form.
+  (seed, form) = each((0, Form.one_rule), (1, Form.many_labels))
   var rng = random.new(seed)
   allergens = substances(80 + rng.below(20))
   soap = soap_with(allergens.map(name => {
@@ -288,5 +266,5 @@ test "any list of substances that can't all be low is decided about as promptly 
 
   cuts = [10, 60, 70][..level_count].map(each => fraction(each, 100_000))
   expect always_reaches(soap, allergens, cuts[0])
-  expect_any_of(soap, order.arrange(bands_of(allergens, cuts)), seed == 0, :earned)
+  expect_any_of(soap, order.arrange(bands(totals_of(allergens), cuts)), form, :earned)
 }

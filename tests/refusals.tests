@@ -83,10 +83,10 @@ test "a largest single amount can't leave anything out" {
 }
 
 test "a product that isn't in the catalog gets no labels and no contents" {
-  products = abc([mix("top", [("a", 100, 100)])])
+  catalog = abc([mix("top", [("a", 100, 100)])])
   name = each("Top", "top ", "")
-  expect assess(products, name, Rulebook([])) fails UnknownProduct { .. }
-  expect flatten(products, name) fails UnknownProduct { .. }
+  expect assess(catalog, name, Rulebook([])) fails UnknownProduct { .. }
+  expect flatten(catalog, name) fails UnknownProduct { .. }
 }
 
 test "a product that may be nothing but what's left out is refused" {
@@ -109,13 +109,13 @@ test "a label that has no figure costs a product its other labels too" {
   ]
 
   drink = mix("drink", [("nuts", 0, 2), ("water", 0, 100)])
-  products = Catalog(["nuts", "organic"], ingredients, [drink])
+  catalog = Catalog(["nuts", "organic"], ingredients, [drink])
   nuts = Rule { label: "contains nuts", conditions: [Total.of("nuts").more_than(whole(0))] }
-  expect assess(products, "drink", Rulebook([nuts])).labels(:uncertain) == ["contains nuts"]
+  expect assess(catalog, "drink", Rulebook([nuts])).labels(:uncertain) == ["contains nuts"]
 
   conditions: List<Condition> = [organic.leaving_out(["water"]).at_least(percent(95))]
   rulebook = Rulebook([nuts, Rule { label: "organic", conditions }])
-  expect assess(products, "drink", rulebook) fails NothingLeft { label: "organic" }
+  expect assess(catalog, "drink", rulebook) fails NothingLeft { label: "organic" }
 }
 
 test "a refusal says what's wrong" {

@@ -1,10 +1,9 @@
 // Stronger labels that replace weaker ones, and which labels are the strongest certain.
 
-import mixlabels {
-  Assessment, Condition, Rule, Rulebook, Total, Verdict, assess, fraction, percent,
-}
+import mixlabels { Assessment, Rule, Rulebook, Total, assess, fraction, percent }
 
 import /src/helpers { abc, basics, mix }
+import ./fixtures { bands, over_default, with_gap }
 
 // Each tier has a label and the least percentage of a, and replaces the tier before it.
 fn tiers_for(low: Int, high: Int, tiers: [(Str, Int)]) -> Assessment {
@@ -46,24 +45,16 @@ test "a label that's replaced whenever it's met is ruled out" {
 
 test "a label that one stronger label or another always replaces is still the strongest certain" {
   (cotton, wool) = (Total.of("a"), Total.of("b"))
-  rulebook = Rulebook([
-    Rule { label: "blend", conditions: [] },
-    Rule {
-      label: "mostly cotton",
-      conditions: [cotton.at_least(percent(50))],
-      replaces: ["blend"],
-    },
-    Rule { label: "mostly wool", conditions: [wool.more_than(percent(50))], replaces: ["blend"] },
-  ])
+  rulebook = over_default([[cotton.at_least(percent(50))], [wool.more_than(percent(50))]])
 
   report = assess(abc([mix("yarn", [("a", 40, 60), ("b", 0, 100)])]), "yarn", rulebook)
-  expect report.labels(:ruled_out) == ["blend"]
-  expect report.labels(:uncertain) == ["mostly cotton", "mostly wool"]
+  expect report.labels(:ruled_out) == ["default"]
+  expect report.labels(:uncertain) == ["label 0", "label 1"]
 
-  blend = report.outcomes[0]
-  expect blend.on_its_own == :earned and blend.replaced_by.is_empty()
-  expect blend.may_be_replaced_by == ["mostly cotton", "mostly wool"]
-  expect report.strongest_certain() == ["blend"]
+  default = report.outcomes[0]
+  expect default.on_its_own == :earned and default.replaced_by.is_empty()
+  expect default.may_be_replaced_by == ["label 0", "label 1"]
+  expect report.strongest_certain() == ["default"]
 }
 
 test "a label survives wherever a stronger one misses any of its conditions" {
@@ -82,17 +73,13 @@ test "a label survives wherever a stronger one misses any of its conditions" {
 }
 
 test "many stronger labels rule one out only if they leave it no gap" {
-  // Six labels each take a tenth of the range. One may leave out the point where its tenth begins.
-  (a, gap) = (Total.of("a"), each(0..=6))
-  bands = List.filled_by(6, at => {
-    start = if at == gap { a.more_than(percent(10 * at)) } else { a.at_least(percent(10 * at)) }
-    conditions: List<Condition> = [start, a.less_than(percent(10 * at + 10))]
-    Rule { label: "band {at}", conditions, replaces: ["other"] }
-  })
+  // Six labels each take a tenth of the range.
+  scale = bands([Total.of("a")], List.filled_by(7, at => percent(10 * at)))[..6]
+  catalog = abc([mix("top", [("a", 0, 59), ("b", 0, 100)])])
+  expect assess(catalog, "top", over_default(scale)).outcomes[0].verdict == :ruled_out
 
-  rulebook = Rulebook([Rule { label: "other", conditions: [] }] + bands)
-  report = assess(abc([mix("top", [("a", 0, 59), ("b", 0, 100)])]), "top", rulebook)
-  expect report.outcomes[0].verdict == if gap == 6 { :ruled_out } else { :uncertain }
+  gapped = over_default(with_gap(scale, each(0..6)))
+  expect assess(catalog, "top", gapped).outcomes[0].verdict == :uncertain
 }
 
 test "a label may be replaced by one that's never met together with it" {
@@ -110,20 +97,12 @@ test "a label may be replaced by one that's never met together with it" {
 
 // One of three things is always at least a third. It may be exactly 50%, with the others at 25%.
 test "stronger labels on several totals rule one out only if they leave it no gap" {
-  gap = each(0..=3)
-  stronger = [0, 1, 2].flat_map(at => {
-    (name, half) = (basics[at], percent(50))
-    total = Total.of(name)
-    lower: List<Condition> = [total.at_least(fraction(1, 3)), total.less_than(half)]
-    upper: List<Condition> = [if at == gap { total.more_than(half) } else { total.at_least(half) }]
-    [
-      Rule { label: "much {name}", conditions: lower, replaces: ["default"] },
-      Rule { label: "mostly {name}", conditions: upper, replaces: ["default"] },
-    ]
-  })
+  catalog = abc([mix("top", [("a", 0, 60), ("b", 0, 60), ("c", 0, 60)])])
+  ways = bands(basics.map(name => Total.of(name)), [fraction(1, 3), percent(50)])
+  report = assess(catalog, "top", over_default(ways))
+  expect report.labels(:ruled_out) == ["default"] and report.labels(:uncertain).size == 6
 
-  top = mix("top", [("a", 0, 60), ("b", 0, 60), ("c", 0, 60)])
-  report = assess(abc([top]), "top", Rulebook([Rule { label: "default" }] + stronger))
-  expect report.outcomes[0].verdict == if gap == 3 { :ruled_out } else { :uncertain }
-  expect report.outcomes[1..].map(each => each.verdict) == List.filled(6, Verdict.uncertain)
+  upper_band = each(3..6)
+  gapped = over_default(with_gap(ways, upper_band))
+  expect assess(catalog, "top", gapped).labels(:uncertain).size == 7
 }

@@ -44,9 +44,9 @@ test "an outcome reports each way in order, and every way needs the rule's own c
   (a, b) = (Total.of("a"), Total.of("b"))
   (shared, clashing) = (a.at_least(percent(50)), b.more_than(percent(50)))
   rule = Rule { label: "label", conditions: [shared], ways: [[clashing], []] }
-  products = abc([mix("yarn", [("a", 40, 60), ("b", 0, 100)])])
+  catalog = abc([mix("yarn", [("a", 40, 60), ("b", 0, 100)])])
 
-  outcome = assess(products, "yarn", Rulebook([rule])).outcomes[0]
+  outcome = assess(catalog, "yarn", Rulebook([rule])).outcomes[0]
   expect outcome.verdict == :uncertain
   expect outcome.ways.map(way => way.verdict) == [:ruled_out, :uncertain]
   expect outcome.ways.map(way => way.findings.map(each => each.condition))
