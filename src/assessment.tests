@@ -1,113 +1,13 @@
-// Compares verdicts with a model that tries proportions one at a time.
+// Compares whole assessments with the exact model in model.tests, which is the one to extend for a
+// new rule.
 
 import random
 
 import ./catalog { Ingredient, Mixture, Part }
-import ./helpers { Sketch, Small, abc, basics }
+import ./helpers { Quarters, Sketch, basics }
 import ./model { Case, Model, Ruling }
 import ./plane
 import ./ratio { fraction, whole }
-import ./rules { Comparison, Rule, Total }
-
-type Quarters = Int where 0 <= it <= 4
-
-data ConditionSketch { weights: [Small; 3], comparison: Comparison, threshold: Quarters }
-
-// `replaces` has a flag for each earlier rule.
-data RuleSketch { first: ConditionSketch, others: List<ConditionSketch>, replaces: [Bool; 3] }
-  where others.size <= 2
-
-fn RuleSketch.conditions(self) -> List<ConditionSketch> { [@first] + @others }
-
-// Makes every weight 0 or 1.
-fn RuleSketch.unweighted(self) -> RuleSketch {
-  all = @conditions().map(each => {
-    [a, b, c] = each.weights
-    ConditionSketch { ..each, weights: [a.floor_mod(2), b.floor_mod(2), c.floor_mod(2)] }
-  })
-
-  RuleSketch { ..self, first: all[0], others: all[1..] }
-}
-
-fn verdicts(mixtures: [Mixture], sketches: [RuleSketch]) -> List<Verdict> {
-  book = List.filled_by(sketches.size, index => {
-    conditions = sketches[index].conditions().map(each => {
-      weights = List.filled_by(3, at => (basics[at], whole(each.weights[at])))
-      threshold = fraction(each.threshold, 4)
-      Condition { total: Total.weighted(weights), comparison: each.comparison, threshold }
-    })
-
-    weaker = List.filled_by(index, at => at).filter(at => sketches[index].replaces[at])
-    Rule { label: "{index}", conditions, replaces: weaker.map(at => "{at}") }
-  })
-
-  assess(abc(mixtures), "top", Rulebook(book)).outcomes.map(outcome => outcome.verdict)
-}
-
-fn is_met(exact: [Mixture], rule: RuleSketch) -> Bool {
-  rule.conditions().all(each => {
-    excess = helpers.plain_total(exact, each.weights).sub(fraction(each.threshold, 4)).sign()
-    match each.comparison {
-      :at_least => excess != -1
-      :more_than => excess == 1
-      :at_most => excess != 1
-      :less_than => excess == -1
-    }
-  })
-}
-
-fn is_stronger(sketches: [RuleSketch], strong: Int, weak: Int) -> Bool {
-  for between in 0..strong {
-    if not sketches[strong].replaces[between] { continue }
-    if between == weak or is_stronger(sketches, between, weak) { return true }
-  }
-
-  false
-}
-
-fn modeled(versions: [List<Mixture>], sketches: [RuleSketch]) -> List<Verdict> {
-  met = versions.map(exact => sketches.map(rule => is_met(exact, rule)))
-  positions = List.filled_by(sketches.size, at => at)
-  positions.map(label => {
-    count = met.count(flags => {
-      flags[label] and not positions.any(at => flags[at] and is_stronger(sketches, at, label))
-    })
-
-    if count == versions.size { :earned } else if count == 0 { :ruled_out } else { :uncertain }
-  })
-}
-
-type Rules = List<RuleSketch> where 1 <= it.size <= 4
-
-test "no proportions contradict an earned or a ruled-out label" (sketch: Sketch, book: Rules) {
-  expected = modeled(helpers.exact_versions(sketch.mixtures()), book)
-  for index, verdict in verdicts(sketch.mixtures(), book) {
-    expect verdict == :uncertain or verdict == expected[index]
-  }
-}
-
-// With weights of 0 or 1 and limits in quarters, the lines that matter cut the possible proportions
-// into triangles whose corners, sides and insides each have a point in twelfths. So the model is
-// exact.
-test "a label is uncertain only if it can go either way" (limits: [Quarters; 3], sketches: Rules) {
-  parts: List<Part> = [
-    Part.between("a", fraction(limits[0] / 2, 4), whole(1)),
-    Part.between("b", whole(0), fraction(4 - limits[1], 4)),
-    Part.between("c", whole(0), fraction(4 - limits[2], 4)),
-  ]
-
-  top = Mixture { name: "top", parts }
-  book = sketches.map(rule => rule.unweighted())
-  expect verdicts([top], book) == modeled(helpers.exact_versions([top], 12), book)
-}
-
-test "regrouping exact ingredients never changes a label" (sketch: Sketch, book: Rules, pick: u16) {
-  versions = helpers.exact_versions(sketch.mixtures())
-  nested = versions[pick % versions.size]
-  parts = basics.map(name => Part.exactly(name, helpers.plain_share(nested, "top", name)))
-  expect verdicts(nested, book) == verdicts([Mixture { name: "top", parts }], book)
-  expect verdicts(nested, book) == modeled([nested], book)
-}
 
 test "a finding has the model's total and verdict, whatever the attributes are" (case: Case) {
   plain = Model(case)

@@ -1,4 +1,5 @@
-// Short ways for tests to describe things, and a slow model to compare the package with.
+// Short ways for tests to describe things, and a grid of exact proportions to try one at a time.
+// The model of whole assessments, which builds on the grid, is in model.tests.
 
 import ./catalog { Catalog, Ingredient, Mixture, Part }
 import ./interval { Interval }
@@ -18,13 +19,17 @@ pub fn percents(low: Int, high: Int) -> Interval {
 
 pub const basics: List<Text> = ["a", "b", "c"]
 
-// A catalog whose ingredients are a, b and c. Each has an attribute of its own name, which is 1.
+// Each of a, b and c has an attribute of its own name, which is 1.
+pub fn abc_ingredients() -> List<Ingredient> {
+  basics.map(name => Ingredient { name, attributes: [(name, whole(1))] })
+}
+
 pub fn abc(mixtures: [Mixture]) -> Catalog {
-  ingredients = basics.map(name => Ingredient { name, attributes: [(name, whole(1))] })
-  Catalog(["a", "b", "c"], ingredients, mixtures) catch e { panic("{e}") }
+  Catalog(["a", "b", "c"], abc_ingredients(), mixtures) catch e { panic("{e}") }
 }
 
 pub type Small = Int where -3 <= it <= 3
+pub type Quarters = Int where 0 <= it <= 4
 pub type Pick = Int where 0 <= it <= 5
 pub type Steps = Int where 0 <= it <= 2
 
@@ -58,8 +63,8 @@ fn MixtureSketch.mixture(self, name: Str, choices: [Str]) -> Mixture {
   Mixture { name, parts }
 }
 
-// The model. It returns an exact copy of the mixtures for each choice of proportions on a grid. The
-// grid has every multiple of 1 / steps, and is fine enough to have all of the extremes.
+// Returns an exact copy of the mixtures for each choice of proportions on a grid. The grid has
+// every multiple of 1 / steps, and is fine enough to have all of the extremes.
 pub fn exact_versions(mixtures: [Mixture], steps: Int = 1) -> List<List<Mixture>> {
   var versions: List<List<Mixture>> = [[]]
   for mixture in mixtures {

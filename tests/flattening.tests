@@ -17,7 +17,7 @@ test "equal shares are listed by name" {
   expect contents.map(each => each.ingredient) == ["a", "c"]
 }
 
-test "flattening gives the model's shares, by their greatest and then by name" (sketch: Sketch) {
+test "flattening gives the grid's shares, by their greatest and then by name" (sketch: Sketch) {
   versions = helpers.exact_versions(sketch.mixtures())
   all = helpers.basics.map(ingredient => {
     share = helpers.span(versions.map(exact => helpers.plain_share(exact, "top", ingredient)))

@@ -62,9 +62,8 @@ fn always_reaches(catalog: Catalog, attributes: [Text], cut: Ratio) -> Bool {
 
 // Each of a, b and c can be up to 25% of the product, whatever the others are.
 fn diluted() -> Catalog {
-  solutes = helpers.basics.map(name => Ingredient { name, attributes: [(name, whole(1))] })
   top = mix("top", [("a", 0, 25), ("b", 0, 25), ("c", 0, 25), ("water", 0, 100)])
-  Catalog(["a", "b", "c"], solutes + [Ingredient { name: "water" }], [top])
+  Catalog(["a", "b", "c"], helpers.abc_ingredients() + [Ingredient { name: "water" }], [top])
 }
 
 // Cuts an attribute's range into equal grades. The last includes its end, at 25%.
