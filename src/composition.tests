@@ -1,10 +1,9 @@
 import ./catalog { Mixture }
-import ./helpers { Sketch, Small, abc, mix, percents }
+import ./helpers { Sketch, Small, abc, by_node, mix, percents }
 
 fn total_of(mixtures: [Mixture], weights: [Small; 3]) -> Interval {
   composition = Composition(abc(mixtures), "top")
-  names = composition.names[..composition.ingredient_count]
-  composition.total(names.map(name => ratio.whole(weights[name[0] - 'a'])))
+  composition.total(by_node(composition, weights).map(weight => ratio.whole(weight)))
 }
 
 test "parts that vary against each other still have an exact total" {
@@ -38,7 +37,8 @@ test "the cheapest batch can be made, and has the least total" (
 ) {
   composition = Composition(abc(sketch.mixtures()), "top")
   names = composition.names[..composition.ingredient_count]
-  batch = composition.cheapest_batch(names.map(name => Integer.from_int(weights[name[0] - 'a'])))
+  costs = by_node(composition, weights).map(weight => Integer.from_int(weight))
+  batch = composition.cheapest_batch(costs)
   shares = batch.map(amount => Ratio(amount, composition.denominators[composition.product()]))
 
   version = helpers.exact_versions(sketch.mixtures()).first_where(version => {

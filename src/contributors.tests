@@ -1,11 +1,10 @@
 import ./catalog { Mixture }
-import ./helpers { Sketch, Small, abc, mix }
+import ./helpers { Sketch, Small, abc, by_node, mix }
 
 fn explain(mixtures: [Mixture], weights: [Small; 3], detail: Detail) -> List<Contributor> {
   product = Composition(abc(mixtures), "top")
-  names = product.names[..product.ingredient_count]
-  by_node = names.map(name => ratio.whole(weights[name[0] - 'a']))
-  Explainer(product, product.ingredients(), detail).contributors(product, by_node)
+  ratios = by_node(product, weights).map(weight => ratio.whole(weight))
+  Explainer(product, product.ingredients(), detail).contributors(product, ratios)
 }
 
 fn ranking(weights: [Small; 3], limit: Size) -> Text {

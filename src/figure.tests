@@ -1,15 +1,15 @@
 import ./catalog { Catalog, Ingredient, Mixture }
-import ./helpers { Sketch, Small, abc, basics, mix, percents }
+import ./helpers { Sketch, Small, abc, basics, by_node, mix, percents }
 import ./ratio { fraction }
 
 // The range for a, b and c with these weights, where none leaves an ingredient out. It's none if
 // there may be nothing left.
 fn range_of(mixtures: [Mixture], weights: [Small?; 3]) -> Interval? {
   product = Composition(abc(mixtures), "top")
-  by_node = product.names[..product.ingredient_count].map(name => weights[name[0] - 'a'])
-  is_kept = by_node.map(weight => weight is not none)
+  present = by_node(product, weights)
+  is_kept = present.map(weight => weight is not none)
   if not always_keeps_some(product, is_kept) { return none }
-  Figure { weights: by_node.map(weight => whole(weight else 0)), is_kept }.range(product)
+  Figure { weights: present.map(weight => whole(weight else 0)), is_kept }.range(product)
 }
 
 test "a figure is exact if only what's left out varies against the rest" {

@@ -2,6 +2,7 @@
 // The model of whole assessments, which builds on the grid, is in model.tests.
 
 import ./catalog { Catalog, Ingredient, Mixture, Part }
+import ./composition { Composition }
 import ./interval { Interval }
 import ./ratio { Ratio, fraction, percent, whole }
 
@@ -26,6 +27,14 @@ pub fn abc_ingredients() -> List<Ingredient> {
 
 pub fn abc(mixtures: [Mixture]) -> Catalog {
   Catalog(["a", "b", "c"], abc_ingredients(), mixtures) catch e { panic("{e}") }
+}
+
+// Takes a value for each of a, b and c, and returns one for each of the product's ingredient nodes.
+// A product numbers its ingredients as it comes to them, and may not have all three.
+pub fn by_node<T: Copy>(product: Composition, values: [T; 3]) -> List<T> {
+  product.names[..product.ingredient_count].map(name => {
+    values[basics.find(name) else panic("{name} isn't a, b or c")]
+  })
 }
 
 pub type Small = Int where -3 <= it <= 3

@@ -1,7 +1,7 @@
 import random
 
 import ./catalog { Catalog, Ingredient, Mixture, Part }
-import ./helpers { Sketch, abc, mix, percents }
+import ./helpers { Sketch, abc, by_node, mix, percents }
 import ./model { Makeup }
 import ./plane
 import ./ratio { fraction }
@@ -12,8 +12,7 @@ type Weight = Int where 0 <= it <= 4
 
 fn largest_of(mixtures: [Mixture], weights: [Weight; 3]) -> Interval {
   product = Composition(abc(mixtures), "top")
-  names = product.names[..product.ingredient_count]
-  Amounts(product, names.map(name => whole(weights[name[0] - 'a']))).largest
+  Amounts(product, by_node(product, weights).map(weight => whole(weight))).largest
 }
 
 test "the largest amount stays up if one ingredient can only fall as another rises" {
