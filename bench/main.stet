@@ -1,5 +1,8 @@
-// Assesses a large product of a given shape and size, and prints its verdicts. With the word
-// "figures" after those, each plain total leaves out every tenth ingredient.
+// Assesses a large product of a given shape and size, and prints its verdicts.
+//
+// With the word "figures" after those, the totals in each rule's `conditions` leave out every tenth
+// ingredient. Totals in `ways` and largest single amounts stay as they are, so it makes no
+// difference to the shapes soap, single and allergens.
 
 import mixlabels {
   Catalog, Condition, Ingredient, Mixture, Part, Ratio, Rule, Rulebook, Total, fraction, percent,
@@ -7,79 +10,97 @@ import mixlabels {
 }
 import random
 
-// - wide: one mixture with `size` ranged parts.
-// - deep: `size` mixtures, each inside the next, that each add an ingredient.
-// - shared: `size` mixtures in ten layers, each with ten parts from the layer below.
-// - tiers: a small product, and `size` uncertain labels that each replace the one before.
-// - conditions: a small product, and a label with `size` uncertain conditions.
-// - grades: a small product, and `size` bands of one total that each replace a default label.
-// - soap: 170 plain ingredients and `size` sensitizers, which enter by several oils. Ten warnings
-//   each replace the one before, and limit any one sensitizer or any one strong sensitizer.
-// - single: the wide product, and a limit on any one of its ingredients.
-// - muesli: 30 foods, and a "source of" and then a "high in" label for each of `size` nutrients.
-// - allergens: a perfume of `size` allergens, and two warnings that have a way for each. One is
-//   only just earned, and the other only just isn't.
-// - contains: `size` allergens among 1,000 plain ingredients, with a "contains" label for each and
-//   a "free" label.
-type Shape =
-  | wide
-  | deep
-  | shared
-  | tiers
-  | conditions
-  | grades
-  | soap
-  | single
-  | muesli
-  | allergens
-  | contains
+// The product is the mixture that's called "top".
+data Problem { catalog: Catalog, rules: List<Rule> }
 
-const attribute_count = 40
+// Each shape is described and built by the function of its name.
+table Shape  | build: fn(Size) -> Problem {
+  wide       | wide
+  deep       | deep
+  shared     | shared
+  tiers      | tiers
+  conditions | conditions
+  grades     | grades
+  soap       | soap
+  single     | single
+  muesli     | muesli
+  allergens  | allergens
+  contains   | contains
+}
 
-fn attribute(index: Int) -> Text { "attribute {index}" }
+// One mixture with `size` ranged parts.
+fn wide(size: Size) -> Problem { Problem { catalog: one_mixture(size), rules: four_labels() } }
 
-fn ingredients(count: Size) -> List<Ingredient> {
-  var rng = random.new(1)
-  List.filled_by(count, index => Ingredient {
-    name: "0.{index}",
-    attributes: List.filled_by(attribute_count, at => (attribute(at), percent(rng.below(101)))),
+// `size` mixtures, each inside the next, that each add an ingredient.
+fn deep(size: Size) -> Problem {
+  (ingredients, names) = (numbered("ingredient", size), numbered("mixture", size - 1) + ["top"])
+  mixtures = List.filled_by(size, at => {
+    inner = if at == 0 { ingredients[0] } else { names[at - 1] }
+    parts: List<Part> = [Part.between(ingredients[at], percent(1), percent(3)), Part.rest(inner)]
+    Mixture { name: names[at], parts }
   })
+
+  Problem { catalog: with_random_attributes(ingredients, mixtures), rules: four_labels() }
 }
 
-// A mixture whose parts each range from half of an equal share to twice that.
-fn loose_mixture(name: Str, parts: [Text]) -> Mixture {
-  (low, high) = (fraction(1, 2 * parts.size), fraction(2, parts.size))
-  Mixture { name, parts: parts.map(part => Part.between(part, low, high)) }
-}
-
-fn layer(level: Int, width: Size) -> List<Text> { List.filled_by(width, at => "{level}.{at}") }
-
-fn deep(size: Size) -> List<Mixture> {
-  List.filled_by(size, index => {
-    inner = if index == 0 { "0.0" } else { "{index}.0" }
-    name = if index == size - 1 { "top" } else { "{index + 1}.0" }
-    Mixture { name, parts: [Part.between("0.{index}", percent(1), percent(3)), Part.rest(inner)] }
-  })
-}
-
-fn shared(width: Size) -> List<Mixture> {
-  var rng = random.new(2), mixtures: List<Mixture> = [loose_mixture("top", layer(10, width))]
+// `size` mixtures in ten layers, each with ten parts from the layer below.
+fn shared(size: Size) -> Problem {
+  width = size / 10
+  layers = [numbered("ingredient", width)] + List.filled_by(10, at => numbered("layer {at}", width))
+  var rng = random.new(2), mixtures: List<Mixture> = [loose_mixture("top", layers[10])]
   for level in 1..=10 {
-    for name in layer(level, width) {
-      mixtures.push(loose_mixture(name, List.filled_by(10, _ => "{level - 1}.{rng.below(width)}")))
+    for name in layers[level] {
+      parts = List.filled_by(10, _ => layers[level - 1][rng.below(width)])
+      mixtures.push(loose_mixture(name, parts))
     }
   }
 
-  mixtures
+  Problem { catalog: with_random_attributes(layers[0], mixtures), rules: four_labels() }
 }
 
-// The perfume is all sensitizers, and no one of them has to be the largest, which is the slow case.
-fn soap(sensitizer_count: Size) -> Catalog {
+// A small product, and `size` uncertain labels that each replace the one before.
+fn tiers(size: Size) -> Problem {
+  rules = List.filled_by(size, at => Rule {
+    label: "{at}",
+    conditions: [total_at(0).at_least(threshold(at, size))],
+    replaces: label_before(at),
+  })
+
+  Problem { catalog: one_mixture(100), rules }
+}
+
+// A small product, and a label with `size` uncertain conditions.
+fn conditions(size: Size) -> Problem {
+  rule = Rule { label: "all", conditions: List.filled_by(size, at => over_half(at)) }
+  Problem { catalog: one_mixture(100), rules: [rule] }
+}
+
+// A small product, and `size` bands of one total that each replace a default label.
+fn grades(size: Size) -> Problem {
+  bands: List<List<Condition>> = List.filled_by(size, at => {
+    from = if at == 0 { whole(0) } else { threshold(at, size) }
+    to = if at == size - 1 { whole(1) } else { threshold(at + 1, size) }
+    [total_at(0).at_least(from), total_at(0).less_than(to)]
+  })
+
+  Problem { catalog: one_mixture(100), rules: over_default(bands) }
+}
+
+// 170 plain ingredients and `size` sensitizers, which enter by several oils. Ten warnings each
+// replace the one before, and limit any one sensitizer or any one strong sensitizer. The perfume is
+// all sensitizers, and no one of them has to be the largest, which is the slow case.
+fn soap(size: Size) -> Problem {
+  (sensitizers, plain, oils) =
+    (numbered("sensitizer", size), numbered("plain", 170), numbered("oil", 10))
+  hazards = List.filled_by(size, at => Ingredient {
+    name: sensitizers[at],
+    attributes: [("sensitizer", whole(1)), ("strong", whole(if at % 3 == 0 { 1 } else { 0 }))],
+  })
+
   var rng = random.new(3)
-  (sensitizers, plain, oils) = (layer(0, sensitizer_count), layer(1, 170), layer(2, 10))
   var mixtures = List.filled_by(10, oil => {
-    own = sensitizers[oil * sensitizer_count / 10..(oil + 1) * sensitizer_count / 10]
-    loose_mixture(oils[oil], own + List.filled_by(5, _ => sensitizers[rng.below(sensitizer_count)]))
+    own = sensitizers[oil * size / 10..(oil + 1) * size / 10]
+    loose_mixture(oils[oil], own + List.filled_by(5, _ => sensitizers[rng.below(size)]))
   })
 
   parts: List<Part> = [Part.between("perfume", percent(2), percent(3)), Part.rest("base")]
@@ -88,70 +109,141 @@ fn soap(sensitizer_count: Size) -> Catalog {
     loose_mixture("base", plain),
     Mixture { name: "top", parts },
   ]
-  hazards = List.filled_by(sensitizer_count, at => Ingredient {
-    name: sensitizers[at],
-    attributes: [("sensitizer", whole(1)), ("strong", whole(if at % 3 == 0 { 1 } else { 0 }))],
+
+  rules = List.filled_by(10, at => Rule {
+    label: "{at}",
+    ways: [
+      [Total.of("sensitizer").largest_single().at_least(fraction(3 + at, 100 * size))],
+      [Total.of("strong").largest_single().at_least(fraction(2 + at, 100 * size))],
+    ],
+    replaces: label_before(at),
   })
 
-  Catalog(["sensitizer", "strong"], hazards + plain.map(name => Ingredient { name }), mixtures)
+  ingredients = hazards + plain.map(name => Ingredient { name })
+  Problem { catalog: catalog_of(["sensitizer", "strong"], ingredients, mixtures), rules }
 }
 
-fn ranged(names: [Text], high: Ratio) -> List<Part> {
-  names.map(name => Part.between(name, whole(0), high))
+// One mixture with `size` ranged parts, and a limit on any one of them.
+fn single(size: Size) -> Problem {
+  limit = total_at(0).largest_single().at_least(fraction(1, size))
+  Problem { catalog: one_mixture(size), rules: [Rule { label: "one", conditions: [limit] }] }
 }
 
-fn muesli(nutrient_count: Size) -> Catalog {
-  (levels, names, nutrients) =
-    ([0, 0, 5, 10, 20, 40, 60, 100], layer(1, 30), layer(0, nutrient_count))
+// 30 foods, and a "source of" and then a "high in" label for each of `size` nutrients.
+fn muesli(size: Size) -> Problem {
+  (names, nutrients) = (numbered("food", 30), numbered("nutrient", size))
+  levels = [0, 0, 5, 10, 20, 40, 60, 100]
   foods = List.filled_by(names.size, food => Ingredient {
     name: names[food],
-    attributes: List.filled_by(nutrients.size, at => {
+    attributes: List.filled_by(size, at => {
       (nutrients[at], percent(levels[(food + 1) * (at + 1) % 31 % 8]))
     }),
   })
 
-  top = Mixture { name: "top", parts: ranged(names, percent(30)) }
-  Catalog(nutrients.map(name => name[..]), foods, [top])
+  top = Mixture { name: "top", parts: each_up_to(percent(30), names) }
+  totals = nutrients.map(name => Total.of(name))
+  rules = over_default(
+    totals.map(total => [total.at_least(percent(15)), total.less_than(percent(30))])
+      + totals.map(total => [total.at_least(percent(30))])
+  )
+
+  Problem { catalog: catalog_of(nutrients, foods, [top]), rules }
 }
 
-// Each allergen has an attribute of its own name.
-fn with_allergens(shape: Shape, count: Size) -> Catalog {
-  (allergens, plain) = (layer(0, count), layer(1, 1000))
-  mixtures: List<Mixture> = if shape == :contains {
-    parts = ranged(allergens, fraction(1, 1000)) + ranged(plain, fraction(2, 1000))
-    [Mixture { name: "top", parts }]
-  } else {
-    parts: List<Part> = [Part.between("perfume", percent(1), percent(2)), Part.rest(plain[0])]
-    [
-      Mixture { name: "perfume", parts: ranged(allergens, percent(5)) },
-      Mixture { name: "top", parts },
-    ]
-  }
+// A perfume of `size` allergens, and two warnings that have a way for each. One is only just
+// earned, and the other only just isn't.
+fn allergens(size: Size) -> Problem {
+  names = numbered("allergen", size)
+  parts: List<Part> = [Part.between("perfume", percent(1), percent(2)), Part.rest("base")]
+  mixtures = [
+    Mixture { name: "perfume", parts: each_up_to(percent(5), names) },
+    Mixture { name: "top", parts },
+  ]
 
-  all = allergens.map(name => Ingredient { name, attributes: [(name, whole(1))] })
+  limit = fraction(1, 100 * size)
+  rules: List<Rule> = [
+    Rule { label: "reaches", ways: names.map(name => [Total.of(name).at_least(limit)]) },
+    Rule { label: "passes", ways: names.map(name => [Total.of(name).more_than(limit)]) },
+  ]
+
+  Problem { catalog: with_own_attributes(names, ["base"], mixtures), rules }
+}
+
+// `size` allergens among 1,000 plain ingredients, with a "free" label and a "contains" label for
+// each allergen.
+fn contains(size: Size) -> Problem {
+  (names, plain) = (numbered("allergen", size), numbered("plain", 1000))
+  parts = each_up_to(fraction(1, 1000), names) + each_up_to(fraction(2, 1000), plain)
+  rules = over_default(
+    [names.map(name => Total.of(name).at_most(whole(0)))]
+      + names.map(name => [Total.of(name).more_than(whole(0))])
+  )
+
+  Problem { catalog: with_own_attributes(names, plain, [Mixture { name: "top", parts }]), rules }
+}
+
+fn numbered(kind: Str, count: Size) -> List<Text> { List.filled_by(count, at => "{kind} {at}") }
+
+fn attribute(index: Int) -> Text { "attribute {index}" }
+
+// A mixture whose parts each range from half of an equal share to twice that.
+fn loose_mixture(name: Str, parts: [Text]) -> Mixture {
+  (low, high) = (fraction(1, 2 * parts.size), fraction(2, parts.size))
+  Mixture { name, parts: parts.map(part => Part.between(part, low, high)) }
+}
+
+fn each_up_to(high: Ratio, names: [Text]) -> List<Part> {
+  names.map(name => Part.between(name, whole(0), high))
+}
+
+fn catalog_of(attributes: [Text], ingredients: [Ingredient], mixtures: [Mixture]) -> Catalog {
+  Catalog(attributes.map(name => name[..]), ingredients, mixtures) catch e { panic("{e}") }
+}
+
+// Each ingredient has 40 attributes, of 0% to 100%.
+fn with_random_attributes(names: [Text], mixtures: [Mixture]) -> Catalog {
+  var rng = random.new(1)
+  attributes = List.filled_by(40, at => attribute(at))
+  ingredients = names.map(name => Ingredient {
+    name,
+    attributes: attributes.map(each => (each, percent(rng.below(101)))),
+  })
+
+  catalog_of(attributes, ingredients, mixtures)
+}
+
+// Each substance has an attribute of its own name, and the plain ingredients have none.
+fn with_own_attributes(substances: [Text], plain: [Text], mixtures: [Mixture]) -> Catalog {
+  ingredients = substances.map(name => Ingredient { name, attributes: [(name, whole(1))] })
     + plain.map(name => Ingredient { name })
-  Catalog(allergens.map(name => name[..]), all, mixtures)
+  catalog_of(substances, ingredients, mixtures)
 }
 
-fn catalog_for(shape: Shape, size: Size) -> Catalog {
-  (count, mixtures) = match shape {
-    :soap => return soap(size)
-    :muesli => return muesli(size)
-    :allergens | :contains => return with_allergens(shape, size)
-    :wide | :single => (size, List.filled(1, loose_mixture("top", layer(0, size))))
-    :deep => (size, deep(size))
-    :shared => (size / 10, shared(size / 10))
-    :tiers | :conditions | :grades => (100, List.filled(1, loose_mixture("top", layer(0, 100))))
-  }
-
-  attributes = List.filled_by(attribute_count, index => attribute(index))
-  Catalog(attributes.map(name => name[..]), ingredients(count), mixtures)
+fn one_mixture(part_count: Size) -> Catalog {
+  names = numbered("ingredient", part_count)
+  with_random_attributes(names, [loose_mixture("top", names)])
 }
 
-fn over_half(index: Int) -> Condition { Total.of(attribute(index)).more_than(percent(50)) }
+fn total_at(index: Int) -> Total { Total.of(attribute(index)) }
+
+fn over_half(index: Int) -> Condition { total_at(index).more_than(percent(50)) }
 
 // One of `count` even steps from 45% to 55%, all of which the small product can reach.
 fn threshold(index: Int, count: Size) -> Ratio { percent(45).add(fraction(index, 10 * count)) }
+
+// With random attributes, one is earned, one is ruled out and two are uncertain.
+fn four_labels() -> List<Rule> {
+  [
+    Rule { label: "some", conditions: [total_at(0).more_than(whole(0))] },
+    Rule { label: "pure", conditions: [total_at(0).at_least(whole(1))] },
+    Rule { label: "half", conditions: [over_half(1)] },
+    Rule { label: "both", conditions: [over_half(1), over_half(2)], replaces: ["half"] },
+  ]
+}
+
+fn label_before(index: Int) -> List<Text> {
+  if index == 0 { [] } else { ["{index - 1}"] }
+}
 
 // A default label, and one that replaces it for each list of conditions.
 fn over_default(lists: [List<Condition>]) -> List<Rule> {
@@ -160,65 +252,19 @@ fn over_default(lists: [List<Condition>]) -> List<Rule> {
   })
 }
 
-fn rules_for(shape: Shape, size: Size) -> List<Rule> {
-  (first, totals) = (Total.of(attribute(0)), layer(0, size).map(name => Total.of(name)))
-  match shape {
-    :tiers => List.filled_by(size, index => Rule {
-      label: "{index}",
-      conditions: [first.at_least(threshold(index, size))],
-      replaces: if index == 0 { [] } else { ["{index - 1}"] },
-    })
-    :conditions => [Rule { label: "all", conditions: List.filled_by(size, at => over_half(at)) }]
-    :grades => over_default(List.filled_by(size, index => {
-      from = if index == 0 { whole(0) } else { threshold(index, size) }
-      to = if index == size - 1 { whole(1) } else { threshold(index + 1, size) }
-      [first.at_least(from), first.less_than(to)]
-    }))
-    :muesli => over_default(
-      totals.map(total => [total.at_least(percent(15)), total.less_than(percent(30))])
-        + totals.map(total => [total.at_least(percent(30))])
-    )
-    :allergens => [
-      Rule {
-        label: "reaches",
-        ways: totals.map(total => [total.at_least(fraction(1, 100 * size))]),
-      },
-      Rule {
-        label: "passes",
-        ways: totals.map(total => [total.more_than(fraction(1, 100 * size))]),
-      },
-    ]
-    :contains => over_default(
-      [totals.map(total => total.at_most(whole(0)))]
-        + totals.map(total => [total.more_than(whole(0))])
-    )
-    :soap => List.filled_by(10, index => Rule {
-      label: "{index}",
-      ways: [
-        [Total.of("sensitizer").largest_single().at_least(fraction(3 + index, 100 * size))],
-        [Total.of("strong").largest_single().at_least(fraction(2 + index, 100 * size))],
-      ],
-      replaces: if index == 0 { [] } else { ["{index - 1}"] },
-    })
-    :single => [
-      Rule { label: "one", conditions: [first.largest_single().at_least(fraction(1, size))] },
-    ]
-    :wide | :deep | :shared => [
-      Rule { label: "some", conditions: [first.more_than(whole(0))] },
-      Rule { label: "pure", conditions: [first.at_least(whole(1))] },
-      Rule { label: "half", conditions: [over_half(1)] },
-      Rule { label: "both", conditions: [over_half(1), over_half(2)], replaces: ["half"] },
-    ]
-  }
+// Returns the middle one of every ten ingredients.
+fn every_tenth_ingredient(catalog: Catalog) -> List<Text> {
+  catalog.ingredients.keys().chunks(10).filter_map(ten => ten.get(5))
 }
 
-fn leaving_out(names: [Text], rule: Rule) -> Rule {
-  conditions = rule.conditions.map(each => match each.total.measure {
-    :sum => Condition { ..each, total: each.total.leaving_out(names) }
+// Has the plain totals in the rule's `conditions` leave out these ingredients.
+fn with_figures(rule: Rule, left_out: [Text]) -> Rule {
+  changed = rule.conditions.map(each => match each.total.measure {
+    :sum => Condition { ..each, total: each.total.leaving_out(left_out) }
     :largest_single => each
   })
 
-  Rule { ..rule, conditions }
+  Rule { ..rule, conditions: changed }
 }
 
 fn main() -> u8 {
@@ -228,14 +274,13 @@ fn main() -> u8 {
       and Shape.from_name(name) is some(shape)
       and digits.to_int() is some(size)
       and size >= 20 {
-    products = catalog_for(shape, size)
-    var rules = rules_for(shape, size)
+    var problem = shape.build(size)
     if has_figures {
-      left_out = products.ingredients.keys().filter(each => each.ends_with("5"))
-      rules = rules.map(rule => leaving_out(left_out, rule))
+      left_out = every_tenth_ingredient(problem.catalog)
+      problem.rules = problem.rules.map(rule => with_figures(rule, left_out))
     }
 
-    report = mixlabels.assess(products, "top", Rulebook(rules))
+    report = mixlabels.assess(problem.catalog, "top", Rulebook(problem.rules))
     counts = mixlabels.Verdict.all.map(verdict => "{report.labels(verdict).size} {verdict.name}")
     Console.print(counts.join(", "))
     return 0
