@@ -7,11 +7,11 @@ import ./composition { Composition, Scenario, UnknownProduct, weighted_sum }
 import ./contributors { Contributor, Detail, Explainer }
 import ./figure { Figure }
 import ./interval { Interval }
-import ./joint { Demand }
+import ./linear_program { Demand }
 import ./largest { Amounts }
 import ./meaning { Sample }
 import ./ratio { Fraction, Ratio }
-import ./requirements { Limit, Requirement, all_hold }
+import ./ingredient_search { IngredientLimit, Requirement, all_hold }
 import ./rules { Condition, Rule, Rulebook, Total, Verdict }
 import ./standing { Standing }
 
@@ -438,7 +438,7 @@ fn judge_largest(
   }
 
   if finding.verdict != :uncertain { return (finding, none) }
-  limit = Limit { weights, over, is_exceeded: condition.comparison.is_lower_limit() }
+  limit = IngredientLimit { weights, over, must_be_exceeded: condition.comparison.is_lower_limit() }
 
   prove every scenario: Scenario {
     most = scenario.largest(ratio.values_of(weights), weights.size)
@@ -449,7 +449,7 @@ fn judge_largest(
       amounts.largest,
       scenario.largest(ratio.values_of(weights), weights.size),
     )
-    requirements.follows_largest(limit, scenario)
+    ingredient_search.follows_largest(limit, scenario)
   }
 
   (finding, Requirement.on_largest(limit))

@@ -133,8 +133,8 @@ test "the strongest certain labels are all true, and lose no label that's certai
   }
 }
 
-// The model and the search in joint.stet both rely on this. It isn't obvious, since a mixture
-// that's used twice has the same proportions in both places.
+// The model and linear_program.stet both rely on this. It isn't obvious, since a mixture that's
+// used twice has the same proportions in both places.
 test "some proportions give any makeup that's between two others" (
   sketch: Sketch,
   picks: (u16, u16),

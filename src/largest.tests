@@ -5,7 +5,7 @@ import ./helpers { Sketch, abc, by_node, mix, percents }
 import ./model { Makeup }
 import ./plane
 import ./ratio { fraction }
-import ./requirements { Limit }
+import ./ingredient_search { IngredientLimit }
 import ./rules { Total }
 
 type Weight = Int where 0 <= it <= 4
@@ -86,6 +86,6 @@ test "some batch reaches the least of the largest amount, when mixtures share th
   product = Composition(Catalog([], ingredients, mixtures), "top")
   weights = List.filled_by(product.ingredient_count, _ => fraction(rng.below(5), 1 + rng.below(3)))
   over = Total.weighted([]).more_than(Amounts(product, weights).largest.low)
-  cap = Limit { weights, over, is_exceeded: false }
-  expect requirements.find_batch(product, [:on_largest(cap)]) is not none
+  cap = IngredientLimit { weights, over, must_be_exceeded: false }
+  expect ingredient_search.find_batch(product, [:on_largest(cap)]) is not none
 }

@@ -4,7 +4,7 @@
 // is. Its verdict says whether that's so for all of the possible proportions, or for none.
 
 import ./composition { Composition, Scenario }
-import ./requirements { Requirement, all_hold }
+import ./ingredient_search { Requirement, all_hold }
 import ./rules { Verdict }
 
 // How a rule or one of its ways stands, whatever may replace it. If it's uncertain, `ways` has the
@@ -36,8 +36,8 @@ pub fn Standing.of_way(
 
   if verdicts.all(each => each == :earned) { return Standing { verdict: :earned } }
 
-  is_impossible =
-    verdicts.has(:ruled_out) or (open.size > 1 and requirements.find_batch(product, open) is none)
+  is_impossible = verdicts.has(:ruled_out)
+    or (open.size > 1 and ingredient_search.find_batch(product, open) is none)
 
   if is_impossible { return Standing { verdict: :ruled_out } }
   Standing { verdict: :uncertain, ways: [open] }
@@ -143,7 +143,7 @@ fn search(
 
   effort.steps += 1
   var left = narrowed
-  batch = requirements.find_batch(product, left) else return false
+  batch = ingredient_search.find_batch(product, left) else return false
 
   var forced = List<Requirement>(), choices = List<Int>()
   for at in open {

@@ -1,26 +1,26 @@
-// Decides whether any one set of proportions meets several conditions at once, when some of them
-// may be limits on any one ingredient.
+// The middle layer of the search for a batch. It adds limits on any one ingredient to what
+// linear_program.stet can solve, by choosing which ingredients to make demands on.
 //
 // That no ingredient is over a limit is a demand on each of them, and that some ingredient is over
 // is a choice among such demands. Either would make for a large search, so an ingredient only gets
 // a demand once a batch has shown the need for it.
 
-part proofs/requirements
+part proofs/ingredient_search
 
 import big { Integer }
 
 import ./composition { Composition, Scenario }
-import ./joint { Demand }
+import ./linear_program { Demand }
 import ./largest
 import ./ratio { Fraction, Ratio }
 import ./rules { Condition }
 
 // An uncertain condition, as a test of a batch.
-pub type Requirement = on_total(Demand) | on_largest(Limit)
+pub type Requirement = on_total(Demand) | on_largest(IngredientLimit)
 
 // An ingredient is over if it has a weight, and what it adds meets `over`. Either some ingredient
 // has to be, or none may be, and then the limit is called a cap.
-pub data Limit { weights: List<Ratio>, over: Condition, is_exceeded: Bool }
+pub data IngredientLimit { weights: List<Ratio>, over: Condition, must_be_exceeded: Bool }
   where weights.all(weight => weight.sign() >= 0) and over.comparison.is_lower_limit()
 
 pub spec fn Requirement.holds_in(self, scenario: Scenario) -> Bool {
@@ -34,15 +34,15 @@ pub spec fn all_hold(requirements: [Requirement], scenario: Scenario) -> Bool {
   every requirement in requirements { requirement.holds_in(scenario) }
 }
 
-pub spec fn Limit.holds_in(self, scenario: Scenario) -> Bool {
-  @is_exceeded == @is_exceeded_in(scenario)
+pub spec fn IngredientLimit.holds_in(self, scenario: Scenario) -> Bool {
+  @must_be_exceeded == @is_exceeded_in(scenario)
 }
 
-pub spec fn Limit.is_exceeded_in(self, scenario: Scenario) -> Bool {
+pub spec fn IngredientLimit.is_exceeded_in(self, scenario: Scenario) -> Bool {
   any node in 0..@weights.size { @is_over_in(scenario, node) }
 }
 
-pub spec fn Limit.is_over_in(self, scenario: Scenario, node: Int) -> Bool {
+pub spec fn IngredientLimit.is_over_in(self, scenario: Scenario, node: Int) -> Bool {
   @weights[node].sign() > 0 and @over.holds_at(scenario.amount(node, @weights[node].value()))
 }
 
@@ -52,7 +52,8 @@ pub fn Requirement.opposite(self) -> Requirement {
 
   match self {
     :on_total(demand) => :on_total(demand.opposite())
-    :on_largest(limit) => :on_largest(Limit { ..limit, is_exceeded: not limit.is_exceeded })
+    :on_largest(limit) =>
+      :on_largest(IngredientLimit { ..limit, must_be_exceeded: not limit.must_be_exceeded })
   }
 }
 
@@ -69,16 +70,16 @@ pub fn Requirement.implies(self, other: Requirement, product: Composition) -> Bo
   }
 }
 
-fn Limit.implies(self, other: Limit) -> Bool {
+fn IngredientLimit.implies(self, other: IngredientLimit) -> Bool {
   claim every scenario: Scenario {
     if result and scenario.unit > 0 and @holds_in(scenario) { other.holds_in(scenario) }
   }
 
-  if @is_exceeded != other.is_exceeded { return false }
-  if @is_exceeded { @is_no_lower_than(other) } else { other.is_no_lower_than(self) }
+  if @must_be_exceeded != other.must_be_exceeded { return false }
+  if @must_be_exceeded { @is_no_lower_than(other) } else { other.is_no_lower_than(self) }
 }
 
-fn Limit.is_no_lower_than(self, other: Limit) -> Bool {
+fn IngredientLimit.is_no_lower_than(self, other: IngredientLimit) -> Bool {
   claim every scenario: Scenario {
     if result and scenario.unit > 0 and @is_exceeded_in(scenario) { other.is_exceeded_in(scenario) }
   }
@@ -101,16 +102,16 @@ fn is_as_high(first: Condition, second: Condition) -> Bool {
 pub fn Requirement.is_met_by(self, batch: [Integer]) -> Bool {
   match self {
     :on_total(demand) => demand.is_met_by(batch)
-    :on_largest(limit) => limit.is_exceeded != limit.nodes_over(batch).is_empty()
+    :on_largest(limit) => limit.must_be_exceeded != limit.nodes_over(batch).is_empty()
   }
 }
 
-fn Limit.nodes_over(self, batch: [Integer]) -> List<Int> {
+fn IngredientLimit.nodes_over(self, batch: [Integer]) -> List<Int> {
   amounts = @amounts_in(batch)
   @nodes().filter(node => @over.is_met_by(amounts[node]))
 }
 
-fn Limit.amounts_in(self, batch: [Integer]) -> List<Ratio> {
+fn IngredientLimit.amounts_in(self, batch: [Integer]) -> List<Ratio> {
   var size = Integer.from_int(0)
   for amount in batch { size = size.add(amount) }
 
@@ -120,7 +121,7 @@ fn Limit.amounts_in(self, batch: [Integer]) -> List<Ratio> {
 }
 
 // The ingredients that have a weight.
-fn Limit.nodes(self) -> List<Int> {
+fn IngredientLimit.nodes(self) -> List<Int> {
   claim every node in 0..@weights.size {
     if @weights[node].sign() > 0 { result.has(node) }
   }
@@ -129,7 +130,7 @@ fn Limit.nodes(self) -> List<Int> {
 }
 
 // Returns the demand that this ingredient is over the limit.
-fn Limit.demand_over(self, node: Size) -> Demand {
+fn IngredientLimit.demand_over(self, node: Size) -> Demand {
   require @weights[node].sign() > 0
 
   claim every scenario: Scenario {
@@ -141,7 +142,7 @@ fn Limit.demand_over(self, node: Size) -> Demand {
 
 // Returns the demand that the whole total is over the limit, as it is if any one ingredient is.
 // That can rule out every choice of ingredient at once.
-fn Limit.demand_on_total(self, product: Composition) -> Demand {
+fn IngredientLimit.demand_on_total(self, product: Composition) -> Demand {
   require @weights.size == product.ingredient_count
 
   claim every scenario: Scenario {
@@ -174,11 +175,11 @@ pub fn find_batch(product: Composition, wanted: [Requirement]) -> List<Integer>?
     if product.allows(scenario) and all_hold(wanted, scenario) { result is not none }
   }
 
-  var demands = List<Demand>(), caps = List<Limit>(), exceeded = List<Limit>()
+  var demands = List<Demand>(), caps = List<IngredientLimit>(), exceeded = List<IngredientLimit>()
   for requirement in wanted {
     invariant every scenario: Scenario {
       if product.allows(scenario) and all_hold(wanted, scenario) {
-        joint.all_hold(demands, scenario)
+        linear_program.meets_demands(demands, scenario)
           and stays_under(caps, scenario)
           and exceeds(exceeded, scenario)
       }
@@ -194,7 +195,7 @@ pub fn find_batch(product: Composition, wanted: [Requirement]) -> List<Integer>?
       :on_total(demand) => demands.push(demand)
       :on_largest(limit) => {
         if limit.weights.size != product.ingredient_count { panic("each ingredient has a weight") }
-        if limit.is_exceeded {
+        if limit.must_be_exceeded {
           demands.push(limit.demand_on_total(product))
           exceeded.push(limit)
         } else {
@@ -210,19 +211,26 @@ pub fn find_batch(product: Composition, wanted: [Requirement]) -> List<Integer>?
 }
 
 // Returns true if no ingredient can be over the limit, even when only its own caps are heeded.
-fn is_out_of_reach(product: Composition, demands: [Demand], caps: [Limit], limit: Limit) -> Bool {
+fn is_out_of_reach(
+  product: Composition,
+  demands: [Demand],
+  caps: [IngredientLimit],
+  limit: IngredientLimit,
+) -> Bool {
   claim every scenario: Scenario {
     if result
         and product.allows(scenario)
         and scenario.is_whole(limit.weights.size)
-        and joint.all_hold(demands, scenario)
+        and linear_program.meets_demands(demands, scenario)
         and stays_under(caps, scenario) {
       not limit.is_exceeded_in(scenario)
     }
   }
 
   for node in limit.nodes() {
-    if joint.find_batch(product, put_over(demands, caps, limit, node)) is not none { return false }
+    if linear_program.solve(product, put_over(demands, caps, limit, node)) is not none {
+      return false
+    }
   }
 
   true
@@ -232,12 +240,12 @@ fn is_out_of_reach(product: Composition, demands: [Demand], caps: [Limit], limit
 fn exceed_all(
   product: Composition,
   demands: [Demand],
-  caps: [Limit],
-  exceeded: [Limit],
+  caps: [IngredientLimit],
+  exceeded: [IngredientLimit],
 ) -> List<Integer>? {
   claim every scenario: Scenario {
     if product.allows(scenario)
-        and joint.all_hold(demands, scenario)
+        and linear_program.meets_demands(demands, scenario)
         and stays_under(caps, scenario)
         and exceeds(exceeded, scenario) {
       result is not none
@@ -251,7 +259,7 @@ fn exceed_all(
   for index, node in nodes {
     invariant every scenario: Scenario {
       if product.allows(scenario)
-          and joint.all_hold(demands, scenario)
+          and linear_program.meets_demands(demands, scenario)
           and stays_under(caps, scenario)
           and exceeds(exceeded, scenario) {
         every at in 0..index { not limit.is_over_in(scenario, nodes[at]) }
@@ -268,7 +276,7 @@ fn exceed_all(
 }
 
 // Returns the ingredients that have a weight, starting with those that add most in this batch.
-fn Limit.nearest_first(self, batch: [Integer]) -> List<Int> {
+fn IngredientLimit.nearest_first(self, batch: [Integer]) -> List<Int> {
   claim every node in 0..@weights.size {
     if @weights[node].sign() > 0 { result.has(node) }
   }
@@ -282,13 +290,18 @@ fn Limit.nearest_first(self, batch: [Integer]) -> List<Int> {
 }
 
 // Adds the demands that put an ingredient over a limit, and keep it under its caps.
-fn put_over(demands: [Demand], caps: [Limit], limit: Limit, node: Size) -> List<Demand> {
+fn put_over(
+  demands: [Demand],
+  caps: [IngredientLimit],
+  limit: IngredientLimit,
+  node: Size,
+) -> List<Demand> {
   claim every scenario: Scenario {
     if scenario.is_whole(limit.weights.size)
-        and joint.all_hold(demands, scenario)
+        and linear_program.meets_demands(demands, scenario)
         and stays_under(caps, scenario)
         and limit.is_over_in(scenario, node) {
-      joint.all_hold(result, scenario)
+      linear_program.meets_demands(result, scenario)
     }
   }
 
@@ -298,7 +311,7 @@ fn put_over(demands: [Demand], caps: [Limit], limit: Limit, node: Size) -> List<
 }
 
 // Returns the demand that keeps an ingredient under all of the caps, if any of them weighs it.
-fn tightest_cap(caps: [Limit], node: Size) -> Demand? {
+fn tightest_cap(caps: [IngredientLimit], node: Size) -> Demand? {
   claim every scenario: Scenario {
     if stays_under(caps, scenario) and result is some(demand) { demand.holds_in(scenario) }
   }
@@ -317,15 +330,15 @@ fn tightest_cap(caps: [Limit], node: Size) -> Demand? {
 }
 
 // Returns what an ingredient's share has to meet for it to be over.
-fn Limit.over_share(self, node: Size) -> Condition {
+fn IngredientLimit.over_share(self, node: Size) -> Condition {
   Condition { ..@over, threshold: @over.threshold.div(@weights[node]) }
 }
 
 // Returns a batch that meets the demands, and has no ingredient over any of the caps.
-fn stay_under(product: Composition, wanted: [Demand], caps: [Limit]) -> List<Integer>? {
+fn stay_under(product: Composition, wanted: [Demand], caps: [IngredientLimit]) -> List<Integer>? {
   claim every scenario: Scenario {
     if product.allows(scenario)
-        and joint.all_hold(wanted, scenario)
+        and linear_program.meets_demands(wanted, scenario)
         and stays_under(caps, scenario) {
       result is not none
     }
@@ -336,12 +349,12 @@ fn stay_under(product: Composition, wanted: [Demand], caps: [Limit]) -> List<Int
   // allow(may-not-terminate): each pass caps another ingredient, which no later batch has over.
   loop {
     invariant every scenario: Scenario {
-      if joint.all_hold(wanted, scenario) and stays_under(caps, scenario) {
-        joint.all_hold(demands, scenario)
+      if linear_program.meets_demands(wanted, scenario) and stays_under(caps, scenario) {
+        linear_program.meets_demands(demands, scenario)
       }
     }
 
-    batch = try joint.find_batch(product, demands)
+    batch = try linear_program.solve(product, demands)
     over = Set.of(caps.flat_map(cap => cap.nodes_over(batch)))
     if over.is_empty() { return batch }
     demands += over.keys().filter_map(node => tightest_cap(caps, node))

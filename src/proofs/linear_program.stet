@@ -1,6 +1,6 @@
 // Why a demand says the same as its condition, and why some prices can rule demands out.
 
-part of joint
+part of linear_program
 
 // Whether a weight is `top / bottom` above the threshold.
 spec fn is_past(weight: Fraction, threshold: Fraction, top: Int, bottom: Int) -> Bool {
@@ -52,7 +52,7 @@ spec fn earnings(prices: [Integer], demands: [Demand], scenario: Scenario, count
 }
 
 proof fn demands_pay(prices: [Integer], demands: [Demand], scenario: Scenario, count: Int) {
-  require 0 <= count <= prices.size, prices.size == demands.size, all_hold(demands, scenario)
+  require 0 <= count <= prices.size, prices.size == demands.size, meets_demands(demands, scenario)
   require every price in prices { price.value() >= 0 }
   decreases count
 

@@ -17,10 +17,14 @@ fn four_parts() -> Composition {
   Composition(Catalog([], top.parts.map(part => Ingredient { name: part.name }), [top]), "top")
 }
 
-fn LimitSketch.limit(self) -> Limit {
+fn LimitSketch.limit(self) -> IngredientLimit {
   (unused, threshold) = (Total.weighted([]), percent(10 * @threshold))
   over = if @is_strict { unused.more_than(threshold) } else { unused.at_least(threshold) }
-  Limit { weights: @weights.map(weight => whole(weight)), over, is_exceeded: @is_exceeded }
+  IngredientLimit {
+    weights: @weights.map(weight => whole(weight)),
+    over,
+    must_be_exceeded: @is_exceeded,
+  }
 }
 
 fn LimitSketch.demand(self, node: Size) -> Demand {
@@ -41,7 +45,7 @@ fn is_possible(sketches: [LimitSketch]) -> Bool {
     }
   }
 
-  choices.any(choice => joint.find_batch(four_parts(), choice) is not none)
+  choices.any(choice => linear_program.solve(four_parts(), choice) is not none)
 }
 
 test "a batch is found just if some choice of ingredients meets the limits" (sketches: Sketches) {

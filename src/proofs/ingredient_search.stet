@@ -1,17 +1,17 @@
 // Why a limit says the same as a condition on the largest amount, and why the search loses no
 // batch.
 
-part of requirements
+part of ingredient_search
 
 // Whether a scenario has no ingredient over any of the caps.
-spec fn stays_under(caps: [Limit], scenario: Scenario) -> Bool {
+spec fn stays_under(caps: [IngredientLimit], scenario: Scenario) -> Bool {
   every cap in caps {
     scenario.is_whole(cap.weights.size) and not cap.is_exceeded_in(scenario)
   }
 }
 
 // Whether a scenario has some ingredient over each of the limits.
-spec fn exceeds(limits: [Limit], scenario: Scenario) -> Bool {
+spec fn exceeds(limits: [IngredientLimit], scenario: Scenario) -> Bool {
   every limit in limits {
     scenario.is_whole(limit.weights.size) and limit.is_exceeded_in(scenario)
   }
@@ -26,7 +26,7 @@ proof fn stays_over(over: Condition, lesser: Fraction, greater: Fraction) {
 }
 
 // Unless 0 is over the limit, the largest amount is over it just if some ingredient's is.
-pub proof fn follows_largest(limit: Limit, scenario: Scenario) {
+pub proof fn follows_largest(limit: IngredientLimit, scenario: Scenario) {
   require scenario.unit > 0, not limit.over.holds_at(Fraction { top: 0, bottom: 1 })
 
   spec weights = ratio.values_of(limit.weights)

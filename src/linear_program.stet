@@ -1,5 +1,5 @@
-// Decides whether any one set of proportions meets several conditions at once. Each may be possible
-// by itself when they aren't together, as with "over 60% cotton" and "over 60% wool".
+// The bottom layer of the search for a batch, which only knows demands on weighted sums. Each may
+// be possible by itself when they aren't together, as with "over 60% cotton" and "over 60% wool".
 //
 // The batches that a composition allows are exactly the blends of its extreme batches, so this is a
 // linear program. There are too many extreme batches to list, so the simplex method asks the
@@ -7,7 +7,7 @@
 //
 // The search isn't proved. When it finds no batch, its prices have to pass `rules_out`, which is.
 
-part proofs/joint
+part proofs/linear_program
 
 import big { Integer }
 
@@ -29,7 +29,7 @@ pub spec fn Demand.margin_in(self, scenario: Scenario) -> Int {
   worth(scenario.batch(), recipe.values_of(@margins), @margins.size)
 }
 
-pub spec fn all_hold(demands: [Demand], scenario: Scenario) -> Bool {
+pub spec fn meets_demands(demands: [Demand], scenario: Scenario) -> Bool {
   every demand in demands { demand.holds_in(scenario) }
 }
 
@@ -109,7 +109,7 @@ pub fn Demand.implies(self, other: Demand, product: Composition) -> Bool {
   }
 
   // Most pairs have nothing to do with each other, and a search is far too slow a way to see that.
-  is_tighter(@margins, other.margins) and find_batch(product, [self, other.opposite()]) is none
+  is_tighter(@margins, other.margins) and solve(product, [self, other.opposite()]) is none
 }
 
 // Whether the first margins, times some positive factor, are nowhere above the second. Then no
@@ -144,9 +144,9 @@ pub fn Demand.is_met_by(self, batch: [Integer]) -> Bool {
 fn Demand.margin_of(self, batch: [Integer]) -> Integer { dot(@margins, batch) }
 
 // Returns a batch of the product that meets all of the demands, if there is one.
-pub fn find_batch(product: Composition, wanted: [Demand]) -> List<Integer>? {
+pub fn solve(product: Composition, wanted: [Demand]) -> List<Integer>? {
   claim every scenario: Scenario {
-    if product.allows(scenario) and all_hold(wanted, scenario) { result is not none }
+    if product.allows(scenario) and meets_demands(wanted, scenario) { result is not none }
   }
 
   // An empty batch would meet every demand that isn't strict.
@@ -154,7 +154,9 @@ pub fn find_batch(product: Composition, wanted: [Demand]) -> List<Integer>? {
   demands = wanted + [Demand { margins: ones, is_strict: true }]
 
   prove every scenario: Scenario {
-    if product.allows(scenario) and all_hold(wanted, scenario) { all_hold(demands, scenario) }
+    if product.allows(scenario) and meets_demands(wanted, scenario) {
+      meets_demands(demands, scenario)
+    }
   } by {
     composition.nothing_is_lost(product, scenario)
     recipe.worth_at_one_value(
@@ -205,13 +207,13 @@ fn helpful_column(product: Composition, demands: [Demand], prices: [Integer]) ->
 // than nothing at them, so it's enough that even the cheapest batch doesn't.
 fn rules_out(product: Composition, demands: [Demand], prices: [Integer]) -> Bool {
   claim every scenario: Scenario {
-    if result and product.allows(scenario) { not all_hold(demands, scenario) }
+    if result and product.allows(scenario) { not meets_demands(demands, scenario) }
   }
 
   if not are_fair(prices, demands) { return false }
   costs = costs_at(prices, demands, product.ingredient_count)
   prove every scenario: Scenario {
-    if all_hold(demands, scenario) { earnings(prices, demands, scenario, prices.size) > 0 }
+    if meets_demands(demands, scenario) { earnings(prices, demands, scenario, prices.size) > 0 }
   } by {
     demands_pay(prices, demands, scenario, prices.size)
   }

@@ -39,7 +39,7 @@ test "a batch is found if there is one, and it's within the ranges" (
     Demand(condition, each.weights.map(weight => whole(weight)))
   })
 
-  batch = find_batch(product, demands) else panic("the known batch meets every demand")
+  batch = solve(product, demands) else panic("the known batch meets every demand")
   var size = Integer.from_int(0)
   for amount in batch { size = size.add(amount) }
   for at, (_, low, high) in ranges {
@@ -129,5 +129,5 @@ test "a limit implies a looser one on the same total, and no other" (
   product =
     Composition(Catalog([], names.map(name => Ingredient { name }), [mix("top", parts)]), "top")
   (own, other) = (first.demand(:first, roles), second.demand(:first, roles))
-  expect own.implies(other, product) == (find_batch(product, [own, other.opposite()]) is none)
+  expect own.implies(other, product) == (solve(product, [own, other.opposite()]) is none)
 }
