@@ -12,7 +12,7 @@ import ./largest { Amounts }
 import ./meaning { Sample }
 import ./ratio { Fraction, Ratio }
 import ./ingredient_search { IngredientLimit, Requirement, all_hold }
-import ./rules { Condition, Rule, Rulebook, Total, Verdict }
+import ./rules { Condition, Cutoff, Rule, Rulebook, Total, Verdict }
 import ./standing { Standing }
 
 // How a product stands against one condition, taken by itself.
@@ -349,7 +349,7 @@ fn judge_sum(
   }
 
   if finding.verdict != :uncertain { return (finding, none) }
-  (finding, Requirement.on_total(Demand(condition, weights)))
+  (finding, Requirement.on_total(Demand(condition.cutoff(), weights)))
 }
 
 // Does the same for a total that leaves ingredients out.
@@ -392,7 +392,10 @@ fn judge_figure(
   }
 
   if finding.verdict != :uncertain { return (finding, none) }
-  (finding, Requirement.on_total(Demand(condition, judged.weights_at(condition.threshold))))
+  (
+    finding,
+    Requirement.on_total(Demand(condition.cutoff(), judged.weights_at(condition.threshold))),
+  )
 }
 
 // Does the same for a largest single amount.
@@ -416,7 +419,7 @@ fn judge_largest(
     else panic("every largest amount has been worked out")
   proof same_weights(products, product, total, condition.total)
 
-  over = condition.over()
+  over = condition.cutoff().over()
   finding = Finding {
     ..finding_for(product, explainer, condition, weights, amounts.largest),
     always_over: names_standing_at(:earned, over, product, weights, amounts),
@@ -458,14 +461,14 @@ fn judge_largest(
 // Returns the ingredients that have a weight, and whose own amounts get this verdict.
 fn names_standing_at(
   verdict: Verdict,
-  condition: Condition,
+  over: Cutoff,
   product: Composition,
   weights: [Ratio],
   amounts: Amounts,
 ) -> List<Text> {
   var names = List<Text>()
   for node, amount in amounts.each {
-    if weights[node].sign() > 0 and condition.verdict(amount) == verdict {
+    if weights[node].sign() > 0 and over.verdict(amount) == verdict {
       names.push(product.names[node])
     }
   }

@@ -13,14 +13,14 @@ import ./composition { Composition, Scenario }
 import ./linear_program { Demand }
 import ./largest
 import ./ratio { Fraction, Ratio }
-import ./rules { Condition }
+import ./rules { Cutoff }
 
 // An uncertain condition, as a test of a batch.
 pub type Requirement = on_total(Demand) | on_largest(IngredientLimit)
 
 // An ingredient is over if it has a weight, and what it adds meets `over`. Either some ingredient
 // has to be, or none may be, and then the limit is called a cap.
-pub data IngredientLimit { weights: List<Ratio>, over: Condition, must_be_exceeded: Bool }
+pub data IngredientLimit { weights: List<Ratio>, over: Cutoff, must_be_exceeded: Bool }
   where weights.all(weight => weight.sign() >= 0) and over.comparison.is_lower_limit()
 
 pub spec fn Requirement.holds_in(self, scenario: Scenario) -> Bool {
@@ -88,7 +88,7 @@ fn IngredientLimit.is_no_lower_than(self, other: IngredientLimit) -> Bool {
 }
 
 // Whether an amount that meets the first lower limit always meets the second.
-fn is_as_high(first: Condition, second: Condition) -> Bool {
+fn is_as_high(first: Cutoff, second: Cutoff) -> Bool {
   require first.comparison.is_lower_limit(), second.comparison.is_lower_limit()
 
   claim every value: Fraction {
@@ -330,8 +330,8 @@ fn tightest_cap(caps: [IngredientLimit], node: Size) -> Demand? {
 }
 
 // Returns what an ingredient's share has to meet for it to be over.
-fn IngredientLimit.over_share(self, node: Size) -> Condition {
-  Condition { ..@over, threshold: @over.threshold.div(@weights[node]) }
+fn IngredientLimit.over_share(self, node: Size) -> Cutoff {
+  Cutoff { ..@over, threshold: @over.threshold.div(@weights[node]) }
 }
 
 // Returns a batch that meets the demands, and has no ingredient over any of the caps.

@@ -3,12 +3,17 @@
 import ./catalog { Catalog, Ingredient }
 import ./helpers { mix }
 import ./ratio { percent, whole }
-import ./rules { Total }
+import ./rules { Comparison }
 
 type Weight = Int where 0 <= it <= 2
 type Tenths = Int where 0 <= it <= 6
 
-data LimitSketch { weights: [Weight; 4], threshold: Tenths, is_strict: Bool, is_exceeded: Bool }
+data LimitSketch {
+  weights: [Weight; 4],
+  threshold: Tenths,
+  is_strict: Bool,
+  must_be_exceeded: Bool,
+}
 
 type Sketches = List<LimitSketch> where it.size <= 4
 
@@ -18,12 +23,12 @@ fn four_parts() -> Composition {
 }
 
 fn LimitSketch.limit(self) -> IngredientLimit {
-  (unused, threshold) = (Total.weighted([]), percent(10 * @threshold))
-  over = if @is_strict { unused.more_than(threshold) } else { unused.at_least(threshold) }
+  comparison: Comparison = if @is_strict { :more_than } else { :at_least }
+  over = Cutoff { comparison, threshold: percent(10 * @threshold) }
   IngredientLimit {
     weights: @weights.map(weight => whole(weight)),
     over,
-    must_be_exceeded: @is_exceeded,
+    must_be_exceeded: @must_be_exceeded,
   }
 }
 
@@ -38,7 +43,7 @@ fn is_possible(sketches: [LimitSketch]) -> Bool {
   for sketch in sketches {
     each_over =
       [0, 1, 2, 3].filter(node => sketch.weights[node] > 0).map(node => sketch.demand(node))
-    choices = if sketch.is_exceeded {
+    choices = if sketch.must_be_exceeded {
       choices.flat_map(choice => each_over.map(demand => choice + [demand]))
     } else {
       choices.map(choice => choice + each_over.map(demand => demand.opposite()))
@@ -62,11 +67,11 @@ test "a limit implies a looser one on the same amounts, and no other" {
     weights: [1, 1, 0, 1],
     threshold: each(3, 4),
     is_strict: each(true, false),
-    is_exceeded: each(true, false),
+    must_be_exceeded: each(true, false),
   }) else panic("there are two")
 
   has_exception =
-    is_possible([first, LimitSketch { ..second, is_exceeded: not second.is_exceeded }])
+    is_possible([first, LimitSketch { ..second, must_be_exceeded: not second.must_be_exceeded }])
   expect first.limit().implies(second.limit()) == not has_exception
   expect not first.limit().implies(LimitSketch { ..second, weights: [1, 1, 0, 2] }.limit())
 }

@@ -6,7 +6,7 @@ import ./model { Makeup }
 import ./plane
 import ./ratio { fraction }
 import ./ingredient_search { IngredientLimit }
-import ./rules { Total }
+import ./rules { Cutoff }
 
 type Weight = Int where 0 <= it <= 4
 
@@ -85,7 +85,7 @@ test "some batch reaches the least of the largest amount, when mixtures share th
 
   product = Composition(Catalog([], ingredients, mixtures), "top")
   weights = List.filled_by(product.ingredient_count, _ => fraction(rng.below(5), 1 + rng.below(3)))
-  over = Total.weighted([]).more_than(Amounts(product, weights).largest.low)
+  over = Cutoff { comparison: :more_than, threshold: Amounts(product, weights).largest.low }
   cap = IngredientLimit { weights, over, must_be_exceeded: false }
   expect ingredient_search.find_batch(product, [:on_largest(cap)]) is not none
 }

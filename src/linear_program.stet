@@ -14,7 +14,7 @@ import big { Integer }
 import ./composition { Composition, Scenario }
 import ./ratio { Fraction, Ratio }
 import ./recipe { worth }
-import ./rules { Condition }
+import ./rules { Cutoff }
 import ./simplex { Basis, Column, Sum, dot }
 
 // A condition, as a test of a batch: an amount of each ingredient, in any unit. Each amount times
@@ -33,26 +33,26 @@ pub spec fn meets_demands(demands: [Demand], scenario: Scenario) -> Bool {
   every demand in demands { demand.holds_in(scenario) }
 }
 
-pub fn Demand.new(condition: Condition, weights: [Ratio]) -> Demand {
+pub fn Demand.new(cutoff: Cutoff, weights: [Ratio]) -> Demand {
   spec exact = ratio.values_of(weights)
   claim every scenario: Scenario {
     if scenario.is_whole(weights.size) {
-      result.holds_in(scenario) == condition.holds_at(scenario.total(exact))
+      result.holds_in(scenario) == cutoff.holds_at(scenario.total(exact))
     }
   }
 
-  threshold = condition.threshold
-  margins = weights.map(weight => match condition.comparison {
+  threshold = cutoff.threshold
+  margins = weights.map(weight => match cutoff.comparison {
     :at_least | :more_than => weight.sub(threshold)
     :at_most | :less_than => threshold.sub(weight)
   })
 
   scaled = ratio.over_one_denominator(margins)
   spec (numerators, denominator) = (recipe.values_of(scaled.numerators), scaled.denominator.value())
-  spec direction = if condition.comparison is :at_least | :more_than { 1 } else { -1 }
+  spec direction = if cutoff.comparison is :at_least | :more_than { 1 } else { -1 }
   demand = Demand {
     margins: scaled.numerators,
-    is_strict: condition.comparison is :more_than | :less_than,
+    is_strict: cutoff.comparison is :more_than | :less_than,
   }
 
   prove every at in 0..weights.size {
@@ -68,7 +68,7 @@ pub fn Demand.new(condition: Condition, weights: [Ratio]) -> Demand {
 
   prove every scenario: Scenario {
     if scenario.is_whole(weights.size) {
-      demand.holds_in(scenario) == condition.holds_at(scenario.total(exact))
+      demand.holds_in(scenario) == cutoff.holds_at(scenario.total(exact))
     }
   } by {
     margins_follow_total(scenario, exact, threshold.value(), direction, numerators, denominator)

@@ -4,7 +4,7 @@ import ./catalog { Catalog, Ingredient }
 import ./figure { Figure }
 import ./helpers { Small, mix }
 import ./ratio { percent, whole }
-import ./rules { Comparison, Total }
+import ./rules { Comparison }
 
 type Slack = Int where 0 <= it <= 2
 
@@ -33,10 +33,9 @@ test "a batch is found if there is one, and it's within the ranges" (
 
   demands = sketches.map(each => {
     total = List.filled_by(6, at => known[at] * each.weights[at]).sum()
-    (unused, threshold) = (Total.weighted([]), percent(total - each.slack))
-    is_strict = each.is_strict and each.slack > 0
-    condition = if is_strict { unused.more_than(threshold) } else { unused.at_least(threshold) }
-    Demand(condition, each.weights.map(weight => whole(weight)))
+    comparison: Comparison = if each.is_strict and each.slack > 0 { :more_than } else { :at_least }
+    cutoff = Cutoff { comparison, threshold: percent(total - each.slack) }
+    Demand(cutoff, each.weights.map(weight => whole(weight)))
   })
 
   batch = solve(product, demands) else panic("the known batch meets every demand")
@@ -67,7 +66,7 @@ test "a limit on a figure implies a looser one, wherever the ingredient that's l
   weights.insert(left_out, whole(0))
   judged = Figure { weights, is_kept: List.filled_by(4, node => node != left_out) }
   [loose, tight] = [percent(40), percent(60)].map(threshold => {
-    Demand(Total.weighted([]).at_least(threshold), judged.weights_at(threshold))
+    Demand(Cutoff { comparison: :at_least, threshold }, judged.weights_at(threshold))
   }) else panic("there are two")
 
   expect tight.implies(loose, product) and not loose.implies(tight, product)
@@ -86,13 +85,13 @@ fn LimitSketch.is_uncertain(self) -> Bool {
 }
 
 fn LimitSketch.demand(self, substance: Role, roles: [Role]) -> Demand {
-  (total, threshold) = (Total.weighted([]), percent(@percentage))
+  threshold = percent(@percentage)
   judged = Figure {
     weights: roles.map(role => whole(if role == substance { 1 } else { 0 })),
     is_kept: roles.map(role => role != :water or not @is_figure),
   }
 
-  Demand(Condition { total, comparison: @comparison, threshold }, judged.weights_at(threshold))
+  Demand(Cutoff { comparison: @comparison, threshold }, judged.weights_at(threshold))
 }
 
 // A rulebook has thousands of such pairs, so even a quick search for each would take seconds.

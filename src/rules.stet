@@ -117,29 +117,22 @@ pub fn Condition.verdict(self, total: Interval) -> Verdict {
 
   claim if total.is_exact() { result != :uncertain }
 
-  match (@is_met_by(total.low), @is_met_by(total.high)) {
-    (true, true) => :earned
-    (false, false) => :ruled_out
-    else => :uncertain
-  }
-}
-
-// Returns the condition that an amount meets if it's over this one's threshold, which is to say
-// that it meets a lower limit or breaks an upper one.
-internal fn Condition.over(self) -> Condition {
-  claim result.comparison.is_lower_limit()
-  claim every value: Fraction {
-    result.holds_at(value) == (@holds_at(value) == @comparison.is_lower_limit())
-  }
-
-  match @comparison {
-    :at_least | :less_than => Condition { ..self, comparison: :at_least }
-    :more_than | :at_most => Condition { ..self, comparison: :more_than }
-  }
+  @cutoff().verdict(total)
 }
 
 // Whether a total meets the condition.
 pub spec fn Condition.holds_at(self, value: Fraction) -> Bool {
+  Cutoff { comparison: @comparison, threshold: @threshold }.holds_at(value)
+}
+
+// What a condition asks of a number, such as "at least 95%", whichever total that number is.
+internal data Cutoff { comparison: Comparison, threshold: Ratio }
+
+internal fn Condition.cutoff(self) -> Cutoff {
+  Cutoff { comparison: @comparison, threshold: @threshold }
+}
+
+internal spec fn Cutoff.holds_at(self, value: Fraction) -> Bool {
   match @comparison {
     :at_least => @threshold.is_at_most(value)
     :more_than => not @threshold.is_at_least(value)
@@ -148,13 +141,35 @@ pub spec fn Condition.holds_at(self, value: Fraction) -> Bool {
   }
 }
 
-internal fn Condition.is_met_by(self, total: Ratio) -> Bool {
-  order = total.compare(@threshold)
+internal fn Cutoff.is_met_by(self, value: Ratio) -> Bool {
+  order = value.compare(@threshold)
   match @comparison {
     :at_least => order >= 0
     :more_than => order > 0
     :at_most => order <= 0
     :less_than => order < 0
+  }
+}
+
+internal fn Cutoff.verdict(self, range: Interval) -> Verdict {
+  match (@is_met_by(range.low), @is_met_by(range.high)) {
+    (true, true) => :earned
+    (false, false) => :ruled_out
+    else => :uncertain
+  }
+}
+
+// Returns the cutoff that an amount meets if it's over this one's threshold, which is to say that
+// it meets a lower limit or breaks an upper one.
+internal fn Cutoff.over(self) -> Cutoff {
+  claim result.comparison.is_lower_limit()
+  claim every value: Fraction {
+    result.holds_at(value) == (@holds_at(value) == @comparison.is_lower_limit())
+  }
+
+  match @comparison {
+    :at_least | :less_than => Cutoff { ..self, comparison: :at_least }
+    :more_than | :at_most => Cutoff { ..self, comparison: :more_than }
   }
 }
 

@@ -18,7 +18,7 @@ spec fn exceeds(limits: [IngredientLimit], scenario: Scenario) -> Bool {
 }
 
 // What meets a lower limit goes on meeting it as it rises.
-proof fn stays_over(over: Condition, lesser: Fraction, greater: Fraction) {
+proof fn stays_over(over: Cutoff, lesser: Fraction, greater: Fraction) {
   require over.comparison.is_lower_limit(), lesser.bottom > 0, greater.bottom > 0
   require lesser.is_at_most(greater)
 
