@@ -9,6 +9,8 @@ import ./src/composition { Composition }
 import ./src/contributors
 import ./src/interval
 import ./src/ratio
+import ./src/refusals
+import ./src/report
 import ./src/routes
 import ./src/rules
 import ./src/shares
@@ -34,16 +36,16 @@ pub type Condition = rules.Condition
 pub type Rule = rules.Rule
 pub type Rulebook = rules.Rulebook
 pub type RuleError = rules.RuleError
-pub type UndeclaredAttribute = assessment.UndeclaredAttribute
-pub type NotAnIngredient = assessment.NotAnIngredient
-pub type NothingLeft = assessment.NothingLeft
+pub type UndeclaredAttribute = refusals.UndeclaredAttribute
+pub type NotAnIngredient = refusals.NotAnIngredient
+pub type NothingLeft = refusals.NothingLeft
 
 // The answers.
 pub type Verdict = rules.Verdict
-pub type Assessment = assessment.Assessment
-pub type Outcome = assessment.Outcome
-pub type Way = assessment.Way
-pub type Finding = assessment.Finding
+pub type Assessment = report.Assessment
+pub type Outcome = report.Outcome
+pub type Way = report.Way
+pub type Finding = report.Finding
 pub type Contributor = contributors.Contributor
 pub type Route = routes.Route
 pub type Detail = contributors.Detail

@@ -204,9 +204,9 @@ test "regrouping exact ingredients changes nothing when other parts are ranged" 
   ]
 
   // The contributors are left out, since their routes differ.
-  (products, detail) = (Model { ..plain, mixtures }.catalog(), Detail { contributors: 0 })
-  expect assess(products, "after", Rulebook(plain.rules), detail)
-    == assess(products, "before", Rulebook(plain.rules), detail)
+  (catalog, detail) = (Model { ..plain, mixtures }.catalog(), Detail { contributors: 0 })
+  expect assess(catalog, "after", Rulebook(plain.rules), detail)
+    == assess(catalog, "before", Rulebook(plain.rules), detail)
 }
 
 test "a product is refused just if a total may leave out all of it" (case: Case, flags: [Bool; 3]) {
@@ -244,7 +244,7 @@ test "diluting never changes a figure that leaves out the solvent, or a label on
   solvent = if is_new { "water" } else { "c" }
   water = Ingredient { name: "water", attributes: [("sodium", whole(5))] }
   parts: List<Part> = [Part.exactly(solvent, fraction(fifths, 5)), Part.rest("top")]
-  products = Model {
+  catalog = Model {
     ..plain,
     ingredients: plain.ingredients + [water],
     mixtures: plain.mixtures + [Mixture { name: "diluted", parts }],
@@ -252,18 +252,18 @@ test "diluting never changes a figure that leaves out the solvent, or a label on
 
   // The contributors are left out, since their shares are of the whole product.
   (rulebook, detail) = (Rulebook(leaving_out(solvent, plain.rules)), Detail { contributors: 0 })
-  expect assess(products, "diluted", rulebook, detail) == assess(products, "top", rulebook, detail)
+  expect assess(catalog, "diluted", rulebook, detail) == assess(catalog, "top", rulebook, detail)
 }
 
 test "leaving out an ingredient that isn't in the product changes nothing" (case: Case) {
   plain = Model(case)
-  products =
+  catalog =
     Model { ..plain, ingredients: plain.ingredients + [Ingredient { name: "water" }] }.catalog()
   for condition in plain.rules.flat_map(rule => model.conditions_of(rule)) {
     if condition.total.measure != :sum { continue }
     dry = Condition { ..condition, total: condition.total.leaving_out(["water"]) }
     rule = Rule { label: "label", conditions: [condition, dry] }
-    findings = assess(products, "top", Rulebook([rule])).outcomes[0].findings
+    findings = assess(catalog, "top", Rulebook([rule])).outcomes[0].findings
     expect Finding { ..findings[1], condition } == findings[0]
   }
 }

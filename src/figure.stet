@@ -11,8 +11,10 @@ import big { Integer }
 
 import ./composition { Composition, Scenario, weighted_sum }
 import ./interval { Interval }
+import ./meaning
 import ./ratio { Fraction, Ratio, whole }
 import ./recipe { worth }
+import ./rules { Total }
 import ./simplex { dot }
 
 // Each ingredient's weight and whether it's kept, by its node. One that's left out weighs 0.
@@ -22,6 +24,13 @@ pub data Figure { weights: List<Ratio>, is_kept: List<Bool> }
 
 pub spec fn Figure.value_in(self, scenario: Scenario) -> Fraction {
   scenario.figure(ratio.values_of(@weights), @is_kept)
+}
+
+// Says whether the total keeps each of the product's ingredients, by its node.
+pub fn kept_by(total: Total, product: Composition) -> List<Bool> {
+  claim result == meaning.kept(product, total)
+
+  product.names[..product.ingredient_count].map(name => not total.left_out.has(name))
 }
 
 // Whether all proportions have some of the ingredients that are kept, and so have a figure.

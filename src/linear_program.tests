@@ -27,8 +27,8 @@ test "a batch is found if there is one, and it's within the ranges" (
     (names[at][..], known[at] - 2 * parts[at].below, known[at] + 7 * parts[at].above)
   })
 
-  products = Catalog([], names.map(name => Ingredient { name }), [mix("top", ranges)])
-  product = Composition(products, "top")
+  catalog = Catalog([], names.map(name => Ingredient { name }), [mix("top", ranges)])
+  product = Composition(catalog, "top")
   expect product.names[..6] == names
 
   demands = sketches.map(each => {

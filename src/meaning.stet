@@ -7,7 +7,7 @@ import ./ratio { Fraction }
 import ./rules { Condition, Rule, Rulebook, Total }
 
 // A product of the catalog, at one choice of proportions.
-pub spec data Sample { products: Catalog, product: Composition, scenario: Scenario }
+pub spec data Sample { catalog: Catalog, product: Composition, scenario: Scenario }
 
 // A label holds if its rule is met, and that of no stronger label is.
 pub spec fn Sample.has_label(self, rulebook: Rulebook, index: Int) -> Bool {
@@ -28,7 +28,7 @@ pub spec fn Sample.meets(self, condition: Condition) -> Bool {
 }
 
 pub spec fn Sample.total(self, total: Total) -> Fraction {
-  weights = exact_weights(@products, @product, total)
+  weights = exact_weights(@catalog, @product, total)
   match total.measure {
     :sum if total.left_out.is_empty() => @scenario.total(weights)
     :sum => @scenario.figure(weights, kept(@product, total))
@@ -42,8 +42,8 @@ pub spec fn kept(product: Composition, total: Total) -> [Bool] {
 }
 
 // What each of the product's ingredients would total by itself. One that's left out adds nothing.
-pub spec fn exact_weights(products: Catalog, product: Composition, total: Total) -> [Fraction] {
-  product.names[..product.ingredient_count].map(name => match products.ingredients.get(name) {
+pub spec fn exact_weights(catalog: Catalog, product: Composition, total: Total) -> [Fraction] {
+  product.names[..product.ingredient_count].map(name => match catalog.ingredients.get(name) {
     some(attributes) if not total.left_out.has(name) =>
       total.exact_weight(attributes, total.weights.size)
     else => Fraction { top: 0, bottom: 1 }

@@ -87,17 +87,17 @@ proof fn zero_is_not_over(condition: Condition, range: Interval, value: Fraction
 }
 
 // Equal totals may list what they leave out in different orders.
-proof fn same_weights(products: Catalog, product: Composition, first: Total, second: Total) {
+proof fn same_weights(catalog: Catalog, product: Composition, first: Total, second: Total) {
   require first == second
 
-  claim meaning.exact_weights(products, product, first)
-    == meaning.exact_weights(products, product, second)
+  claim meaning.exact_weights(catalog, product, first)
+    == meaning.exact_weights(catalog, product, second)
 }
 
 // Whether each has the weights of its total, and ranges that contain the amounts in any scenario.
-spec fn are_right(known: [Known], products: Catalog, product: Composition) -> Bool {
+spec fn are_right(known: [Known], catalog: Catalog, product: Composition) -> Bool {
   every each in known {
-    are_counted(each.weights, meaning.exact_weights(products, product, each.total))
+    are_counted(each.weights, meaning.exact_weights(catalog, product, each.total))
       and each.amounts.largest.low.value().top >= 0
       and every scenario: Scenario {
         if product.allows(scenario) { each.amounts.has(scenario, ratio.values_of(each.weights)) }
