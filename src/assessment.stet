@@ -1,20 +1,19 @@
-// Applies a rulebook to a product, and reports on each label.
+// Applies a rulebook to a product. It judges each condition, then each way and each rule, and last
+// each label among those that may replace it.
 
 part proofs/assessment
 
 import ./catalog { Catalog }
-import ./composition { Composition, Scenario, UnknownProduct, weighted_sum }
+import ./composition { Composition, Scenario, UnknownProduct }
 import ./contributors { Detail, Explainer }
-import ./figure { Figure, kept_by }
-import ./ingredient_search { IngredientLimit, Requirement, all_hold }
+import ./ingredient_search { Requirement, all_hold }
 import ./interval { Interval }
-import ./largest { Amounts }
-import ./linear_program { Demand }
 import ./meaning { Sample }
-import ./ratio { Fraction, Ratio }
+import ./measurement { Measurement }
+import ./ratio { Fraction }
 import ./refusals { NotAnIngredient, NothingLeft, UndeclaredAttribute }
 import ./report { Assessment, Finding, Outcome, Way, follows_from }
-import ./rules { Condition, Cutoff, Rule, Rulebook, Total, Verdict }
+import ./rules { Condition, Rule, Rulebook, Total, Verdict }
 import ./standing { Standing }
 
 pub fn assess(
@@ -69,10 +68,9 @@ pub fn assess(
   refusals.check_left_out(catalog, rulebook)
   product = Composition(catalog, product_name)
   refusals.check_figures(product, rulebook)
-  totals = rulebook.rules.flat_map(rule => rule.totals())
-  explainer = Explainer(product, weighted_ingredients(catalog, product, totals), detail)
-  known = largest_amounts(catalog, product, totals)
-  examined = rulebook.rules.map(rule => examine(catalog, product, explainer, known, rule))
+
+  judge = Judge(catalog, product, rulebook.rules.flat_map(rule => rule.totals()), detail)
+  examined = rulebook.rules.map(rule => judge.examine_rule(rule))
   standings = examined.map(each => each.standing)
 
   outcomes = List.filled_by(rulebook.rules.size, index => {
@@ -91,6 +89,43 @@ pub fn assess(
   Assessment { outcomes }
 }
 
+fn labels_standing_at(
+  verdict: Verdict,
+  among: [Int],
+  rulebook: Rulebook,
+  standings: [Standing],
+) -> List<Text> {
+  among.filter(at => standings[at].verdict == verdict).map(at => rulebook.rules[at].label)
+}
+
+// What all of the conditions of one assessment are judged with.
+type Judge {
+  catalog: read Catalog,
+  product: read Composition,
+  explainer: Explainer,
+  // The range of a largest single amount is slow to find, so each is only measured once.
+  largest_amounts: List<LargestAmount>,
+}
+  claim every each in @largest_amounts {
+    each.total.measure == :largest_single and each.measured.is_of(@catalog, @product, each.total)
+  }
+
+data LargestAmount { total: Total, measured: Measurement }
+
+// `totals` has those of all of the conditions that it will judge.
+fn Judge.new(catalog: Catalog, product: Composition, totals: [Total], detail: Detail) -> Judge {
+  claim identical(result.catalog, catalog) and identical(result.product, product)
+
+  explainer = Explainer(product, weighted_ingredients(catalog, product, totals), detail)
+  var largest_amounts = List<LargestAmount>()
+  for total in totals {
+    if total.measure == :sum or largest_amounts.any(each => each.total == total) { continue }
+    largest_amounts.push(LargestAmount { total, measured: Measurement(catalog, product, total) })
+  }
+
+  Judge { catalog, product, explainer, largest_amounts }
+}
+
 // Returns the nodes of the ingredients that contribute to any of the totals.
 fn weighted_ingredients(catalog: Catalog, product: Composition, totals: [Total]) -> Set<Int> {
   product.ingredients().filter(node => {
@@ -100,298 +135,112 @@ fn weighted_ingredients(catalog: Catalog, product: Composition, totals: [Total])
   })
 }
 
-data Known { total: Total, weights: List<Ratio>, amounts: Amounts }
-
-// The range of a largest single amount is slow to find, so each is only worked out once.
-fn largest_amounts(catalog: Catalog, product: Composition, totals: [Total]) -> List<Known> {
-  claim are_right(result, catalog, product)
-
-  var known = List<Known>()
-  for total in totals {
-    if total.measure == :sum or known.any(each => each.total == total) { continue }
-    weights = weights_for(catalog, product, total)
-    known.push(Known { total, amounts: Amounts(product, weights), weights })
-  }
-
-  known
+spec fn Judge.sample(self, scenario: Scenario) -> Sample {
+  Sample { catalog: @catalog, product: @product, scenario }
 }
 
 data Examined { ways: List<Way>, standing: Standing }
 
-fn examine(
-  catalog: Catalog,
-  product: Composition,
-  explainer: Explainer,
-  known: [Known],
-  rule: Rule,
-) -> Examined {
-  proved require are_right(known, catalog, product)
-
+fn Judge.examine_rule(self, rule: Rule) -> Examined {
   claim result.ways.size == rule.ways.size
   claim every at, way in result.ways { way.reports_on(rule.conditions + rule.ways[at]) }
   claim follows_from(result.standing.verdict, result.ways)
   claim every scenario: Scenario {
-    sample = Sample { catalog, product, scenario }
-    if product.allows(scenario) {
+    sample = @sample(scenario)
+    if @product.allows(scenario) {
       result.standing.holds_in(scenario) == sample.meets_rule(rule)
         and every at, way in result.ways { way.is_true_of(rule.conditions + rule.ways[at], sample) }
     }
   }
 
-  ways = rule.full_ways().map(way => examine_way(catalog, product, explainer, known, way))
+  ways = rule.full_ways().map(way => @examine_way(way))
   Examined {
     ways: ways.map(each => each.0),
-    standing: Standing.of_rule(product, ways.map(each => each.1)),
+    standing: Standing.of_rule(@product, ways.map(each => each.1)),
   }
 }
 
-fn examine_way(
-  catalog: Catalog,
-  product: Composition,
-  explainer: Explainer,
-  known: [Known],
-  conditions: [Condition],
-) -> (Way, Standing) {
-  proved require are_right(known, catalog, product)
-
+fn Judge.examine_way(self, conditions: [Condition]) -> (Way, Standing) {
   claim result.0.reports_on(conditions) and result.0.verdict == result.1.verdict
   claim every scenario: Scenario {
-    sample = Sample { catalog, product, scenario }
-    if product.allows(scenario) {
+    sample = @sample(scenario)
+    if @product.allows(scenario) {
       result.1.holds_in(scenario) == sample.meets_all(conditions)
         and result.0.is_true_of(conditions, sample)
     }
   }
 
-  var findings = List<Finding>(), open = List<Requirement>()
+  var findings = List<Finding>(), requirements = List<Requirement>()
   for index, condition in conditions {
     invariant findings.size == index
       and every at in 0..index { identical(findings[at].condition, conditions[at]) }
     invariant every scenario: Scenario {
-      if product.allows(scenario) {
-        are_accounted_for(findings, open, Sample { catalog, product, scenario })
-      }
+      if @product.allows(scenario) { are_accounted_for(findings, requirements, @sample(scenario)) }
     }
 
-    (finding, requirement) = match condition.total.measure {
-      :sum if condition.total.left_out.is_empty() =>
-        judge_sum(catalog, product, explainer, condition)
-      :sum => judge_figure(catalog, product, explainer, condition)
-      :largest_single => judge_largest(catalog, product, explainer, known, condition)
-    }
-
-    if requirement is some(needed) { open.push(needed) }
+    (finding, requirement) = @examine_condition(condition)
+    if requirement is some(needed) { requirements.push(needed) }
     findings.push(finding)
   }
 
-  own = Standing.of_way(product, findings.map(each => each.verdict), open)
+  own = Standing.of_way(@product, findings.map(each => each.verdict), requirements)
   (Way { verdict: own.verdict, findings }, own)
 }
 
-// Returns the finding on a plain total, and what a batch needs if that's uncertain.
-fn judge_sum(
-  catalog: Catalog,
-  product: Composition,
-  explainer: Explainer,
-  condition: Condition,
-) -> (Finding, Requirement?) {
-  proved require condition.total.measure == :sum, condition.total.left_out.is_empty()
-
+// Returns the finding on a condition, and what a batch needs if that's uncertain.
+fn Judge.examine_condition(self, condition: Condition) -> (Finding, Requirement?) {
   claim identical(result.0.condition, condition)
   claim every scenario: Scenario {
-    if product.allows(scenario) {
-      stands_for(result.0, result.1, Sample { catalog, product, scenario })
-    }
+    if @product.allows(scenario) { stands_for(result.0, result.1, @sample(scenario)) }
   }
 
-  weights = weights_for(catalog, product, condition.total)
-  finding = finding_for(product, explainer, condition, weights, product.total(weights))
-
-  prove every scenario: Scenario {
-    sample = Sample { catalog, product, scenario }
-    if product.allows(scenario) {
-      scenario.is_whole(weights.size)
-        and finding.is_true_of(sample)
-        and condition.holds_at(scenario.total(ratio.values_of(weights))) == sample.meets(condition)
-    }
-  } by {
-    exact = meaning.exact_weights(catalog, product, condition.total)
-    composition.nothing_is_lost(product, scenario)
-    same_total(scenario, weights, exact, exact.size)
-    same_answers(
-      scenario.total(ratio.values_of(weights)),
-      scenario.total(exact),
-      condition,
-      finding.total,
-    )
+  total = condition.total
+  if total.measure == :sum {
+    return @examine_measured(condition, Measurement(@catalog, @product, total))
   }
 
-  if finding.verdict != :uncertain { return (finding, none) }
-  (finding, Requirement.on_total(Demand(condition.cutoff(), weights)))
+  amount = @largest_amounts.first_where(each => each.total == total)
+    else panic("every largest amount has been measured")
+  proof same_weights(@catalog, @product, amount.total, total)
+  @examine_measured(condition, amount.measured)
 }
 
-// Does the same for a total that leaves ingredients out.
-fn judge_figure(
-  catalog: Catalog,
-  product: Composition,
-  explainer: Explainer,
+// Does the same, given the measurement of the condition's total.
+fn Judge.examine_measured(
+  self,
   condition: Condition,
+  measured: Measurement,
 ) -> (Finding, Requirement?) {
-  proved require condition.total.measure == :sum, not condition.total.left_out.is_empty()
+  proved require measured.is_of(@catalog, @product, condition.total)
 
   claim identical(result.0.condition, condition)
+  claim result.0.total == measured.range and result.0.verdict == condition.verdict(measured.range)
   claim every scenario: Scenario {
-    if product.allows(scenario) {
-      stands_for(result.0, result.1, Sample { catalog, product, scenario })
-    }
+    if @product.allows(scenario) { stands_for(result.0, result.1, @sample(scenario)) }
   }
 
-  weights = weights_for(catalog, product, condition.total)
-  judged = Figure { weights, is_kept: kept_by(condition.total, product) }
-  finding = finding_for(product, explainer, condition, weights, judged.range(product))
-
-  prove every scenario: Scenario {
-    sample = Sample { catalog, product, scenario }
-    if product.allows(scenario) {
-      scenario.is_whole(weights.size)
-        and finding.is_true_of(sample)
-        and condition.holds_at(judged.value_in(scenario)) == sample.meets(condition)
-    }
-  } by {
-    exact = meaning.exact_weights(catalog, product, condition.total)
-    composition.nothing_is_lost(product, scenario)
-    same_figure(scenario, weights, exact, judged.is_kept)
-    same_answers(
-      judged.value_in(scenario),
-      scenario.figure(exact, judged.is_kept),
-      condition,
-      finding.total,
-    )
-  }
-
-  if finding.verdict != :uncertain { return (finding, none) }
-  (
-    finding,
-    Requirement.on_total(Demand(condition.cutoff(), judged.weights_at(condition.threshold))),
-  )
-}
-
-// Does the same for a largest single amount.
-fn judge_largest(
-  catalog: Catalog,
-  product: Composition,
-  explainer: Explainer,
-  known: [Known],
-  condition: Condition,
-) -> (Finding, Requirement?) {
-  proved require condition.total.measure == :largest_single, are_right(known, catalog, product)
-
-  claim identical(result.0.condition, condition)
-  claim every scenario: Scenario {
-    if product.allows(scenario) {
-      stands_for(result.0, result.1, Sample { catalog, product, scenario })
-    }
-  }
-
-  Known { total, weights, amounts } = known.first_where(each => each.total == condition.total)
-    else panic("every largest amount has been worked out")
-  proof same_weights(catalog, product, total, condition.total)
-
-  over = condition.cutoff().over()
+  cutoff = condition.cutoff()
   finding = Finding {
-    ..finding_for(product, explainer, condition, weights, amounts.largest),
-    always_over: names_standing_at(:earned, over, product, weights, amounts),
-    sometimes_over: names_standing_at(:uncertain, over, product, weights, amounts),
+    condition,
+    total: measured.range,
+    verdict: condition.verdict(measured.range),
+    contributors: @explainer.contributors(@product, measured.weights),
+    contributor_count: measured.weights.count(weight => weight.sign() != 0),
+    always_over: measured.names_over(@product, cutoff, :earned),
+    sometimes_over: measured.names_over(@product, cutoff, :uncertain),
   }
 
   prove every scenario: Scenario {
-    sample = Sample { catalog, product, scenario }
-    most = scenario.largest(ratio.values_of(weights), weights.size)
-    if product.allows(scenario) {
-      finding.is_true_of(sample) and condition.holds_at(most) == sample.meets(condition)
+    sample = @sample(scenario)
+    if @product.allows(scenario) {
+      finding.is_true_of(sample)
+        and cutoff.holds_at(measured.value_in(scenario)) == sample.meets(condition)
     }
   } by {
-    exact = meaning.exact_weights(catalog, product, condition.total)
-    composition.no_share_is_negative(product, scenario)
-    same_largest(scenario, weights, exact, exact.size)
-    most = scenario.largest(ratio.values_of(weights), weights.size)
-    same_answers(most, scenario.largest(exact, exact.size), condition, finding.total)
+    meant = @sample(scenario).total(condition.total)
+    same_answers(measured.value_in(scenario), meant, condition, measured.range)
   }
 
   if finding.verdict != :uncertain { return (finding, none) }
-  limit = IngredientLimit { weights, over, must_be_exceeded: condition.comparison.is_lower_limit() }
-
-  prove every scenario: Scenario {
-    most = scenario.largest(ratio.values_of(weights), weights.size)
-    if product.allows(scenario) { limit.holds_in(scenario) == condition.holds_at(most) }
-  } by {
-    zero_is_not_over(
-      condition,
-      amounts.largest,
-      scenario.largest(ratio.values_of(weights), weights.size),
-    )
-    ingredient_search.follows_largest(limit, scenario)
-  }
-
-  (finding, Requirement.on_largest(limit))
-}
-
-// Returns the ingredients that have a weight, and whose own amounts get this verdict.
-fn names_standing_at(
-  verdict: Verdict,
-  over: Cutoff,
-  product: Composition,
-  weights: [Ratio],
-  amounts: Amounts,
-) -> List<Text> {
-  var names = List<Text>()
-  for node, amount in amounts.each {
-    if weights[node].sign() > 0 and over.verdict(amount) == verdict {
-      names.push(product.names[node])
-    }
-  }
-
-  names.sorted()
-}
-
-fn weights_for(catalog: Catalog, product: Composition, total: Total) -> List<Ratio> {
-  spec exact = meaning.exact_weights(catalog, product, total)
-  claim if total.measure == :sum { are_same(result, exact) } else { are_counted(result, exact) }
-
-  product.names[..product.ingredient_count].map(
-    name => total.counted_weight(name, catalog.ingredients[name])
-  )
-}
-
-fn finding_for(
-  product: Composition,
-  explainer: Explainer,
-  condition: Condition,
-  weights: [Ratio],
-  total: Interval,
-) -> Finding {
-  claim identical(result.condition, condition) and result.total == total
-  claim result.verdict == condition.verdict(total)
-
-  // No value in the range contradicts a verdict of earned or ruled out.
-  claim every value: Fraction {
-    if total.has(value) { result.verdict.admits(condition.holds_at(value)) }
-  }
-
-  Finding {
-    condition,
-    total,
-    verdict: condition.verdict(total),
-    contributors: explainer.contributors(product, weights),
-    contributor_count: weights.count(weight => weight.sign() != 0),
-  }
-}
-
-fn labels_standing_at(
-  verdict: Verdict,
-  among: [Int],
-  rulebook: Rulebook,
-  standings: [Standing],
-) -> List<Text> {
-  among.filter(at => standings[at].verdict == verdict).map(at => rulebook.rules[at].label)
+  (finding, measured.requirement(@product, cutoff))
 }
