@@ -190,6 +190,10 @@ pub fn Rule.full_ways(self) -> List<List<Condition>> { @ways.map(way => @conditi
 
 // Returns the total of each condition of each way.
 internal fn Rule.totals(self) -> List<Total> {
+  claim every way in @ways {
+    every condition in @conditions + way { result.any(total => identical(total, condition.total)) }
+  }
+
   @full_ways().flat_map(way => way).map(condition => condition.total)
 }
 
