@@ -223,7 +223,7 @@ fn Judge.examine_measured(
   finding = Finding {
     condition,
     total: measured.range,
-    verdict: condition.verdict(measured.range),
+    verdict: cutoff.verdict(measured.range),
     contributors: @explainer.contributors(@product, measured.weights),
     contributor_count: measured.weights.count(weight => weight.sign() != 0),
     always_over: measured.names_over(@product, cutoff, :earned),

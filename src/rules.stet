@@ -194,7 +194,7 @@ internal fn Rule.totals(self) -> List<Total> {
     every condition in @conditions + way { result.any(total => identical(total, condition.total)) }
   }
 
-  @full_ways().flat_map(way => way).map(condition => condition.total)
+  @ways.flat_map(way => @conditions.map(each => each.total) + way.map(each => each.total))
 }
 
 fn Rule.leaves_out_of_largest(self) -> Bool {
