@@ -50,7 +50,8 @@ pub type Contributor = contributors.Contributor
 pub type Route = routes.Route
 pub type Detail = contributors.Detail
 
-// Decides each of the rulebook's labels for one of the catalog's mixtures or ingredients.
+// Decides each of the rulebook's labels for a product. `products` is the catalog, and `product` is
+// the name of one of its mixtures or ingredients.
 pub fn assess(
   products: Catalog,
   product: Str,

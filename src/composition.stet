@@ -129,8 +129,8 @@ spec fn Blend.part_levels(self, levels: [Int]) -> [Int] {
 }
 
 // Whether the last node is the product, and each mixture has the catalog's parts and ranges.
-spec fn Composition.describes(self, catalog: Catalog, product: Str) -> Bool {
-  @names[@names.size - 1] == product and every at in 0..@blends.size {
+spec fn Composition.describes(self, catalog: Catalog, product_name: Str) -> Bool {
+  @names[@names.size - 1] == product_name and every at in 0..@blends.size {
     catalog.mixtures.get(@names[@ingredient_count + at]) is some(parts)
       and @blends[at].lists(parts, @names)
   }
@@ -150,12 +150,12 @@ pub UnknownProduct is Shown {
   fn text(self) -> Text { "{@name} isn't in the catalog" }
 }
 
-pub fn Composition.new(catalog: Catalog, product: Str) -> Composition fails UnknownProduct {
-  claim succeeds == catalog.has(product)
-  claim if succeeds { result.describes(catalog, product) }
+pub fn Composition.new(catalog: Catalog, product_name: Str) -> Composition fails UnknownProduct {
+  claim succeeds == catalog.has(product_name)
+  claim if succeeds { result.describes(catalog, product_name) }
 
-  names = contents(catalog, product)
-  if names[names.size - 1] != product { panic("a product comes after all that it contains") }
+  names = contents(catalog, product_name)
+  if names[names.size - 1] != product_name { panic("a product comes after all that it contains") }
   nodes = Map.of(List.filled_by(names.size, node => node), node => (names[node], node))
   prove every name, node in nodes { 0 <= node < names.size and names[node] == name }
   ingredient_count = names.count(name => catalog.ingredients.has(name))
@@ -214,12 +214,12 @@ fn places_in(blends: [Blend], ingredient_count: Size) -> List<List<Place>> {
 }
 
 // Returns the product and all that it contains, in the order of their nodes.
-fn contents(catalog: Catalog, product: Str) -> List<Text> fails UnknownProduct {
-  if not catalog.ingredients.has(product) and not catalog.mixtures.has(product) {
-    fail UnknownProduct { name: product }
+fn contents(catalog: Catalog, product_name: Str) -> List<Text> fails UnknownProduct {
+  if not catalog.ingredients.has(product_name) and not catalog.mixtures.has(product_name) {
+    fail UnknownProduct { name: product_name }
   }
 
-  starts: List<Text> = [product]
+  starts: List<Text> = [product_name]
   names = graph.reachable(starts, name => {
     if catalog.mixtures.get(name) is some(parts) { parts.map(part => part.name) } else { [] }
   })

@@ -10,8 +10,8 @@ part proofs/ingredient_search
 import big { Integer }
 
 import ./composition { Composition, Scenario }
-import ./linear_program { Demand }
 import ./largest
+import ./linear_program { Demand }
 import ./ratio { Fraction, Ratio }
 import ./rules { Cutoff }
 

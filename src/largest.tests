@@ -2,10 +2,10 @@ import random
 
 import ./catalog { Catalog, Ingredient, Mixture, Part }
 import ./helpers { Sketch, abc, by_node, mix, percents }
+import ./ingredient_search { IngredientLimit }
 import ./model { Makeup }
 import ./plane
 import ./ratio { fraction }
-import ./ingredient_search { IngredientLimit }
 import ./rules { Cutoff }
 
 type Weight = Int where 0 <= it <= 4

@@ -3,7 +3,9 @@
 //
 // ingredient_search.stet finds a batch for the requirements alone. If that batch meets a rival, the
 // search adds a way out, which is the opposite of one of the rival's requirements, and tries again.
-// A rival seldom adds anything until a batch has met it, which keeps the search small.
+// A rival seldom adds anything until a batch has met it, which keeps the search small. The
+// exception is `look_ahead`, without which a long list of rivals that can't all be missed takes
+// minutes.
 
 import big { Integer }
 
@@ -34,7 +36,7 @@ data Branch { wanted: List<Requirement>, unsettled: List<Int> }
 // `to_fail` has how many that took the last time. It only steers the search.
 data Effort { steps: Int = 0, to_fail: Map<Int, Int> = Map() }
 
-// These three sizes were tuned on bench/main.stet, and affect only the time. Each goes by how many
+// These three sizes are tuned, and affect only the time. Each goes by how many
 // requirements a branch has.
 
 // Each batch is found afresh, so steps should be few, but no larger than they have to be.
